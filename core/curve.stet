@@ -1,0 +1,52 @@
+// A value that changes over time.
+
+// The latest time that can be named, in seconds. At about 31 years, it's early enough that an F64
+// still tells neighboring frames apart.
+pub const max_time = 1e9
+
+pub data Point { time: F64, value: F64 }
+
+// Straight lines between points. It's level before the first point and after the last.
+pub type Curve { pub readonly points: List<Point> } where points.size >= 1
+
+// Each number is the index of the point that was refused.
+pub type CurveError = no_points | bad_time(Int) | out_of_order(Int) | not_finite(Int)
+
+pub CurveError is Shown {
+  fn text(self) -> Text {
+    match self {
+      :no_points => "a curve needs at least one point"
+      :bad_time(index) => "the time of point {index} isn't from 0 to {max_time} seconds"
+      :out_of_order(index) => "point {index} is earlier than the one before it"
+      :not_finite(index) => "the value of point {index} isn't finite"
+    }
+  }
+}
+
+pub fn Curve.constant(value: F64) -> Curve { Curve { points: [Point { time: 0.0, value }] } }
+
+// Takes `(seconds, value)` pairs in order of time. Two points at the same time make a jump.
+pub fn Curve.through(pairs: [(F64, F64)]) -> Curve fails CurveError {
+  if pairs.is_empty() { fail :no_points }
+  for index, (time, value) in pairs {
+    if not (0.0 <= time <= max_time) { fail :bad_time(index) }
+    if index > 0 and time < pairs[index - 1].0 { fail :out_of_order(index) }
+    if not value.is_finite() { fail :not_finite(index) }
+  }
+
+  Curve { points: pairs.map(((time, value)) => Point { time, value }) }
+}
+
+// Returns the value at a time in seconds. At a jump, that's the later value.
+pub fn Curve.at(self, time: F64) -> F64 {
+  passed = @points.partition_point(point => point.time <= time)
+  if passed == 0 { return @points[0].value }
+  before = @points[passed - 1]
+  after = @points.get(passed) else return before.value
+  progress = (time - before.time) / (after.time - before.time)
+  value = before.value * (1.0 - progress) + after.value * progress
+
+  // Rounding could otherwise take the value just outside the range that its points were checked
+  // for.
+  min(max(value, min(before.value, after.value)), max(before.value, after.value))
+}

@@ -5,7 +5,12 @@ pub module
 must only panic explicitly
 
 import ./core/curve
+import ./core/recording
+
+pub type SampleRate = recording.SampleRate
 
 pub type Curve = curve.Curve
 pub type CurveError = curve.CurveError
 pub type Point = curve.Point
+pub type Recording = recording.Recording
+pub type RecordingError = recording.RecordingError

@@ -1,0 +1,42 @@
+// Turns a density curve into the times at which grains begin.
+//
+// The area under the curve is the number of grains that are due so far. Solving for the time at
+// which it reaches a count costs nothing for the frames in between, and doesn't drift.
+
+import ./curve { Curve, Point }
+
+// A point of the curve, with the area before it.
+data Mark { time: F64, density: F64, due: F64 }
+
+pub type Timetable { marks: List<Mark> } where marks.size >= 1
+
+// Takes a curve in grains per second, which is never negative.
+pub fn Timetable.new(density: Curve) -> Timetable {
+  var last = Mark { time: 0.0, density: density.points[0].value, due: 0.0 }
+  var marks: List<Mark> = [last]
+  for Point { time, value } in density.points {
+    due = last.due + (time - last.time) * (last.density + value) / 2.0
+    last = Mark { time, density: value, due }
+    marks.push(last)
+  }
+
+  Timetable { marks }
+}
+
+// Returns the time in seconds after which more than `count` grains are due, or none if that never
+// happens. So the time is never inside a rest, even if the count is reached just as one begins.
+pub fn Timetable.time_of(self, count: F64) -> F64? {
+  passed = @marks[1..].partition_point(mark => mark.due <= count)
+  from = @marks[passed]
+  remaining = count - from.due
+  to = @marks.get(passed + 1) else {
+    return if from.density > 0.0 { from.time + remaining / from.density } else { none }
+  }
+
+  if remaining == 0.0 { return from.time }
+
+  // This form of the quadratic formula stays accurate when the curve is level or nearly so.
+  width = to.time - from.time
+  squared = from.density * from.density + 2.0 * (to.density - from.density) * remaining / width
+  from.time + 2.0 * remaining / (from.density + max(squared, 0.0).sqrt())
+}

@@ -1,0 +1,59 @@
+fn places(ranges: [(Int, Int)]) -> Places {
+  Places.of(ranges.map(((from, to)) => Stretch { from, to })) else panic("no stretches")
+}
+
+// Returns each different choice that comes up in many tries, in order.
+fn choices(from: Places, size: Int, target: Int, reach: Int) -> List<(Int, Int)> {
+  var rng = random.new(1), seen = Set<(Int, Int)>()
+  for _ in 0..300 {
+    chosen = from.choose(size, target, reach, edit rng)
+    seen.add((chosen.from, chosen.to))
+  }
+
+  seen.keys().sorted()
+}
+
+test "a grain is centered within reach of its target" {
+  whole = places([(0, 100)])
+  expect choices(whole, 10, target: 50, reach: 0) == [(45, 55)]
+  expect choices(whole, 10, target: 50, reach: 1) == [(44, 54), (45, 55), (46, 56)]
+}
+
+test "a grain near an end moves inward, and keeps its spread" {
+  whole = places([(0, 100)])
+  expect choices(whole, 10, target: 0, reach: 2) == [(0, 10), (1, 11), (2, 12)]
+  expect choices(whole, 10, target: 100, reach: 0) == [(90, 100)]
+}
+
+test "a grain goes to the nearest stretch that it fits in, and the earlier one in a tie" {
+  gaps = places([(0, 20), (48, 54), (80, 100)])
+  expect choices(gaps, 10, target: 50, reach: 0) == [(10, 20)]
+  expect choices(gaps, 10, target: 51, reach: 0) == [(80, 90)]
+}
+
+test "a grain that fits nowhere fills one of the longer stretches" {
+  gaps = places([(0, 20), (30, 35), (40, 50)])
+  expect choices(gaps, 500, target: 25, reach: 25) == [(0, 20), (40, 50)]
+}
+
+test "grains don't pile up at the edges of stretches" {
+  gaps = places([(0, 6), (50, 54)])
+  var rng = random.new(2), counts = Map<Int, Int>()
+  for _ in 0..4000 { counts.increment(gaps.choose(4, 30, 100, edit rng).from) }
+  expect counts.keys().sorted() == [0, 1, 2, 50]
+  expect counts.all((_, count) => 900 < count < 1100)
+}
+
+test "a choice is always found" (layout: List<(u8, u8)>, size: u8, target: u16, reach: u8) {
+  var ranges: List<(Int, Int)> = [(0, 4)], end = 4
+  for (gap, extra) in layout {
+    ranges.push((end + gap, end + gap + extra + 4))
+    end += Int(gap) + extra + 4
+  }
+
+  var rng = random.new(3)
+  chosen = places(ranges).choose(Int(size) + 4, target, reach, edit rng)
+  expect ranges.any(((from, to)) => from <= chosen.from and chosen.to <= to)
+}
+
+expect Places.of([]) is none

@@ -1,0 +1,114 @@
+// What the user asks of a cloud.
+
+import ./curve { Curve, max_time }
+
+// Curves are read once for each grain, at the time that it begins. A spread is how far from its
+// curve a grain's own value may be, and every value that close is equally likely.
+pub data Settings {
+  seed: Int,
+
+  // How many grains begin in a second, on average.
+  density: Curve = Curve.constant(20.0),
+  // 0 spaces grains evenly, and 1 makes them fall independently, like rain.
+  irregularity: Curve = Curve.constant(1.0),
+
+  // How long a grain lasts, in seconds. Its spread is a fraction of that.
+  length: Curve = Curve.constant(0.1),
+  length_spread: Curve = Curve.constant(0.0),
+
+  // Where the middle of a grain is taken from: 0 is the recording's start, and 1 is its end.
+  position: Curve = Curve.constant(0.5),
+  position_spread: Curve = Curve.constant(0.0),
+
+  // In semitones above the recording's own pitch.
+  pitch: Curve = Curve.constant(0.0),
+  pitch_spread: Curve = Curve.constant(0.0),
+
+  // From -1 for left to 1 for right.
+  pan: Curve = Curve.constant(0.0),
+  pan_spread: Curve = Curve.constant(0.0),
+
+  // What a grain's samples are multiplied by. Its spread is a fraction of that.
+  gain: Curve = Curve.constant(1.0),
+  gain_spread: Curve = Curve.constant(0.0),
+
+  // The fractions of a grain that its fades take. If they overlap, the quieter one applies.
+  fade_in: Curve = Curve.constant(0.5),
+  fade_out: Curve = Curve.constant(0.5),
+
+  // No grain begins after this many seconds. With none, the cloud goes on for as long as its
+  // density.
+  duration: F64? = none,
+
+  // The output's sample rate. With none, it's the recording's.
+  sample_rate: Int? = none,
+}
+
+// The numbers in Settings, and their ranges. Those that a setting's meaning doesn't give are far
+// beyond musical use, and keep a grain's length, speed and samples within their types.
+pub table Setting | low: F64 | high: F64 {
+  density         | 0.0      | 1e6
+  irregularity    | 0.0      | 1.0
+  length          | 0.0      | 600.0
+  length_spread   | 0.0      | 1.0
+  position        | 0.0      | 1.0
+  position_spread | 0.0      | 1.0
+  pitch           | -48.0    | 48.0
+  pitch_spread    | 0.0      | 48.0
+  pan             | -1.0     | 1.0
+  pan_spread      | 0.0      | 2.0
+  gain            | 0.0      | 1000.0
+  gain_spread     | 0.0      | 1.0
+  fade_in         | 0.001    | 1.0
+  fade_out        | 0.001    | 1.0
+  duration        | 0.0      | max_time
+  sample_rate     | 1000.0   | 768000.0
+}
+
+pub type CloudError = out_of_range(Setting, F64)
+
+pub CloudError is Shown {
+  fn text(self) -> Text {
+    match self {
+      :out_of_range(setting, value) =>
+        "{setting.name} has to be from {setting.low} to {setting.high}, and can't be {value}"
+    }
+  }
+}
+
+// Fails with the first value that's out of range.
+pub fn check(settings: Settings) fails CloudError {
+  for setting in Setting.all {
+    for value in values_of(settings, setting) {
+      if not (setting.low <= value <= setting.high) { fail :out_of_range(setting, value) }
+    }
+  }
+}
+
+fn values_of(settings: Settings, setting: Setting) -> List<F64> {
+  match setting {
+    :density => corners(settings.density)
+    :irregularity => corners(settings.irregularity)
+    :length => corners(settings.length)
+    :length_spread => corners(settings.length_spread)
+    :position => corners(settings.position)
+    :position_spread => corners(settings.position_spread)
+    :pitch => corners(settings.pitch)
+    :pitch_spread => corners(settings.pitch_spread)
+    :pan => corners(settings.pan)
+    :pan_spread => corners(settings.pan_spread)
+    :gain => corners(settings.gain)
+    :gain_spread => corners(settings.gain_spread)
+    :fade_in => corners(settings.fade_in)
+    :fade_out => corners(settings.fade_out)
+    :duration => if_given(settings.duration)
+    :sample_rate => if_given(settings.sample_rate.map(rate => F64(rate)))
+  }
+}
+
+// A curve never leaves the range of its points' values.
+fn corners(curve: Curve) -> List<F64> { curve.points.map(point => point.value) }
+
+fn if_given(option: F64?) -> List<F64> {
+  if option is some(value) { [value] } else { [] }
+}

@@ -1,0 +1,42 @@
+const defaults = Settings { seed: 0 }
+
+fn with_value(setting: Setting, value: F64) -> Settings {
+  curve = Curve.constant(value)
+  match setting {
+    :density => Settings { ..defaults, density: curve }
+    :irregularity => Settings { ..defaults, irregularity: curve }
+    :length => Settings { ..defaults, length: curve }
+    :length_spread => Settings { ..defaults, length_spread: curve }
+    :position => Settings { ..defaults, position: curve }
+    :position_spread => Settings { ..defaults, position_spread: curve }
+    :pitch => Settings { ..defaults, pitch: curve }
+    :pitch_spread => Settings { ..defaults, pitch_spread: curve }
+    :pan => Settings { ..defaults, pan: curve }
+    :pan_spread => Settings { ..defaults, pan_spread: curve }
+    :gain => Settings { ..defaults, gain: curve }
+    :gain_spread => Settings { ..defaults, gain_spread: curve }
+    :fade_in => Settings { ..defaults, fade_in: curve }
+    :fade_out => Settings { ..defaults, fade_out: curve }
+    :duration => Settings { ..defaults, duration: value }
+    :sample_rate => Settings { ..defaults, sample_rate: value.to_int() else 0 }
+  }
+}
+
+test "each setting is accepted up to the ends of its range, and no further" {
+  setting = each(Setting.all)
+  expect check(with_value(setting, setting.low)) succeeds
+  expect check(with_value(setting, setting.high)) succeeds
+  for value in [setting.low - 1.0, setting.high + 1.0] {
+    expect check(with_value(setting, value)) fails CloudError.out_of_range(setting, value)
+  }
+
+  expect check(with_value(setting, F64.nan())) fails :out_of_range(_, _)
+}
+
+test "every point of a curve is checked" {
+  pan = Curve.through([(0.0, 0.0), (5.0, 1.5), (9.0, 0.0)])
+  expect check(Settings { seed: 0, pan }) fails :out_of_range(:pan, _)
+}
+
+expect check(defaults) succeeds
+expect "{CloudError.out_of_range(:pan, 1.5)}" == "pan has to be from -1 to 1, and can't be 1.5"

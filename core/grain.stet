@@ -27,6 +27,8 @@ pub data Grain {
   step: Step,
   gain: F64,
   pan: F64,  // From -1 for left to 1 for right.
+  // Whether the recording had no room for the length that was asked for.
+  is_shortened: Bool = false,
 } where 1 <= source <= max_frames
 
 // Returns the first frame of the output after the grain.

@@ -1,0 +1,140 @@
+// Decides when each grain is due and what it's like, before any voice limit is applied.
+//
+// Each grain has random numbers of its own, so skipping one never changes another.
+
+import random
+import ./curve { max_time }
+import ./grain {
+  Frame, Grain, Length, Step, frames_read, longest_length, max_length, max_step, whole_frame,
+}
+import ./places { Places, Stretch }
+import ./recording { Recording, SampleRate }
+import ./settings { CloudError, Settings, check }
+import ./timetable { Timetable }
+
+// The first and last frames of a grain are silent, so a shorter one couldn't be heard.
+const min_length = 3
+
+pub type Plan {
+  pub readonly recording: Recording,
+  pub readonly sample_rate: SampleRate,
+  pub readonly places: Places,
+  settings: Settings,
+  timetable: Timetable,
+
+  // Grains begin before this frame.
+  closing: Frame,
+}
+  claim @places.stretches.all(stretch => stretch.to <= @recording.frames)
+
+// The moment at which a grain is due. `due` is the area under the density curve up to then.
+pub data Onset { index: Size, due: F64, start: Frame }
+
+pub fn Plan.new(take recording: Recording, take settings: Settings) -> Plan fails CloudError {
+  check(settings)
+  sample_rate = SampleRate.of(settings.sample_rate else recording.sample_rate) else unchecked()
+  places = Places.of([Stretch { from: 0, to: recording.frames }]) else unchecked()
+  closing = frame_at(settings.duration else max_time, sample_rate)
+  timetable = Timetable.new(settings.density)
+  Plan { recording, sample_rate, places, settings, timetable, closing }
+}
+
+// Returns the onset that follows `previous`, or the first one if that's none. Returns none once no
+// more grains are due.
+pub fn Plan.onset_after(self, previous: Onset?) -> Onset? {
+  claim if result is some(next) and previous is some(last) {
+    next.start >= last.start and next.index == last.index + 1
+  }
+
+  index = if previous is some(last) { try Size.of(last.index + 1) } else { 0 }
+  earliest = previous?.start else 0
+  irregularity = @settings.irregularity.at(@time_of(earliest))
+
+  // Both kinds of gap are one grain long on average, but an even cloud begins at once.
+  var rng = random.stream(@settings.seed, 2 * index)
+  random_gap = -(1.0 - rng.float()).ln()
+  even_gap = if previous is none { 0.0 } else { 1.0 }
+  due = (previous?.due else 0.0) + ((1.0 - irregularity) * even_gap + irregularity * random_gap)
+  time = try @timetable.time_of(due)
+  if time >= max_time { return none }
+
+  // Rounding could otherwise swap two grains that are due at almost the same time.
+  start = max(frame_at(time, @sample_rate), earliest)
+  if start < @closing { Onset { index, due, start } } else { none }
+}
+
+pub fn Plan.grain_at(self, onset: Onset) -> Grain {
+  claim result.start == onset.start
+  claim @allows(result)
+
+  settings = @settings
+  time = @time_of(onset.start)
+  var rng = random.stream(settings.seed, 2 * onset.index + 1)
+
+  seconds = settings.length.at(time) * (1.0 + within(settings.length_spread.at(time), edit rng))
+  pitch = settings.pitch.at(time) + within(settings.pitch_spread.at(time), edit rng)
+  gain = settings.gain.at(time) * (1.0 + within(settings.gain_spread.at(time), edit rng))
+  pan = scattered_pan(settings.pan.at(time), settings.pan_spread.at(time), edit rng)
+
+  step = @step_for(pitch)
+  wanted = max(nearest(seconds * F64(@sample_rate), max_length), min_length)
+  target = @part_of_recording(settings.position.at(time))
+  reach = @part_of_recording(settings.position_spread.at(time))
+  place = @places.choose(frames_read(wanted, step), target, reach, edit rng)
+  length = min(wanted, longest_length(place.size(), step))
+
+  Grain {
+    start: onset.start,
+    length,
+    fade_in: fade_frames(settings.fade_in.at(time), length),
+    fade_out: fade_frames(settings.fade_out.at(time), length),
+    source: place.from + 1,
+    step,
+    gain,
+    pan,
+    is_shortened: length < wanted,
+  }
+}
+
+// Whether all that a grain reads is in one of the stretches that grains may read.
+pub spec fn Plan.allows(self, grain: Grain) -> Bool {
+  @places.stretches.any(
+    stretch => stretch.from <= grain.first_read() and grain.last_read() < stretch.to
+  )
+}
+
+fn Plan.time_of(self, frame: Frame) -> F64 { F64(frame) / F64(@sample_rate) }
+
+fn Plan.step_for(self, semitones: F64) -> Step {
+  speed = (semitones / 12.0).exp2() * F64(@recording.sample_rate) / F64(@sample_rate)
+  Step.of(nearest(speed * F64(whole_frame), max_step)) else unchecked()
+}
+
+fn Plan.part_of_recording(self, fraction: F64) -> Int {
+  nearest(fraction * F64(@recording.frames), @recording.frames)
+}
+
+fn frame_at(seconds: F64, rate: SampleRate) -> Frame { nearest(seconds * F64(rate), 1 << 50) }
+
+fn fade_frames(fraction: F64, length: Length) -> Length {
+  max(nearest(fraction * F64(length - 1), length), 1)
+}
+
+// Returns a random number from `-spread` to `spread`.
+fn within(spread: F64, edit rng: random.Rng) -> F64 { spread * (2.0 * rng.float() - 1.0) }
+
+// Only the part of the spread that's between the speakers is used, so grains don't pile up on one.
+fn scattered_pan(center: F64, spread: F64, edit rng: random.Rng) -> F64 {
+  left = max(center - spread, -1.0)
+  right = min(center + spread, 1.0)
+  min(left + (right - left) * rng.float(), right)
+}
+
+// Rounds a number that the settings' ranges keep between 0 and `limit`.
+fn nearest(number: F64, limit: Size) -> Int {
+  claim 0 <= result <= limit
+
+  number.round().to_int(0, limit) else unchecked()
+}
+
+fn unchecked() -> never { panic("a checked setting gave a number that's out of range") }

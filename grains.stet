@@ -5,8 +5,11 @@ pub module
 must only panic explicitly
 
 import ./core/curve
-import ./core/grain
+import ./core/grain { Frame }
+import ./core/plan { Plan }
 import ./core/recording
+import ./core/schedule { Schedule }
+import ./core/settings
 
 pub type Curve = curve.Curve
 pub type CurveError = curve.CurveError
@@ -19,3 +22,52 @@ pub type SampleRate = recording.SampleRate
 pub type Grain = grain.Grain
 pub type Length = grain.Length
 pub type Step = grain.Step
+
+pub type Settings = settings.Settings
+pub type Setting = settings.Setting
+pub type CloudError = settings.CloudError
+
+// A texture that's played from its start, a block at a time. A copy goes on from the same frame.
+pub type Cloud {
+  schedule: Schedule,
+
+  // How many frames of the output have gone by.
+  pub readonly now: Frame = 0,
+}
+
+pub fn Cloud.new(recording: Recording, settings: Settings) -> Cloud fails CloudError {
+  Cloud { schedule: Schedule.new(Plan.new(recording, settings)) }
+}
+
+// Moves on by `frames` without mixing them, and returns the grains that begin in them, in order.
+pub fn Cloud.next_grains(edit self, frames: Size) -> List<Grain> {
+  end = @frame_after(frames)
+  var begun = List<Grain>()
+  while @schedule.is_due_before(end) {
+    if @schedule.advance() is some(grain) { begun.push(grain) }
+  }
+
+  @now = end
+  begun
+}
+
+// Returns the sample rate of the output.
+pub fn Cloud.sample_rate(self) -> SampleRate { @schedule.plan.sample_rate }
+
+// Returns how many grains have begun so far.
+pub fn Cloud.started(self) -> Size { @schedule.started }
+
+// Returns how many grains have been skipped so far, because every voice was in use.
+pub fn Cloud.skipped(self) -> Size { @schedule.skipped }
+
+// Returns how many of the grains that have begun were shortened to fit the recording.
+pub fn Cloud.shortened(self) -> Size { @schedule.shortened }
+
+// Whether the last grain has ended, so that only silence is left.
+pub fn Cloud.is_finished(self) -> Bool {
+  @schedule.next is none and @schedule.voices.all(voice => voice.end() <= @now)
+}
+
+fn Cloud.frame_after(self, frames: Size) -> Frame {
+  Frame.of(@now + frames) else panic("a cloud can't be played for more than 2^56 frames")
+}

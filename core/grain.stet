@@ -34,6 +34,8 @@ pub data Grain {
 // Returns the first frame of the output after the grain.
 pub fn Grain.end(self) -> Int { @start + @length }
 
+pub fn Grain.sounds_at(self, frame: Int) -> Bool { @start <= frame < @end() }
+
 // Returns how many frames of the recording it plays in one frame of the output.
 pub fn Grain.speed(self) -> F64 { F64(@step) / F64(whole_frame) }
 

@@ -15,10 +15,13 @@ import ./timetable { Timetable }
 // The first and last frames of a grain are silent, so a shorter one couldn't be heard.
 const min_length = 3
 
+pub type VoiceLimit = Int where it >= 1
+
 pub type Plan {
   pub readonly recording: Recording,
   pub readonly sample_rate: SampleRate,
   pub readonly places: Places,
+  pub readonly voice_limit: VoiceLimit,
   settings: Settings,
   timetable: Timetable,
 
@@ -31,12 +34,16 @@ pub type Plan {
 pub data Onset { index: Size, due: F64, start: Frame }
 
 pub fn Plan.new(take recording: Recording, take settings: Settings) -> Plan fails CloudError {
+  claim if succeeds { result.voice_limit == (old settings).voice_limit }
+  claim if succeeds { identical(result.recording, old recording) }
+
   check(settings)
+  voice_limit = VoiceLimit.of(settings.voice_limit) else unchecked()
   sample_rate = SampleRate.of(settings.sample_rate else recording.sample_rate) else unchecked()
   places = Places.of([Stretch { from: 0, to: recording.frames }]) else unchecked()
   closing = frame_at(settings.duration else max_time, sample_rate)
   timetable = Timetable.new(settings.density)
-  Plan { recording, sample_rate, places, settings, timetable, closing }
+  Plan { recording, sample_rate, places, voice_limit, settings, timetable, closing }
 }
 
 // Returns the onset that follows `previous`, or the first one if that's none. Returns none once no
@@ -45,6 +52,8 @@ pub fn Plan.onset_after(self, previous: Onset?) -> Onset? {
   claim if result is some(next) and previous is some(last) {
     next.start >= last.start and next.index == last.index + 1
   }
+
+  claim if result is some(first) and previous is none { first.index == 0 }
 
   index = if previous is some(last) { try Size.of(last.index + 1) } else { 0 }
   earliest = previous?.start else 0

@@ -36,6 +36,9 @@ pub data Settings {
   fade_in: Curve = Curve.constant(0.5),
   fade_out: Curve = Curve.constant(0.5),
 
+  // The most grains that may sound at once. A grain that would be one too many is skipped.
+  voice_limit: Int = 64,
+
   // No grain begins after this many seconds. With none, the cloud goes on for as long as its
   // density.
   duration: F64? = none,
@@ -61,6 +64,7 @@ pub table Setting | low: F64 | high: F64 {
   gain_spread     | 0.0      | 1.0
   fade_in         | 0.001    | 1.0
   fade_out        | 0.001    | 1.0
+  voice_limit     | 1.0      | F64.infinity()
   duration        | 0.0      | max_time
   sample_rate     | 1000.0   | 768000.0
 }
@@ -101,6 +105,7 @@ fn values_of(settings: Settings, setting: Setting) -> List<F64> {
     :gain_spread => corners(settings.gain_spread)
     :fade_in => corners(settings.fade_in)
     :fade_out => corners(settings.fade_out)
+    :voice_limit => [F64(settings.voice_limit)]
     :duration => if_given(settings.duration)
     :sample_rate => if_given(settings.sample_rate.map(rate => F64(rate)))
   }

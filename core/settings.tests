@@ -17,6 +17,10 @@ fn with_value(setting: Setting, value: F64) -> Settings {
     :gain_spread => Settings { ..defaults, gain_spread: curve }
     :fade_in => Settings { ..defaults, fade_in: curve }
     :fade_out => Settings { ..defaults, fade_out: curve }
+    :voice_limit => Settings {
+      ..defaults,
+      voice_limit: if value.is_nan() { 0 } else { value.to_int_clamped() },
+    }
     :duration => Settings { ..defaults, duration: value }
     :sample_rate => Settings { ..defaults, sample_rate: value.to_int() else 0 }
   }
@@ -26,7 +30,7 @@ test "each setting is accepted up to the ends of its range, and no further" {
   setting = each(Setting.all)
   expect check(with_value(setting, setting.low)) succeeds
   expect check(with_value(setting, setting.high)) succeeds
-  for value in [setting.low - 1.0, setting.high + 1.0] {
+  for value in [setting.low - 1.0, setting.high + 1.0].filter(value => value.is_finite()) {
     expect check(with_value(setting, value)) fails CloudError.out_of_range(setting, value)
   }
 

@@ -1,0 +1,111 @@
+// Goes through a plan's grains in order, and gives each a voice or skips it.
+//
+// Nothing here knows about blocks. A schedule's state depends only on how many grains it has
+// passed.
+
+import ./grain { Frame, Grain }
+import ./plan { Onset, Plan }
+
+pub type Schedule {
+  pub readonly plan: Plan,
+  pub readonly next: Onset?,
+
+  // When the last grain that was passed was due.
+  pub readonly latest: Frame = 0,
+
+  // The grains that were sounding then, in the order in which they began.
+  pub readonly voices: List<Grain> = [],
+
+  pub readonly started: Size = 0,
+  pub readonly skipped: Size = 0,
+  pub readonly shortened: Size = 0,
+
+  // Every grain that has begun.
+  pub readonly history: ProofOnly<List<Grain>> = proof_only([]),
+}
+  // No more grains ever sound at once than the limit allows.
+  claim every frame: Frame {
+    @history.count(grain => grain.sounds_at(frame)) <= @plan.voice_limit
+  }
+
+  // A grain keeps its voice until it has ended.
+  claim identical(@voices, unfinished(@history, @latest))
+
+  // Every grain that was due has either begun or been counted as skipped.
+  claim if @next is some(onset) {
+    @started + @skipped == onset.index and @latest <= onset.start
+  }
+  claim @started == @history.size and @shortened <= @started
+
+  claim every grain in @history { grain.start <= @latest and @plan.allows(grain) }
+
+pub fn Schedule.new(take plan: Plan) -> Schedule {
+  next = plan.onset_after(none)
+  Schedule { plan, next }
+}
+
+// Whether the next grain is due before this frame.
+pub fn Schedule.is_due_before(self, frame: Int) -> Bool {
+  @next is some(onset) and onset.start < frame
+}
+
+// Passes the next grain, and returns it unless it was skipped.
+pub fn Schedule.advance(edit self) -> Grain? {
+  require @next is not none
+
+  // A grain is skipped exactly when every voice is in use.
+  claim (result is none)
+    == ((old @history).count(grain => grain.sounds_at(@latest)) >= @plan.voice_limit)
+  claim if result is some(grain) {
+    identical(@history, old @history + [grain])
+      and grain.start == @latest
+      and @skipped == old @skipped
+  } else {
+    identical(@history, old @history) and @skipped == old @skipped + 1
+  }
+
+  claim old @next is some(onset) and @latest == onset.start
+  claim identical(@plan, old @plan)
+
+  onset = @next else never
+  proof unfinished_later(@history, @latest, onset.start)
+  @next = @plan.onset_after(onset)
+  @latest = onset.start
+  @voices.retain(grain => grain.end() > onset.start)
+  if @voices.size >= @plan.voice_limit {
+    @skipped += 1
+    return none
+  }
+
+  grain = @plan.grain_at(onset)
+  proof one_more_fits(@history, grain, @plan.voice_limit)
+  @voices.push(grain)
+  @history = proof_only(@history + [grain])
+  @started += 1
+  @shortened += Int(grain.is_shortened)
+  grain
+}
+
+pub spec fn unfinished(grains: [Grain], frame: Int) -> [Grain] {
+  grains.filter(grain => grain.end() > frame)
+}
+
+proof fn unfinished_later(grains: [Grain], earlier: Int, later: Int) {
+  require earlier <= later
+
+  claim identical(
+    unfinished(grains, earlier).filter(grain => grain.end() > later),
+    unfinished(grains, later),
+  )
+
+  if grains.size > 0 { unfinished_later(grains[..grains.size - 1], earlier, later) }
+}
+
+// Grains begin in order, so one that finds a free voice as it begins has it to itself throughout.
+proof fn one_more_fits(grains: [Grain], added: Grain, limit: Int) {
+  require unfinished(grains, added.start).size < limit
+
+  claim every frame: Frame {
+    if frame >= added.start { grains.count(grain => grain.sounds_at(frame)) < limit }
+  }
+}

@@ -1,0 +1,72 @@
+// A second of sound, at a rate that makes each frame a millisecond.
+fn level() -> Recording { Recording.mono([0.5; 1000], 1000) }
+
+// A grain is due every 100 frames, for a second.
+fn even(length: F64, voice_limit: Int) -> Settings {
+  Settings {
+    seed: 1,
+    density: Curve.constant(10.0),
+    irregularity: Curve.constant(0.0),
+    length: Curve.constant(length),
+    voice_limit,
+    duration: 1.0,
+  }
+}
+
+test "at the voice limit, new grains are skipped and counted" {
+  var cloud = Cloud(level(), even(0.35, voice_limit: 2))
+  listed = cloud.next_grains(1000)
+  expect listed.map(grain => grain.start) == [0, 100, 400, 500, 800, 900]
+  expect listed.all(grain => grain.length == 350)
+  expect cloud.started() == 6 and cloud.skipped() == 4 and cloud.shortened() == 0
+}
+
+test "a voice is free on the frame after its grain ends, and no sooner" {
+  (length, skipped) = each((0.1, 0), (0.101, 5))
+  var cloud = Cloud(level(), even(length, voice_limit: 1))
+  _ = cloud.next_grains(1000)
+  expect cloud.skipped() == skipped
+}
+
+test "a grain is listed in the block that it begins in" {
+  var cloud = Cloud(level(), even(0.05, voice_limit: 1))
+  expect [0, 100, 1, 99, 101].map(frames => cloud.next_grains(frames).size) == [0, 1, 1, 0, 2]
+  expect cloud.now == 301
+}
+
+test "a cloud is finished once its last grain has ended" {
+  var cloud = Cloud(level(), even(2.0, voice_limit: Int.max_value()))
+  _ = cloud.next_grains(900 + 996)
+  expect not cloud.is_finished()
+  _ = cloud.next_grains(1)
+  expect cloud.is_finished() and cloud.shortened() == 10
+}
+
+test "the limit only removes grains, and just those that find every voice in use" (
+  seed: Int,
+  few: u8,
+) {
+  limit = Int(few % 8) + 1
+  busy = Settings {
+    seed,
+    density: Curve.constant(60.0),
+    length_spread: Curve.constant(0.9),
+    duration: 1.0,
+  }
+
+  var free = Cloud(level(), Settings { ..busy, voice_limit: Int.max_value() })
+  var limited = Cloud(level(), Settings { ..busy, voice_limit: limit })
+  due = free.next_grains(1000)
+
+  var kept = List<Grain>()
+  for next in due {
+    if kept.count(earlier => earlier.start + earlier.length > next.start) < limit {
+      kept.push(next)
+    }
+  }
+
+  expect limited.next_grains(1000) == kept
+  expect limited.skipped() == due.size - kept.size and free.skipped() == 0
+}
+
+expect Cloud(level(), even(0.1, voice_limit: 0)) fails :out_of_range(:voice_limit, _)

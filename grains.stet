@@ -6,6 +6,7 @@ must only panic explicitly
 
 import ./core/curve
 import ./core/grain { Frame }
+import ./core/mixer { add_grain }
 import ./core/plan { Plan }
 import ./core/recording
 import ./core/schedule { Schedule }
@@ -37,6 +38,31 @@ pub type Cloud {
 
 pub fn Cloud.new(recording: Recording, settings: Settings) -> Cloud fails CloudError {
   Cloud { schedule: Schedule.new(Plan.new(recording, settings)) }
+}
+
+// Fills a block with the next samples, in the order left, right, left, right. They aren't clipped.
+pub fn Cloud.fill(edit self, edit block: [F32]) {
+  require block.size % 2 == 0
+
+  end = @frame_after(block.size / 2)
+  block.fill(0.0)
+
+  // Adding floats in another order would round differently, so grains always go in oldest first.
+  for voice in @schedule.voices { add_grain(@schedule.plan.recording, voice, @now, edit block) }
+  while @schedule.is_due_before(end) {
+    if @schedule.advance() is some(grain) {
+      add_grain(@schedule.plan.recording, grain, @now, edit block)
+    }
+  }
+
+  @now = end
+}
+
+// Returns the next `frames` frames, as `fill` would write them.
+pub fn Cloud.next_block(edit self, frames: Size) -> List<F32> {
+  var block = List.filled(2 * frames, F32(0.0))
+  @fill(edit block)
+  block
 }
 
 // Moves on by `frames` without mixing them, and returns the grains that begin in them, in order.

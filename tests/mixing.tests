@@ -1,0 +1,154 @@
+// Tests the samples that a user of the package gets.
+
+import grains { Cloud, Curve, Grain, Recording, Settings }
+import math { pi, tau }
+import random
+
+fn noise(size: Size) -> List<F32> {
+  var rng = random.new(5)
+  List.filled_by(size, _ => F32(2.0 * rng.float() - 1.0))
+}
+
+fn recording_of(samples: [F32], is_stereo: Bool) -> Recording {
+  if is_stereo { Recording.stereo(samples, 1000) } else { Recording.mono(samples, 1000) }
+}
+
+// Everything varies, and for part of the time there are too few voices.
+fn restless(seed: Int) -> Settings {
+  Settings {
+    seed,
+    density: Curve.through([(0.0, 20.0), (0.2, 900.0), (0.3, 0.0), (0.35, 0.0), (0.35, 100.0)]),
+    length: Curve.through([(0.0, 0.01), (0.4, 0.08)]),
+    length_spread: Curve.constant(1.0),
+    position: Curve.through([(0.0, 0.0), (0.4, 1.0)]),
+    position_spread: Curve.constant(0.1),
+    pitch_spread: Curve.constant(24.0),
+    pan_spread: Curve.constant(1.0),
+    gain_spread: Curve.constant(0.5),
+    fade_in: Curve.constant(0.2),
+    voice_limit: 6,
+    duration: 0.45,
+  }
+}
+
+fn bits(samples: [F32]) -> List<u32> { samples.map(sample => sample.bits()) }
+
+test "the output is identical however it's divided into blocks" (
+  seed: Int,
+  is_stereo: Bool,
+  sizes: List<u8>,
+) {
+  var whole = Cloud(recording_of(noise(400), is_stereo), restless(seed))
+  var divided = copy whole, samples = List<F32>()
+  for size in sizes {
+    if divided.now + size <= 700 { samples.append(divided.next_block(size)) }
+  }
+
+  while divided.now < 700 { samples.append(divided.next_block(1)) }
+  expect bits(samples) == bits(whole.next_block(700))
+  expect (divided.started(), divided.skipped()) == (whole.started(), whole.skipped())
+  expect whole.skipped() > 0 and whole.is_finished() and divided.is_finished()
+}
+
+test "mixing goes on correctly after frames that were only listed" (seed: Int, passed: u8) {
+  var mixed = Cloud(recording_of(noise(400), false), restless(seed))
+  var listed = copy mixed
+  _ = mixed.next_block(passed)
+  _ = listed.next_grains(passed)
+  expect bits(listed.next_block(100)) == bits(mixed.next_block(100))
+}
+
+// A plain version of one grain's sound in one channel, before it's panned.
+fn plain_sample(channel: [F32], grain: Grain, age: Int) -> F64 {
+  position = F64(grain.source) + F64(age) * grain.speed()
+  whole = position.floor().to_int() else panic("not a number")
+  var sum = 0.0
+  for index in whole - 1..=whole + 2 {
+    d = (position - F64(index)).abs()
+    weight = if d <= 1.0 {
+      1.5 * d * d * d - 2.5 * d * d + 1.0
+    } else {
+      -0.5 * d * d * d + 2.5 * d * d - 4.0 * d + 2.0
+    }
+
+    sum += weight * F64(channel[index])
+  }
+
+  fade =
+    min(1.0, min(F64(age) / F64(grain.fade_in), F64(grain.length - 1 - age) / F64(grain.fade_out)))
+  sum * grain.gain * (3.0 * fade * fade - 2.0 * fade * fade * fade)
+}
+
+test "the samples are the sum of the listed grains, each played in full" (
+  seed: Int,
+  is_stereo: Bool,
+) {
+  samples = noise(400)
+  var cloud = Cloud(recording_of(samples, is_stereo), restless(seed))
+  var lister = copy cloud, expected = List.filled(1400, 0.0)
+  sides = List.filled_by(2, side => {
+    if is_stereo { List.filled_by(200, i => samples[2 * i + side]) } else { copy samples }
+  })
+
+  for grain in lister.next_grains(700) {
+    for age in 0..grain.length {
+      at = 2 * (grain.start + age)
+      expected[at] += plain_sample(sides[0], grain, age) * ((1.0 - grain.pan) / 2.0).sqrt()
+      expected[at + 1] += plain_sample(sides[1], grain, age) * ((1.0 + grain.pan) / 2.0).sqrt()
+    }
+  }
+
+  for at, sample in cloud.next_block(700) { expect F64(sample).is_near(expected[at], 1e-5) }
+}
+
+test "a tone that's raised a fifth and panned left is just that" {
+  tone = List.filled_by(4000, i => F32((tau * 100.0 * F64(i) / 8000.0).sin()))
+  var cloud = Cloud(Recording.mono(tone, 8000), Settings {
+    seed: 0,
+    density: Curve.constant(1.0),
+    irregularity: Curve.constant(0.0),
+    pitch: Curve.constant(12.0 * 1.5.log2()),
+    pan: Curve.constant(-1.0),
+  })
+
+  var lister = copy cloud
+  phase = tau * 100.0 * F64(lister.next_grains(1)[0].source) / 8000.0
+  block = cloud.next_block(800)
+  for frame in 0..800 {
+    raised_cosine = (pi * F64(frame) / 799.0).sin().powi(2)
+    expect F64(block[2 * frame])
+      .is_near(raised_cosine * (phase + tau * 150.0 * F64(frame) / 8000.0).sin(), 0.015)
+    expect block[2 * frame + 1] == 0.0
+  }
+
+  expect block[0] == 0.0 and block[2 * 799] == 0.0
+}
+
+test "a block's old contents are overwritten" {
+  var cloud =
+    Cloud(recording_of(noise(4), false), Settings { seed: 0, density: Curve.constant(0.0) })
+  var block = [F32(9.0); 4]
+  cloud.fill(edit block)
+  expect block == [0.0; 4] and cloud.now == 2 and cloud.is_finished()
+}
+
+test "the ends of every range give finite samples" {
+  loudest = List.filled_by(each(4, 5, 300), i => if i % 2 == 0 { F32(1e10) } else { -1e10 })
+  (from_rate, to_rate) = each((1000, 768_000), (768_000, 1000))
+  var cloud = Cloud(Recording.mono(loudest, from_rate), Settings {
+    seed: Int.min_value(),
+    density: Curve.constant(1e6),
+    length: Curve.constant(each(0.0, 600.0)),
+    length_spread: Curve.constant(1.0),
+    position: Curve.constant(each(0.0, 1.0)),
+    pitch: Curve.constant(each(-48.0, 48.0)),
+    pitch_spread: Curve.constant(48.0),
+    pan: Curve.constant(1.0),
+    pan_spread: Curve.constant(2.0),
+    gain: Curve.constant(1000.0),
+    gain_spread: Curve.constant(1.0),
+    sample_rate: to_rate,
+  })
+
+  expect cloud.next_block(8).all(sample => sample.is_finite()) and cloud.started() > 0
+}

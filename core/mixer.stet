@@ -6,60 +6,89 @@
 import ./grain { Frame, Grain, fraction_bits, whole_frame }
 import ./recording { Recording, max_frames }
 
+// The number of frames that are worked out side by side.
+const lanes = 8
+
 // Adds the part of a grain that falls in a block, whose first frame is `now`.
-pub fn add_grain(recording: Recording, grain: Grain, now: Frame, edit block: [F32]) {
+pub simd fn add_grain(recording: Recording, grain: Grain, now: Frame, edit block: [F32]) {
   proved require grain.last_read() < recording.frames
 
-  from = max(grain.start, now)
-  to = min(grain.end(), now + block.size / 2)
+  from = max(grain.start - now, 0)
+  to = min(grain.end() - now, block.size / 2)
   if from >= to { return }
 
-  // The two sides' power adds up to the same, wherever the grain is panned.
-  left = F32(grain.gain * ((1.0 - grain.pan) / 2.0).sqrt())
-  right = F32(grain.gain * ((1.0 + grain.pan) / 2.0).sqrt())
-  age = from - grain.start
-  edit part = block[2 * (from - now)..2 * (to - now)]
-  if recording.channels.size == 1 {
-    add_channel(recording.channels[0].value, grain, age, left, right, edit part)
-  } else {
-    add_channel(recording.channels[0].value, grain, age, left, 0.0, edit part)
-    add_channel(recording.channels[1].value, grain, age, 0.0, right, edit part)
+  left = recording.channels[0].value[..]
+  right = recording.channels[recording.channels.size - 1].value[..]
+  is_stereo = recording.channels.size == 2
+  left_gain = side_gain(grain.gain, -grain.pan)
+  right_gain = side_gain(grain.gain, grain.pan)
+
+  var frame = from
+  while frame + lanes <= to {
+    age = now + frame - grain.start
+    lefts = samples_from(left, grain, age)
+    rights = if is_stereo { samples_from(right, grain, age) } else { lefts }
+    edit row = block[2 * frame..2 * (frame + lanes)]
+    for k in 0..lanes {
+      row[2 * k] += lefts[k] * left_gain
+      row[2 * k + 1] += rights[k] * right_gain
+    }
+
+    frame += lanes
+  }
+
+  for last in frame..to {
+    age = now + last - grain.start
+    block[2 * last] += sample_at(left, grain, age) * left_gain
+    block[2 * last + 1] += sample_at(right, grain, age) * right_gain
   }
 }
 
-simd fn add_channel(
-  channel: [F32],
-  grain: Grain,
-  first_age: Size,
-  left: F32,
-  right: F32,
-  edit part: [F32],
-) {
-  require first_age + part.size / 2 <= grain.length
-  proved require grain.last_read() < channel.size <= max_frames
+// The two sides' power adds up to the same, wherever a grain is panned.
+fn side_gain(gain: F64, toward: F64) -> F32 { F32(gain * ((1.0 + toward) / 2.0).sqrt()) }
 
-  for frame in 0..part.size / 2 {
-    sample = faded_sample(channel, grain, first_age + frame)
-    part[2 * frame] += sample * left
-    part[2 * frame + 1] += sample * right
-  }
-}
-
-inline fn faded_sample(channel: [F32], grain: Grain, age: Int) -> F32 {
+// Returns a grain's faded sample from one channel of the recording.
+inline fn sample_at(channel: [F32], grain: Grain, age: Int) -> F32 {
   require 0 <= age < grain.length
   proved require grain.last_read() < channel.size <= max_frames
 
   travel = age * grain.step
-  at = grain.first_read() + (travel >> fraction_bits)
-  fraction = F32(i32(travel & (whole_frame - 1))) / F32(whole_frame)
+  at = grain.first_read() + travel / whole_frame
+  fraction = i32(travel % whole_frame)
   interpolate(channel[at], channel[at + 1], channel[at + 2], channel[at + 3], fraction)
     * grain.fade(age)
 }
 
-// Returns the point `fraction` of the way from `b` to `c`, on a Catmull-Rom spline.
-inline fn interpolate(a: F32, b: F32, c: F32, d: F32, fraction: F32) -> F32 {
+// Returns what `sample_at` does for a row of ages. It reads the recording first, so that the
+// arithmetic can be done on vectors.
+inline fn samples_from(channel: [F32], grain: Grain, age: Int) -> [F32; lanes] {
+  require 0 <= age and age + lanes <= grain.length
+  proved require grain.last_read() < channel.size <= max_frames
+
+  var a = [F32(0.0); lanes], b = [F32(0.0); lanes], c = [F32(0.0); lanes], d = [F32(0.0); lanes]
+  travel = age * grain.step
+  for k in 0..lanes {
+    at = grain.first_read() + ((travel + k * grain.step) >> fraction_bits)
+    taps = channel[at..at + 4]
+    (a[k], b[k], c[k], d[k]) = (taps[0], taps[1], taps[2], taps[3])
+  }
+
+  first_fraction = i32(travel & (whole_frame - 1))
+  step_fraction = i32(grain.step & (whole_frame - 1))
+  var samples = [F32(0.0); lanes]
+  for k in 0..lanes {
+    fraction = (first_fraction + i32(k) * step_fraction) & (whole_frame - 1)
+    samples[k] = interpolate(a[k], b[k], c[k], d[k], fraction) * grain.fade(age + k)
+  }
+
+  samples
+}
+
+// Returns a point between `b` and `c` on a Catmull-Rom spline. The fraction is fixed-point.
+inline fn interpolate(a: F32, b: F32, c: F32, d: F32, fraction: i32) -> F32 {
+  x = F32(fraction) / F32(whole_frame)
   linear = 0.5 * (c - a)
   square = a - 2.5 * b + 2.0 * c - 0.5 * d
   cube = 0.5 * (d - a) + 1.5 * (b - c)
-  ((cube * fraction + square) * fraction + linear) * fraction + b
+  ((cube * x + square) * x + linear) * x + b
 }

@@ -7,9 +7,10 @@ import ./curve { max_time }
 import ./grain {
   Frame, Grain, Length, Step, frames_read, longest_length, max_length, max_step, whole_frame,
 }
-import ./places { Places, Stretch }
+import ./places { Places }
 import ./recording { Recording, SampleRate }
 import ./settings { CloudError, Settings, check }
+import ./steering { clear_stretches }
 import ./timetable { Timetable }
 
 // The first and last frames of a grain are silent, so a shorter one couldn't be heard.
@@ -40,7 +41,8 @@ pub fn Plan.new(take recording: Recording, take settings: Settings) -> Plan fail
   check(settings)
   voice_limit = VoiceLimit.of(settings.voice_limit) else unchecked()
   sample_rate = SampleRate.of(settings.sample_rate else recording.sample_rate) else unchecked()
-  places = Places.of([Stretch { from: 0, to: recording.frames }]) else unchecked()
+  stretches = clear_stretches(recording, settings.avoid_silence_below, settings.avoid_attacks_above)
+  places = Places.of(stretches) else fail :nothing_to_play
   closing = frame_at(settings.duration else max_time, sample_rate)
   timetable = Timetable.new(settings.density)
   Plan { recording, sample_rate, places, voice_limit, settings, timetable, closing }

@@ -36,6 +36,15 @@ pub data Settings {
   fade_in: Curve = Curve.constant(0.5),
   fade_out: Curve = Curve.constant(0.5),
 
+  // Keeps grains off any 10 ms of the recording that's quieter than this, in decibels of full
+  // scale.
+  // -50 suits most recordings.
+  avoid_silence_below: F64? = none,
+
+  // Keeps grains off any 10 ms that's more than this many decibels louder than the 30 ms before it,
+  // and off the 10 ms that follow. 9 suits most recordings.
+  avoid_attacks_above: F64? = none,
+
   // The most grains that may sound at once. A grain that would be one too many is skipped.
   voice_limit: Int = 64,
 
@@ -49,31 +58,34 @@ pub data Settings {
 
 // The numbers in Settings, and their ranges. Those that a setting's meaning doesn't give are far
 // beyond musical use, and keep a grain's length, speed and samples within their types.
-pub table Setting | low: F64 | high: F64 {
-  density         | 0.0      | 1e6
-  irregularity    | 0.0      | 1.0
-  length          | 0.0      | 600.0
-  length_spread   | 0.0      | 1.0
-  position        | 0.0      | 1.0
-  position_spread | 0.0      | 1.0
-  pitch           | -48.0    | 48.0
-  pitch_spread    | 0.0      | 48.0
-  pan             | -1.0     | 1.0
-  pan_spread      | 0.0      | 2.0
-  gain            | 0.0      | 1000.0
-  gain_spread     | 0.0      | 1.0
-  fade_in         | 0.001    | 1.0
-  fade_out        | 0.001    | 1.0
-  voice_limit     | 1.0      | F64.infinity()
-  duration        | 0.0      | max_time
-  sample_rate     | 1000.0   | 768000.0
+pub table Setting     | low: F64 | high: F64 {
+  density             | 0.0      | 1e6
+  irregularity        | 0.0      | 1.0
+  length              | 0.0      | 600.0
+  length_spread       | 0.0      | 1.0
+  position            | 0.0      | 1.0
+  position_spread     | 0.0      | 1.0
+  pitch               | -48.0    | 48.0
+  pitch_spread        | 0.0      | 48.0
+  pan                 | -1.0     | 1.0
+  pan_spread          | 0.0      | 2.0
+  gain                | 0.0      | 1000.0
+  gain_spread         | 0.0      | 1.0
+  fade_in             | 0.001    | 1.0
+  fade_out            | 0.001    | 1.0
+  avoid_silence_below | -200.0   | 200.0
+  avoid_attacks_above | 0.0      | 200.0
+  voice_limit         | 1.0      | F64.infinity()
+  duration            | 0.0      | max_time
+  sample_rate         | 1000.0   | 768000.0
 }
 
-pub type CloudError = out_of_range(Setting, F64)
+pub type CloudError = out_of_range(Setting, F64) | nothing_to_play
 
 pub CloudError is Shown {
   fn text(self) -> Text {
     match self {
+      :nothing_to_play => "the whole recording is silence or attacks that were to be avoided"
       :out_of_range(setting, value) =>
         "{setting.name} has to be from {setting.low} to {setting.high}, and can't be {value}"
     }
@@ -105,6 +117,8 @@ fn values_of(settings: Settings, setting: Setting) -> List<F64> {
     :gain_spread => corners(settings.gain_spread)
     :fade_in => corners(settings.fade_in)
     :fade_out => corners(settings.fade_out)
+    :avoid_silence_below => if_given(settings.avoid_silence_below)
+    :avoid_attacks_above => if_given(settings.avoid_attacks_above)
     :voice_limit => [F64(settings.voice_limit)]
     :duration => if_given(settings.duration)
     :sample_rate => if_given(settings.sample_rate.map(rate => F64(rate)))

@@ -17,6 +17,8 @@ fn with_value(setting: Setting, value: F64) -> Settings {
     :gain_spread => Settings { ..defaults, gain_spread: curve }
     :fade_in => Settings { ..defaults, fade_in: curve }
     :fade_out => Settings { ..defaults, fade_out: curve }
+    :avoid_silence_below => Settings { ..defaults, avoid_silence_below: value }
+    :avoid_attacks_above => Settings { ..defaults, avoid_attacks_above: value }
     :voice_limit => Settings {
       ..defaults,
       voice_limit: if value.is_nan() { 0 } else { value.to_int_clamped() },

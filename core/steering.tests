@@ -1,0 +1,54 @@
+import math { tau }
+import random
+
+// Takes the level and the number of frames of each part. A slice is 10 frames.
+fn steps(parts: [(F32, Size)]) -> Recording {
+  Recording.mono(parts.flat_map(((level, frames)) => List.filled(frames, level)), 1000)
+}
+
+fn ranges(recording: Recording, silence: F64? = none, attack: F64? = none) -> List<(Int, Int)> {
+  clear_stretches(recording, silence, attack).map(stretch => (stretch.from, stretch.to))
+}
+
+test "silence is left out only when asked" {
+  recording = steps([(0.0, 20), (0.5, 30), (0.001, 20), (0.5, 25)])
+  expect ranges(recording) == [(0, 95)]
+  expect ranges(recording, silence: -59.0) == [(20, 50), (70, 95)]
+  expect ranges(recording, silence: -61.0) == [(20, 95)]
+  expect ranges(recording, silence: 0.0) == []
+}
+
+test "an attack is left out, with the slice after it" {
+  recording = steps([(0.0001, 50), (0.2, 100), (0.4, 50)])
+  expect ranges(recording, attack: 9.0) == [(0, 50), (70, 200)]
+  expect ranges(recording, attack: 5.0) == [(0, 50), (70, 150), (170, 200)]
+  expect ranges(recording, silence: -50.0, attack: 9.0) == [(70, 200)]
+}
+
+test "a recording that begins loudly begins with an attack" {
+  expect ranges(steps([(0.5, 100)]), attack: 9.0) == [(20, 100)]
+}
+
+test "a faint hiss after digital silence isn't an attack, and nor is a sudden drop" {
+  expect ranges(steps([(0.0, 50), (0.0005, 50)]), attack: 9.0) == [(0, 100)]
+  expect ranges(steps([(0.5, 50), (0.01, 50)]), attack: 9.0) == [(20, 100)]
+}
+
+test "an ending that's too short to read is left out" {
+  expect ranges(steps([(0.5, 10), (0.0, 10), (0.5, 3)]), silence: -50.0) == [(0, 10)]
+}
+
+test "a sound on one side isn't silence" {
+  samples = List.filled_by(40, i => if i % 2 == 0 { F32(0.0) } else { 0.5 })
+  expect ranges(Recording.stereo(samples, 1000), silence: -50.0) == [(0, 20)]
+}
+
+test "a steady low note or noise has no attack after its start, and no silence" {
+  hertz = each(0.0, 30.0, 41.0, 55.0, 440.0)
+  var rng = random.new(1)
+  samples = List.filled_by(8000, i => {
+    F32(if hertz == 0.0 { rng.float() - 0.5 } else { 0.5 * (tau * hertz * F64(i) / 8000.0).sin() })
+  })
+
+  expect ranges(Recording.mono(samples, 8000), silence: -30.0, attack: 9.0) == [(160, 8000)]
+}

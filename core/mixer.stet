@@ -11,7 +11,12 @@ const lanes = 8
 
 // Adds the part of a grain that falls in a block, whose first frame is `now`.
 pub simd fn add_grain(recording: Recording, grain: Grain, now: Frame, edit block: [F32]) {
+  require block.size % 2 == 0
   proved require grain.last_read() < recording.frames
+
+  claim every i in 0..block.size {
+    identical(block[i], with_grain((old block)[i], recording, grain, 2 * now + i))
+  }
 
   from = max(grain.start - now, 0)
   to = min(grain.end() - now, block.size / 2)
@@ -25,6 +30,9 @@ pub simd fn add_grain(recording: Recording, grain: Grain, now: Frame, edit block
 
   var frame = from
   while frame + lanes <= to {
+    invariant from <= frame <= to
+    invariant is_added_before(frame, block, old block, recording, grain, now)
+
     age = now + frame - grain.start
     lefts = samples_from(left, grain, age)
     rights = if is_stereo { samples_from(right, grain, age) } else { lefts }
@@ -38,6 +46,8 @@ pub simd fn add_grain(recording: Recording, grain: Grain, now: Frame, edit block
   }
 
   for last in frame..to {
+    invariant is_added_before(last, block, old block, recording, grain, now)
+
     age = now + last - grain.start
     block[2 * last] += sample_at(left, grain, age) * left_gain
     block[2 * last + 1] += sample_at(right, grain, age) * right_gain
@@ -65,6 +75,8 @@ inline fn samples_from(channel: [F32], grain: Grain, age: Int) -> [F32; lanes] {
   require 0 <= age and age + lanes <= grain.length
   proved require grain.last_read() < channel.size <= max_frames
 
+  claim every k in 0..lanes { identical(result[k], sample_at(channel, grain, age + k)) }
+
   var a = [F32(0.0); lanes], b = [F32(0.0); lanes], c = [F32(0.0); lanes], d = [F32(0.0); lanes]
   travel = age * grain.step
   for k in 0..lanes {
@@ -91,4 +103,39 @@ inline fn interpolate(a: F32, b: F32, c: F32, d: F32, fraction: i32) -> F32 {
   square = a - 2.5 * b + 2.0 * c - 0.5 * d
   cube = 0.5 * (d - a) + 1.5 * (b - c)
   ((cube * x + square) * x + linear) * x + b
+}
+
+// Returns what a sample of the output becomes when a grain is added to it. `index` counts samples
+// from the start of the output, and not of a block.
+pub spec fn with_grain(sample: F32, recording: Recording, grain: Grain, index: Int) -> F32 {
+  if not grain.sounds_at(index / 2) or grain.last_read() >= recording.frames { return sample }
+  age = index / 2 - grain.start
+  if index % 2 == 0 {
+    sample + sample_at(recording.channels[0].value, grain, age) * side_gain(grain.gain, -grain.pan)
+  } else {
+    sample
+      + sample_at(recording.channels[recording.channels.size - 1].value, grain, age) * side_gain(
+        grain.gain, grain.pan,
+      )
+  }
+}
+
+spec fn is_added_before(
+  frame: Int,
+  block: [F32],
+  original: [F32],
+  recording: Recording,
+  grain: Grain,
+  now: Int,
+) -> Bool {
+  block.size == original.size and every i in 0..block.size {
+    identical(
+      block[i],
+      if i < 2 * frame {
+        with_grain(original[i], recording, grain, 2 * now + i)
+      } else {
+        original[i]
+      },
+    )
+  }
 }

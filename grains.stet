@@ -11,6 +11,7 @@ import ./core/plan { Plan }
 import ./core/recording
 import ./core/schedule { Schedule }
 import ./core/settings
+import ./core/timeline { tally_before }
 
 pub type Curve = curve.Curve
 pub type CurveError = curve.CurveError
@@ -35,6 +36,9 @@ pub type Cloud {
   // How many frames of the output have gone by.
   pub readonly now: Frame = 0,
 }
+  // The grains and the counts so far depend on how much has gone by, and not on how it was divided.
+  claim identical(@schedule.tally(), tally_before(@schedule.plan, @now))
+  claim @schedule.is_behind(@now) and not @schedule.is_due_before(@now)
 
 pub fn Cloud.new(recording: Recording, settings: Settings) -> Cloud fails CloudError {
   Cloud { schedule: Schedule.new(Plan.new(recording, settings)) }
@@ -50,6 +54,8 @@ pub fn Cloud.fill(edit self, edit block: [F32]) {
   // Adding floats in another order would round differently, so grains always go in oldest first.
   for voice in @schedule.voices { add_grain(@schedule.plan.recording, voice, @now, edit block) }
   while @schedule.is_due_before(end) {
+    invariant @schedule.is_behind(end) and identical(@schedule.plan, old @schedule.plan)
+
     if @schedule.advance() is some(grain) {
       add_grain(@schedule.plan.recording, grain, @now, edit block)
     }
@@ -67,9 +73,15 @@ pub fn Cloud.next_block(edit self, frames: Size) -> List<F32> {
 
 // Moves on by `frames` without mixing them, and returns the grains that begin in them, in order.
 pub fn Cloud.next_grains(edit self, frames: Size) -> List<Grain> {
+  claim @now == old @now + frames and identical(@schedule.plan, old @schedule.plan)
+  claim identical(@schedule.history, old @schedule.history + result)
+
   end = @frame_after(frames)
   var begun = List<Grain>()
   while @schedule.is_due_before(end) {
+    invariant @schedule.is_behind(end) and identical(@schedule.plan, old @schedule.plan)
+    invariant identical(@schedule.history, old @schedule.history + begun)
+
     if @schedule.advance() is some(grain) { begun.push(grain) }
   }
 

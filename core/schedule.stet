@@ -5,6 +5,7 @@
 
 import ./grain { Frame, Grain }
 import ./plan { Onset, Plan }
+import ./timeline { Tally, planned_grain, tally_before, tally_from, tally_with }
 
 pub type Schedule {
   pub readonly plan: Plan,
@@ -39,6 +40,13 @@ pub type Schedule {
 
   claim every grain in @history { grain.start <= @latest and @plan.allows(grain) }
 
+  // Going on from here comes to the same as going from the start.
+  claim every frame: Frame {
+    if @is_behind(frame) {
+      identical(tally_from(@plan, @next, @tally(), frame), tally_before(@plan, frame))
+    }
+  }
+
 pub fn Schedule.new(take plan: Plan) -> Schedule {
   next = plan.onset_after(none)
   Schedule { plan, next }
@@ -52,6 +60,10 @@ pub fn Schedule.is_due_before(self, frame: Int) -> Bool {
 // Passes the next grain, and returns it unless it was skipped.
 pub fn Schedule.advance(edit self) -> Grain? {
   require @next is not none
+
+  claim old @next is some(onset)
+    and identical(@tally(), tally_with(@plan, onset, (old self).tally()))
+  claim old @next is some(onset) and identical(@next, @plan.onset_after(onset))
 
   // A grain is skipped exactly when every voice is in use.
   claim (result is none)
@@ -72,18 +84,28 @@ pub fn Schedule.advance(edit self) -> Grain? {
   @next = @plan.onset_after(onset)
   @latest = onset.start
   @voices.retain(grain => grain.end() > onset.start)
+  prove @voices.size == @history.count(grain => grain.sounds_at(onset.start))
   if @voices.size >= @plan.voice_limit {
     @skipped += 1
     return none
   }
 
   grain = @plan.grain_at(onset)
+  prove identical(planned_grain(@plan, onset), some(grain))
   proof one_more_fits(@history, grain, @plan.voice_limit)
+  prove identical(unfinished(@history + [grain], @latest), @voices + [grain])
   @voices.push(grain)
   @history = proof_only(@history + [grain])
   @started += 1
   @shortened += Int(grain.is_shortened)
   grain
+}
+
+pub spec fn Schedule.tally(self) -> Tally { Tally { begun: @history, skipped: @skipped } }
+
+// Whether every grain that it has passed was due before this frame.
+pub spec fn Schedule.is_behind(self, frame: Int) -> Bool {
+  @latest < frame or (@latest == 0 and @started + @skipped == 0)
 }
 
 pub spec fn unfinished(grains: [Grain], frame: Int) -> [Grain] {

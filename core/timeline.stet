@@ -1,0 +1,41 @@
+// Defines what a plan sounds like, for claims to compare a cloud with. Nothing here is ever run.
+//
+// The definitions depend only on the plan and a moment, and know nothing of blocks or voices.
+
+import ./grain { Grain }
+import ./plan { Onset, Plan }
+
+// The grains that have begun, in order, and how many have been skipped.
+pub spec data Tally { begun: List<Grain>, skipped: Int }
+
+spec fn Tally.size(self) -> Int { @begun.size + @skipped }
+
+// What has become of the grains that are due before a frame.
+pub spec fn tally_before(plan: Plan, frame: Int) -> Tally {
+  tally_from(plan, plan.onset_after(none), Tally { begun: [], skipped: 0 }, frame)
+}
+
+pub spec fn tally_from(plan: Plan, next: Onset?, so_far: Tally, frame: Int) -> Tally {
+  decreases room_to_count(so_far)
+
+  onset = next else return so_far
+  if onset.start >= frame or room_to_count(so_far) == 0 { return so_far }
+  if tally_with(plan, onset, so_far).size() <= so_far.size() { return so_far }
+  tally_from(plan, plan.onset_after(onset), tally_with(plan, onset, so_far), frame)
+}
+
+// A grain is skipped exactly when the limit's worth of others are sounding.
+pub spec fn tally_with(plan: Plan, onset: Onset, so_far: Tally) -> Tally {
+  if so_far.begun.count(grain => grain.sounds_at(onset.start)) >= plan.voice_limit {
+    Tally { begun: so_far.begun, skipped: so_far.skipped + 1 }
+  } else {
+    grain = planned_grain(plan, onset) else return so_far
+    Tally { begun: so_far.begun + [grain], skipped: so_far.skipped }
+  }
+}
+
+// To a proof, this is none if the call doesn't return, and then nor does the cloud's own call.
+pub fn planned_grain(plan: Plan, onset: Onset) -> Grain? { plan.grain_at(onset) }
+
+// This only shows that the recursion ends. An onset's index is a Size, so it never reaches 0.
+spec fn room_to_count(tally: Tally) -> Int { max((1 << 57) - tally.size(), 0) }

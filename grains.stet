@@ -6,12 +6,12 @@ must only panic explicitly
 
 import ./core/curve
 import ./core/grain { Frame }
-import ./core/mixer { add_grain }
+import ./core/blocks { is_mixed_so_far, mix_next, mix_voices }
 import ./core/plan { Plan }
 import ./core/recording
 import ./core/schedule { Schedule }
 import ./core/settings
-import ./core/timeline { tally_before }
+import ./core/timeline { output_sample, tally_before }
 
 pub type Curve = curve.Curve
 pub type CurveError = curve.CurveError
@@ -48,17 +48,20 @@ pub fn Cloud.new(recording: Recording, settings: Settings) -> Cloud fails CloudE
 pub fn Cloud.fill(edit self, edit block: [F32]) {
   require block.size % 2 == 0
 
-  end = @frame_after(block.size / 2)
-  block.fill(0.0)
+  // A sample depends on where it is in the output, and not on which block it's in.
+  claim every i in 0..block.size {
+    identical(block[i], output_sample(@schedule.plan, 2 * old @now + i))
+  }
 
-  // Adding floats in another order would round differently, so grains always go in oldest first.
-  for voice in @schedule.voices { add_grain(@schedule.plan.recording, voice, @now, edit block) }
+  claim @now == old @now + block.size / 2 and identical(@schedule.plan, old @schedule.plan)
+
+  end = @frame_after(block.size / 2)
+  mix_voices(@schedule, @now, edit block)
   while @schedule.is_due_before(end) {
     invariant @schedule.is_behind(end) and identical(@schedule.plan, old @schedule.plan)
+    invariant is_mixed_so_far(block, @now, @schedule)
 
-    if @schedule.advance() is some(grain) {
-      add_grain(@schedule.plan.recording, grain, @now, edit block)
-    }
+    mix_next(edit @schedule, @now, edit block)
   }
 
   @now = end
@@ -66,6 +69,13 @@ pub fn Cloud.fill(edit self, edit block: [F32]) {
 
 // Returns the next `frames` frames, as `fill` would write them.
 pub fn Cloud.next_block(edit self, frames: Size) -> List<F32> {
+  claim result.size == 2 * frames
+  claim every i in 0..result.size {
+    identical(result[i], output_sample(@schedule.plan, 2 * old @now + i))
+  }
+
+  claim @now == old @now + frames and identical(@schedule.plan, old @schedule.plan)
+
   var block = List.filled(2 * frames, F32(0.0))
   @fill(edit block)
   block

@@ -5,7 +5,8 @@
 
 import ./grain { Frame, Grain }
 import ./plan { Onset, Plan }
-import ./timeline { Tally, planned_grain, tally_before, tally_from, tally_with }
+import ./recording { Recording }
+import ./timeline { Tally, mix_of, planned_grain, tally_before, tally_from, tally_with }
 
 pub type Schedule {
   pub readonly plan: Plan,
@@ -129,5 +130,19 @@ proof fn one_more_fits(grains: [Grain], added: Grain, limit: Int) {
 
   claim every frame: Frame {
     if frame >= added.start { grains.count(grain => grain.sounds_at(frame)) < limit }
+  }
+}
+
+// Leaving out the grains that have ended doesn't change a later sample.
+pub proof fn finished_are_silent(recording: Recording, grains: [Grain], frame: Frame, index: Int) {
+  require 2 * frame <= index
+
+  claim identical(
+    mix_of(recording, unfinished(grains, frame), index),
+    mix_of(recording, grains, index),
+  )
+
+  if grains.size > 0 {
+    finished_are_silent(recording, grains[..grains.size - 1], frame, index)
   }
 }

@@ -3,7 +3,9 @@
 // The definitions depend only on the plan and a moment, and know nothing of blocks or voices.
 
 import ./grain { Grain }
+import ./mixer { with_grain }
 import ./plan { Onset, Plan }
+import ./recording { Recording }
 
 // The grains that have begun, in order, and how many have been skipped.
 pub spec data Tally { begun: List<Grain>, skipped: Int }
@@ -39,3 +41,18 @@ pub fn planned_grain(plan: Plan, onset: Onset) -> Grain? { plan.grain_at(onset) 
 
 // This only shows that the recursion ends. An onset's index is a Size, so it never reaches 0.
 spec fn room_to_count(tally: Tally) -> Int { max((1 << 57) - tally.size(), 0) }
+
+// One sample of the output: all the grains that have begun by its frame, added in that order.
+pub spec fn output_sample(plan: Plan, index: Int) -> F32 {
+  mix_of(plan.recording, tally_before(plan, index / 2 + 1).begun, index)
+}
+
+pub spec fn mix_of(recording: Recording, grains: [Grain], index: Int) -> F32 {
+  last = grains.last() else return 0.0
+  with_grain(mix_of(recording, grains[..grains.size - 1], index), recording, last, index)
+}
+
+// Whether a block whose first frame is `now` holds the mix of these grains.
+pub spec fn is_mix_of(block: [F32], now: Int, recording: Recording, grains: [Grain]) -> Bool {
+  every i in 0..block.size { identical(block[i], mix_of(recording, grains, 2 * now + i)) }
+}

@@ -41,6 +41,12 @@ pub type Cloud {
   claim @schedule.is_behind(@now) and not @schedule.is_due_before(@now)
 
 pub fn Cloud.new(recording: Recording, settings: Settings) -> Cloud fails CloudError {
+  claim if succeeds {
+    result.now == 0
+      and identical(result.schedule.plan.recording, recording)
+      and result.schedule.plan.voice_limit == settings.voice_limit
+  }
+
   Cloud { schedule: Schedule.new(Plan.new(recording, settings)) }
 }
 
@@ -58,6 +64,7 @@ pub fn Cloud.fill(edit self, edit block: [F32]) {
   end = @frame_after(block.size / 2)
   mix_voices(@schedule, @now, edit block)
   while @schedule.is_due_before(end) {
+    decreases @schedule.onsets_left()
     invariant @schedule.is_behind(end) and identical(@schedule.plan, old @schedule.plan)
     invariant is_mixed_so_far(block, @now, @schedule)
 
@@ -85,12 +92,18 @@ pub fn Cloud.next_block(edit self, frames: Size) -> List<F32> {
 pub fn Cloud.next_grains(edit self, frames: Size) -> List<Grain> {
   claim @now == old @now + frames and identical(@schedule.plan, old @schedule.plan)
   claim identical(@schedule.history, old @schedule.history + result)
+  claim every grain in result { old @now <= grain.start < @now }
+  claim every grain in result {
+    0 <= grain.first_read() and grain.last_read() < @schedule.plan.recording.frames
+  }
 
   end = @frame_after(frames)
   var begun = List<Grain>()
   while @schedule.is_due_before(end) {
+    decreases @schedule.onsets_left()
     invariant @schedule.is_behind(end) and identical(@schedule.plan, old @schedule.plan)
     invariant identical(@schedule.history, old @schedule.history + begun)
+    invariant not @schedule.is_due_before(@now) and begun.all(grain => grain.start >= @now)
 
     if @schedule.advance() is some(grain) { begun.push(grain) }
   }

@@ -36,6 +36,7 @@ pub fn mix_next(edit schedule: Schedule, now: Frame, edit block: [F32]) {
 
   claim is_mixed_so_far(block, now, schedule)
   claim old schedule.next is some(onset) and schedule.latest == onset.start
+  claim schedule.onsets_left() < (old schedule).onsets_left()
   claim identical(schedule.plan, old schedule.plan)
 
   if schedule.advance() is some(grain) {

@@ -104,6 +104,11 @@ pub fn Schedule.advance(edit self) -> Grain? {
 
 pub spec fn Schedule.tally(self) -> Tally { Tally { begun: @history, skipped: @skipped } }
 
+// A bound on how many more times it can advance.
+pub spec fn Schedule.onsets_left(self) -> Int {
+  if @next is some(onset) { (1 << 57) - onset.index } else { 0 }
+}
+
 // Whether every grain that it has passed was due before this frame.
 pub spec fn Schedule.is_behind(self, frame: Int) -> Bool {
   @latest < frame or (@latest == 0 and @started + @skipped == 0)

@@ -38,5 +38,9 @@ pub fn Timetable.time_of(self, count: F64) -> F64? {
   // This form of the quadratic formula stays accurate when the curve is level or nearly so.
   width = to.time - from.time
   squared = from.density * from.density + 2.0 * (to.density - from.density) * remaining / width
-  from.time + 2.0 * remaining / (from.density + max(squared, 0.0).sqrt())
+  time = from.time + 2.0 * remaining / (from.density + max(squared, 0.0).sqrt())
+
+  // The count is reached by the next point. If the density is so faint that `squared` underflows,
+  // the formula says that it never is.
+  min(time, to.time)
 }

@@ -1,0 +1,68 @@
+// Tests settings that are allowed but unlikely.
+
+import grains { Cloud, Curve, Recording, Setting, Settings }
+import random
+
+const times = [0.0, 5e-324, 1e-9, 0.004, 0.01, 1e9]
+
+// Favors the ends of the setting's range, and values that are almost at them.
+fn odd_curve(setting: Setting, edit rng: random.Rng) -> Curve {
+  fractions = [0.0, 1e-300, 1e-9, 0.001, rng.float(), 1.0]
+  chosen = List.filled_by(1 + rng.below(4), _ => times[rng.below(times.size)]).sorted()
+  Curve.through(chosen.map(time => {
+    (time, setting.low + (setting.high - setting.low) * fractions[rng.below(fractions.size)])
+  }))
+}
+
+test "any allowed settings give finite samples, and grains that keep the rules" (seed: Int) {
+  var rng = random.new(seed)
+  rates = [1000, 44_100, 768_000]
+  frames = [4, 5, 9, 500][rng.below(4)]
+  recording = Recording.mono(List.filled_by(frames, _ => F32(rng.float())), rates[rng.below(3)])
+  voice_limit = 1 + rng.below(5)
+  var cloud = Cloud(recording, Settings {
+    seed,
+    density: odd_curve(:density, edit rng),
+    irregularity: odd_curve(:irregularity, edit rng),
+    length: odd_curve(:length, edit rng),
+    length_spread: odd_curve(:length_spread, edit rng),
+    position: odd_curve(:position, edit rng),
+    position_spread: odd_curve(:position_spread, edit rng),
+    pitch: odd_curve(:pitch, edit rng),
+    pitch_spread: odd_curve(:pitch_spread, edit rng),
+    pan: odd_curve(:pan, edit rng),
+    pan_spread: odd_curve(:pan_spread, edit rng),
+    gain: odd_curve(:gain, edit rng),
+    gain_spread: odd_curve(:gain_spread, edit rng),
+    fade_in: odd_curve(:fade_in, edit rng),
+    fade_out: odd_curve(:fade_out, edit rng),
+    voice_limit,
+    sample_rate: rates[rng.below(3)],
+  })
+
+  var lister = copy cloud
+  listed = lister.next_grains(16)
+  expect cloud.next_block(16).all(sample => sample.is_finite())
+  for grain in listed {
+    expect 0 <= grain.first_read() and grain.last_read() < frames
+    expect listed.count(other => other.sounds_at(grain.start)) <= voice_limit
+  }
+}
+
+test "a sparse cloud is listed years ahead, without going through the frames between" {
+  settings = Settings { seed: 0, density: Curve.constant(1e-8), irregularity: Curve.constant(0.0) }
+  var cloud = Cloud(Recording.mono([0.5; 100], 48_000), settings)
+  starts = cloud.next_grains(1 << 55).map(grain => grain.start)
+  expect starts == List.filled_by(10, n => n * 100_000_000 * 48_000)
+  expect cloud.is_finished()
+}
+
+test "a density that begins very faintly doesn't end the cloud" {
+  var cloud = Cloud(Recording.mono([0.5; 100], 1000), Settings {
+    seed: 0,
+    density: Curve.through([(0.0, 0.0), (1.0, 1e-200), (1.0, 10.0)]),
+    irregularity: Curve.constant(1e-250),
+  })
+
+  expect cloud.next_grains(2000).size == 10
+}

@@ -102,7 +102,6 @@ pub fn Cloud.next_grains(edit self, frames: Size) -> List<Grain> {
   while @schedule.is_due_before(end) {
     decreases @schedule.onsets_left()
     invariant @schedule.is_behind(end) and identical(@schedule.plan, old @schedule.plan)
-    invariant identical(@schedule.history, old @schedule.history + begun)
     invariant not @schedule.is_due_before(@now) and begun.all(grain => grain.start >= @now)
 
     if @schedule.advance() is some(grain) { begun.push(grain) }

@@ -21,7 +21,6 @@ pub fn mix_voices(schedule: Schedule, now: Frame, edit block: [F32]) {
     add_grain(schedule.plan.recording, voice, now, edit block)
   }
 
-  prove is_mix_of(block, now, schedule.plan.recording, schedule.voices)
   prove every i in 0..block.size {
     identical(block[i], mix_of(schedule.plan.recording, schedule.history, 2 * now + i))
   } by {

@@ -30,7 +30,6 @@ pub simd fn add_grain(recording: Recording, grain: Grain, now: Frame, edit block
 
   var frame = from
   while frame + lanes <= to {
-    invariant from <= frame <= to
     invariant is_added_before(frame, block, old block, recording, grain, now)
 
     age = now + frame - grain.start

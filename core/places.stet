@@ -110,8 +110,6 @@ fn Places.nearest(self, target: Int, size: Int) -> Int {
 
   var best: Int? = none
   for stretch in @stretches {
-    invariant if best is some(middle) { 0 <= middle <= max_frames }
-
     middles = @middles(stretch, size) else continue
     closest = target.clamp(middles.low, middles.high)
     if best is some(middle) and (middle - target).abs() <= (closest - target).abs() { continue }

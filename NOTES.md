@@ -15,3 +15,20 @@
 5. Every grain fades in from silence and out to silence.
 6. If I ask to avoid silence or attacks, no grain plays them.
 7. The same recording, curves and seed always give me the same cloud.
+
+## Other rules
+- A grain begins on the frame nearest to when it's due. An even cloud begins as soon as its density
+  is above zero, and an irregular one after a random gap.
+- Changing the voice limit only changes which grains are skipped. The others stay as they were.
+- A voice is free on the frame after its grain's last.
+- A grain lasts at least 3 frames, unless it's shortened. One that's shortened to 1 or 2 is silent.
+- Every place within the position's spread that a grain fits is equally likely. If there's none, the
+  spread is centered on the nearest place that it fits, and on the earlier one in a tie.
+- A grain that fits nowhere fills one of the clear stretches that are at least half as long as the
+  longest.
+- A recording that begins with sound begins with an attack. Nothing under -60 dB is an attack.
+- Panning keeps the power constant, so a centered grain is 3 dB down on each side. A stereo
+  recording's sides stay apart, and pan sets their balance.
+- A recording needs at least 4 frames, and samples within 10^10 of zero.
+- A curve's times are from 0 to 10^9 seconds, and no grain begins after that. At a jump, the later
+  value applies.

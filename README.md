@@ -1,2 +1,113 @@
 # grains
-Scatters short faded snippets of a recording into an evolving stereo texture.
+A Stet package that scatters short faded snippets of a recording, called grains, into an evolving
+stereo texture, such as rain, a crowd or a drone. You give it samples, a seed and some curves, and it
+gives you the list of grains or blocks of sound. It does no input or output of its own.
+
+Add it to a program with `stet add PATH/TO/THIS/FOLDER sound/grains`, and then:
+
+```stet
+import sound/grains { Cloud, Curve, Recording, Settings }
+
+fn main() {
+  // Use your own samples here. Recording.stereo takes interleaved ones.
+  samples = List.filled_by(48_000, i => F32(0.5 * (F64(i) / 20.0).sin()))
+  recording = Recording.mono(samples, 48_000)
+
+  var cloud = Cloud(recording, Settings {
+    seed: 7,
+    density: Curve.through([(0.0, 5.0), (4.0, 300.0)]),  // (seconds, grains per second)
+    length: Curve.constant(0.08),
+    position: Curve.through([(0.0, 0.0), (5.0, 1.0)]),
+    pitch_spread: Curve.constant(7.0),
+    pan_spread: Curve.constant(1.0),
+    gain: Curve.constant(0.2),
+    avoid_silence_below: -50.0,
+    voice_limit: 24,
+    duration: 5.0,  // Without this, the cloud would never finish.
+  })
+
+  // Listing moves a cloud on, just as mixing does, so list a copy.
+  var preview = copy cloud
+  for grain in preview.next_grains(24_000) {
+    Console.print("frame {grain.start} plays from {grain.source} at {grain.speed().to_fixed(2)}x")
+  }
+
+  var output = List<F32>()  // left, right, left, right
+  while not cloud.is_finished() { output.append(cloud.next_block(512)) }
+  Console.print("{output.size / 2} frames, {cloud.started()} grains, {cloud.skipped()} skipped")
+}
+```
+
+To hear it, build the demo, which writes a WAV file. The textures are `rain`, `crowd` and `drone`,
+and `--from FILE.wav` grows them from your own 16-bit recording in place of its chimes.
+
+    stet build demo/main.stet -o tmp/demo
+    tmp/demo --texture rain tmp/rain.wav
+
+## A cloud
+A frame is one moment of sound: a left and a right sample in the output.
+
+| Call | What it does |
+|-|-|
+| `Cloud(recording, settings)` | Makes a cloud at frame 0. It fails if a setting is out of range, or if steering leaves nothing to play. |
+| `next_block(frames)` | Returns the next frames, as interleaved samples. |
+| `fill(edit block)` | Writes them into your own buffer, whose size has to be even. |
+| `next_grains(frames)` | Moves on without mixing, and returns the grains that begin. It's also how to seek forward. |
+| `started()`, `skipped()`, `shortened()` | Count the grains so far. |
+| `is_finished()` | Says whether the last grain has ended. |
+| `now`, `sample_rate()` | The output's next frame, and its rate. |
+
+The output isn't clipped or normalized, so turn `gain` down for a dense cloud. Pitch is changed by
+cubic interpolation with no filter, so a bright recording aliases if it's raised a long way.
+
+## Settings
+Only `seed` is required. Each of these is a `Curve`, which joins `(seconds, value)` points with
+straight lines and is level outside them. A grain takes its values as it begins, and keeps them.
+
+| Curve | Meaning | Range | Default |
+|-|-|-|-|
+| `density` | Grains per second | 0 to 1,000,000 | 20 |
+| `irregularity` | 0 is evenly spaced, and 1 is like rain | 0 to 1 | 1 |
+| `length` | Seconds | 0 to 600 | 0.1 |
+| `position` | Where a grain's middle is in the recording | 0 to 1 | 0.5 |
+| `pitch` | Semitones | -48 to 48 | 0 |
+| `pan` | Left to right | -1 to 1 | 0 |
+| `gain` | What samples are multiplied by | 0 to 1,000 | 1 |
+| `fade_in`, `fade_out` | Fractions of the grain | 0.001 to 1 | 0.5 |
+| `length_spread`, `gain_spread` | Random variation each way, as a fraction of the value | 0 to 1 | 0 |
+| `position_spread`, `pitch_spread`, `pan_spread` | Random variation each way, in the value's units | 0 to 1, 48 and 2 | 0 |
+
+| Number | Meaning | Default |
+|-|-|-|
+| `voice_limit` | The most grains that sound at once. One more is skipped and counted. | 64 |
+| `avoid_silence_below` | Avoids any 10 ms that's quieter than this many dB of full scale. Try -50. | off |
+| `avoid_attacks_above` | Avoids any 10 ms that's this many dB above the 30 ms before it, and the 10 ms after. Try 9. | off |
+| `duration` | Seconds after which no grain begins. Those that are sounding play to their end. | none |
+| `sample_rate` | The output's, from 1,000 to 768,000, as a recording's is | the recording's |
+
+A grain that doesn't fit where it was aimed moves to the nearest place where it does. If it fits
+nowhere, it's shortened before it begins, and its `is_shortened` is true.
+
+On one server core, bench/main.stet mixes a minute of about 245 voices at 48 kHz in 1 second from a
+mono recording, and 1.6 from a stereo one.
+
+## What's proved
+These hold for every call that returns.
+- The samples, the grains and the counts are identical however you divide the output into blocks, and
+  whether you list or mix the earlier ones.
+- No grain reads outside the recording, even to interpolate.
+- No more grains sound at once than the voice limit. A grain is skipped and counted exactly when that
+  many are already sounding.
+- No grain is cut off: each sample is the sum of all the grains that have begun and not yet ended.
+- A grain's fade is at zero on its first and last frames.
+- A grain reads only within one of the stretches that steering left. Finding the silence and the
+  attacks is only tested.
+
+## What's only tested
+That grains follow their curves and spreads, where they move when they don't fit, the shape of the
+fades, interpolation and panning, the count of shortened grains, `is_finished`, the refusal of bad
+input, and that samples stay finite. The mix is compared with a plain version and with a pure tone.
+
+A few things are checked at run time, and panic if they fail: that the block given to `fill` has an
+even size, that a cloud hasn't passed 2^56 frames, and, against a bug in the package, that a grain's
+numbers are in range and a place was found for it.

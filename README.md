@@ -104,9 +104,9 @@ These hold for every call that returns.
   attacks is only tested.
 
 ## What's only tested
-That grains follow their curves and spreads, where they move when they don't fit, the shape of the
-fades, interpolation and panning, the count of shortened grains, `is_finished`, the refusal of bad
-input, and that samples stay finite. The mix is compared with a plain version and with a pure tone.
+That grains follow their curves and spreads, where they move when they don't fit, the count of
+shortened grains, `is_finished`, the refusal of bad input, and that samples stay finite. How each
+grain is interpolated, faded and panned in the mix is compared with a plain version and a pure tone.
 
 A few things are checked at run time, and panic if they fail: that the block given to `fill` has an
 even size, that a cloud hasn't passed 2^56 frames, and, against a bug in the package, that a grain's

@@ -4,9 +4,9 @@ pub module
 
 must only panic explicitly
 
+import ./core/blocks { is_mixed_so_far, mix_next, mix_voices }
 import ./core/curve
 import ./core/grain { Frame }
-import ./core/blocks { is_mixed_so_far, mix_next, mix_voices }
 import ./core/plan { Plan }
 import ./core/recording
 import ./core/schedule { Schedule }
@@ -115,10 +115,18 @@ pub fn Cloud.next_grains(edit self, frames: Size) -> List<Grain> {
 pub fn Cloud.sample_rate(self) -> SampleRate { @schedule.plan.sample_rate }
 
 // Returns how many grains have begun so far.
-pub fn Cloud.started(self) -> Size { @schedule.started }
+pub fn Cloud.started(self) -> Size {
+  claim result == tally_before(@schedule.plan, @now).begun.size
+
+  @schedule.started
+}
 
 // Returns how many grains have been skipped so far, because every voice was in use.
-pub fn Cloud.skipped(self) -> Size { @schedule.skipped }
+pub fn Cloud.skipped(self) -> Size {
+  claim result == tally_before(@schedule.plan, @now).skipped
+
+  @schedule.skipped
+}
 
 // Returns how many of the grains that have begun were shortened to fit the recording.
 pub fn Cloud.shortened(self) -> Size { @schedule.shortened }

@@ -22,8 +22,9 @@ pub spec fn tally_from(plan: Plan, next: Onset?, so_far: Tally, frame: Int) -> T
 
   onset = next else return so_far
   if onset.start >= frame or room_to_count(so_far) == 0 { return so_far }
-  if tally_with(plan, onset, so_far).size() <= so_far.size() { return so_far }
-  tally_from(plan, plan.onset_after(onset), tally_with(plan, onset, so_far), frame)
+  after = tally_with(plan, onset, so_far)
+  if after.size() <= so_far.size() { return so_far }  // Planning the grain didn't return.
+  tally_from(plan, plan.onset_after(onset), after, frame)
 }
 
 // A grain is skipped exactly when the limit's worth of others are sounding.

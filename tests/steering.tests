@@ -1,6 +1,7 @@
 // Tests that grains keep away from what the user asked to avoid.
 
 import grains { Cloud, Curve, Recording, Settings }
+import math { tau }
 
 const hits = [203, 917, 1500]
 const ring = 300
@@ -50,4 +51,113 @@ test "without steering, grains play the silence and the hits too" {
 
 test "a cloud is refused if steering leaves nothing to play" {
   expect Cloud(drum(), Settings { seed: 0, avoid_silence_below: 0.0 }) fails :nothing_to_play
+}
+
+// Takes the level and the number of frames of each part. 10 ms is 10 frames.
+fn steps(parts: [(F32, Size)]) -> Recording {
+  Recording.mono(parts.flat_map(((level, frames)) => List.filled(frames, level)), 1000)
+}
+
+// A second of a sine wave.
+fn tone(hertz: F64, rate: Size, amplitude_at: fn(Int) -> F64) -> Recording {
+  samples = List.filled_by(rate, frame => {
+    F32(amplitude_at(frame) * (tau * hertz * F64(frame) / F64(rate)).sin())
+  })
+
+  Recording.mono(samples, rate)
+}
+
+// Returns the first and last frame of each run of marked frames.
+fn runs(marks: [Bool]) -> List<(Int, Int)> {
+  var found = List<(Int, Int)>(), first = 0
+  for frame, is_marked in marks {
+    if not is_marked {
+      first = frame + 1
+    } else if frame == marks.size - 1 or not marks[frame + 1] {
+      found.push((first, frame))
+    }
+  }
+
+  found
+}
+
+// Aims a grain that reads four frames at every frame in turn, and returns the runs that were read.
+fn readable(recording: Recording, silence: F64? = none, attack: F64? = none) -> List<(Int, Int)> {
+  rate = F64(recording.sample_rate)
+  var cloud = Cloud(recording, Settings {
+    seed: 1,
+    density: Curve.constant(rate),
+    irregularity: Curve.constant(0.0),
+    length: Curve.constant(0.0),
+    position: Curve.through([(0.0, 0.0), (F64(recording.frames) / rate, 1.0)]),
+    pitch: Curve.constant(-24.0),
+    avoid_silence_below: silence,
+    avoid_attacks_above: attack,
+  })
+
+  var is_read = List.filled(recording.frames, false)
+  for grain in cloud.next_grains(recording.frames) {
+    is_read[grain.first_read()..grain.last_read() + 1].fill(true)
+  }
+
+  runs(is_read)
+}
+
+// A thousand grains from around the middle of the recording.
+fn drone() -> Settings {
+  Settings {
+    seed: 1,
+    density: Curve.constant(100.0),
+    irregularity: Curve.constant(0.0),
+    length: Curve.constant(0.05),
+    position_spread: Curve.constant(0.1),
+    duration: 10.0,
+  }
+}
+
+test "a drone doesn't play a jump of 12 dB" {
+  jump = each(24_000, 24_300)
+  recording = tone(1000.0, 48_000, frame => if frame < jump { 0.1 } else { 0.4 })
+  var cloud = Cloud(recording, Settings { ..drone(), avoid_attacks_above: 9.0 })
+  listed = cloud.next_grains(480_000)
+  expect listed.size == 1000
+  expect listed.count(grain => grain.first_read() <= jump <= grain.last_read()) == 0
+}
+
+test "a drone doesn't play a dropout of 18 ms" {
+  recording = tone(1000.0, 48_000, frame => if 24_048 <= frame <= 24_911 { 0.0 } else { 0.4 })
+  var cloud = Cloud(recording, Settings { ..drone(), avoid_silence_below: -50.0 })
+  listed = cloud.next_grains(480_000)
+  expect listed.size == 1000
+  expect listed.count(grain => grain.first_read() <= 24_911 and 24_048 <= grain.last_read()) == 0
+}
+
+test "what's avoided moves with the attack, frame by frame" {
+  expect readable(steps([(0.1, 106), (0.4, 94)]), attack: 9.0) == [(20, 100), (128, 199)]
+  expect readable(steps([(0.1, 103), (0.4, 97)]), attack: 9.0) == [(20, 97), (125, 199)]
+}
+
+test "a rise of 8 dB isn't an attack of 9" {
+  expect readable(steps([(0.1, 106), (0.25, 94)]), attack: 9.0) == [(20, 199)]
+}
+
+test "a gap is silence only if it lasts 10 ms" {
+  expect readable(steps([(0.5, 23), (0.0, 12), (0.5, 25)]), silence: -50.0) == [(0, 22), (35, 59)]
+  expect readable(steps([(0.5, 23), (0.0, 9), (0.5, 28)]), silence: -50.0) == [(0, 59)]
+}
+
+test "a very loud passage doesn't blur the quiet ones after it" {
+  recording = steps([(1e9, 50), (0.01, 50), (0.0, 12), (0.01, 50)])
+  expect readable(recording, silence: -50.0) == [(0, 99), (112, 161)]
+}
+
+test "a steady note may be read once it has begun, however low it is" {
+  recording = tone(each(30.0, 41.0, 55.0, 440.0), 8000, _ => 0.5)
+  found = readable(recording, silence: -30.0, attack: 9.0)
+  expect found.any(((first, last)) => first <= 200 and last == 7999)
+}
+
+test "a recording that's shorter than 10 ms is judged whole" {
+  expect readable(steps([(0.0, 6)]), silence: -50.0) fails :nothing_to_play
+  expect readable(steps([(0.5, 6)]), silence: -50.0) == [(0, 5)]
 }

@@ -2,6 +2,7 @@
 
 import grains { Cloud, Curve, Recording, Settings }
 import math { tau }
+import random
 
 const hits = [203, 917, 1500]
 const ring = 300
@@ -160,4 +161,81 @@ test "a steady note may be read once it has begun, however low it is" {
 test "a recording that's shorter than 10 ms is judged whole" {
   expect readable(steps([(0.0, 6)]), silence: -50.0) fails :nothing_to_play
   expect readable(steps([(0.5, 6)]), silence: -50.0) == [(0, 5)]
+}
+
+// Returns the mean square of all the channels' samples in some frames, or 0 if there are none.
+fn mean_square(recording: Recording, from: Int, to: Int) -> F64 {
+  var total = 0.0
+  for channel in recording.channels {
+    for sample in channel.value[from..to] { total += F64(sample) * F64(sample) }
+  }
+
+  if from == to { 0.0 } else { total / F64((to - from) * recording.channels.size) }
+}
+
+// A slow model of the README's rules, which judges each 10 ms by itself, in decibels.
+fn allowed(recording: Recording, silence: F64?, attack: F64?) -> List<(Int, Int)> {
+  ten_ms = min(recording.sample_rate / 100, recording.frames)
+  var is_clear = List.filled(recording.frames, true)
+  for start in 0..=recording.frames - ten_ms {
+    level = 10.0 * mean_square(recording, start, start + ten_ms).log10()
+    before = 10.0 * mean_square(recording, max(start - 3 * ten_ms, 0), start).log10()
+    if silence is some(floor) and level < floor { is_clear[start..start + ten_ms].fill(false) }
+    if attack is some(rise) and level >= -60.0 and level > before + rise {
+      is_clear[start..min(start + 2 * ten_ms, recording.frames)].fill(false)
+    }
+  }
+
+  runs(is_clear).filter(((first, last)) => last - first + 1 >= 4)
+}
+
+// Bursts of noise and gaps, of any length up to 50 ms, from far above full scale to far below it.
+fn bursts(count: Int, rate: Int, edit rng: random.Rng) -> List<F32> {
+  amplitudes = [0.0, 1e-12, 0.001, 0.002, 0.01, 0.1, 0.2, 0.4, 1.0, 1e10]
+  var samples = List<F32>()
+  while samples.size < count {
+    amplitude = amplitudes[rng.below(amplitudes.size)]
+    for _ in 0..=rng.below(rate / 20) { samples.push(F32(amplitude * (2.0 * rng.float() - 1.0))) }
+  }
+
+  samples.truncate(count)
+  samples
+}
+
+test "grains read every frame that the rules allow, and no other" (seed: Int) {
+  var rng = random.new(seed)
+  for (avoids_silence, avoids_attacks) in [(true, false), (false, true), (true, true)] {
+    rate = 1000 + rng.below(1500)
+    frames = 4 + rng.below([10, 60, 300, 300][rng.below(4)])
+    recording = if rng.below(2) == 0 {
+      Recording.mono(bursts(frames, rate, edit rng), rate)
+    } else {
+      sides = [bursts(frames, rate, edit rng), bursts(frames, rate, edit rng)]
+      Recording.stereo(List.filled_by(2 * frames, i => sides[i % 2][i / 2]), rate)
+    }
+
+    silence: F64? = if avoids_silence { -80.0 * rng.float() } else { none }
+    attack: F64? = if avoids_attacks { 20.0 * rng.float() } else { none }
+    expected = allowed(recording, silence, attack)
+    if expected.is_empty() {
+      expect readable(recording, silence, attack) fails :nothing_to_play
+    } else {
+      expect readable(recording, silence, attack) == expected
+    }
+  }
+}
+
+// The model's own sums round, so it can't be trusted with a tie.
+test "a level that never changes has no rise after its start, even of 0 dB" (seed: Int) {
+  var rng = random.new(seed)
+  ten_ms = 10 + rng.below(200)
+  frames = 5 * ten_ms + rng.below(ten_ms)
+  recording = Recording.mono(List.filled(frames, F32(0.01 + rng.float())), 100 * ten_ms)
+  expect readable(recording, attack: 0.0) == [(2 * ten_ms, frames - 1)]
+}
+
+test "a level that's exactly at a limit is neither below it nor above it" {
+  expect readable(steps([(1.0, 30)]), silence: 0.0) == [(0, 29)]
+  expect readable(steps([(0.0, 9), (1.0, 1), (0.0, 9)]), silence: -10.0) == [(0, 18)]
+  expect readable(steps([(0.125, 53), (1.25, 40)]), attack: 20.0) == [(20, 92)]
 }

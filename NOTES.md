@@ -1,6 +1,9 @@
 # Notes
 
 ## Open questions
+- **Is a level that misses a limit only by rounding past that limit?** No: levels within 0.000002 dB
+  count as equal. As an F32, one sample of 0.01 among nine zeros is 0.0000002 dB below -50, and the
+  owner's example of that has it read, though the rule taken to the letter would avoid it.
 - **What if a grain is too long for the recording, or for every part that it's steered to?** SPEC.md
   doesn't say. It's shortened before it begins, so it still fades in and out, and it's counted.
 - **What if steering leaves nothing of the recording?** The cloud is refused, and doesn't quietly
@@ -13,8 +16,9 @@
 4. A grain that has begun is never cut off. One that finds no free voice is skipped and counted, and
    no other is.
 5. Every grain fades in from silence and out to silence.
-6. If I ask to avoid silence or attacks, no grain plays them.
-7. The same recording, curves and seed always give me the same cloud.
+6. If I ask to avoid silence or attacks, no grain reads them, wherever in the recording they fall.
+7. Steering takes away nothing else.
+8. The same recording, curves and seed always give me the same cloud.
 
 ## Other rules
 - A grain begins on the frame nearest to when it's due. An even cloud begins as soon as its density
@@ -25,8 +29,8 @@
 - Every place within the position's spread that a grain fits is equally likely. If there's none, the
   spread is centered on the nearest place that it fits, and on the earlier one in a tie.
 - A grain that fits nowhere fills one of the clear stretches that are at least half as long as the
-  longest.
-- A recording that begins with sound begins with an attack. Nothing under -60 dB is an attack.
+  longest, rounded down to a whole frame.
+- Preparing a steered recording of an hour takes only seconds.
 - Panning keeps the power constant, so a centered grain is 3 dB down on each side. A stereo
   recording's sides stay apart, and pan sets their balance.
 - A recording needs at least 4 frames, and samples within 10^10 of zero.

@@ -85,6 +85,14 @@ straight lines and is level outside them. A grain takes its values as it begins,
 | `duration` | Seconds after which no grain begins. Those that are sounding play to their end. | none |
 | `sample_rate` | The output's, from 1,000 to 768,000, as a recording's is | the recording's |
 
+Steering judges every 10 ms that lies wholly in the recording, whichever frame it begins on, by its
+mean square over all channels. Grains read no frame of what's avoided, and may read any other run of
+at least four frames.
+- 10 ms is a hundredth of the recording's sample rate in frames, rounded down, and 30 ms is three
+  times that. A recording that's shorter than 10 ms is judged whole.
+- Near the start, 10 ms is compared with as much as there is before it. A recording that begins with
+  sound begins with an attack. Nothing under -60 dB is an attack.
+
 A grain that doesn't fit where it was aimed moves to the nearest place where it does. If it fits
 nowhere, it's shortened before it begins, and its `is_shortened` is true.
 
@@ -107,6 +115,7 @@ These hold for every call that returns.
 That grains follow their curves and spreads, where they move when they don't fit, the count of
 shortened grains, `is_finished`, the refusal of bad input, and that samples stay finite. How each
 grain is interpolated, faded and panned in the mix is compared with a plain version and a pure tone.
+The frames that steered grains read are compared with a slow model of the rules, on drawn recordings.
 
 A few things are checked at run time, and panic if they fail: that the block given to `fill` has an
 even size, that a cloud hasn't passed 2^56 frames, and, against a bug in the package, that a grain's

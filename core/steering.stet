@@ -3,38 +3,45 @@
 import ./places { Stretch }
 import ./recording { Recording, min_frames }
 
-// The recording is judged in slices of 10 ms. Shorter ones would take the swings of a low note for
-// attacks and silences.
-const slices_per_second = 100
+// The recording is judged in windows of 10 ms, one of which begins on every frame. Shorter ones
+// would take the swings of a low note for attacks and silences.
+const windows_per_second = 100
 
-// A slice's loudness is compared with the mean of this many before it.
-const slices_compared = 3
+// A window's loudness is compared with that of this many windows' worth of frames before it.
+const windows_compared = 3
 
-// A slice that's quieter than this many decibels isn't an attack, however quiet it was before.
+// A window that's quieter than this many decibels isn't an attack, however quiet it was before.
 const quietest_attack = -60.0
 
-// Takes the level below which a slice is silent, and the rise above which it's an attack, in
+// Levels within this many decibels are equal, since rounding samples to F32 can part them by half
+// as much. Otherwise samples of 0.01 would be below -40 dB, and a steady level could seem to rise.
+const tie = 2e-6
+
+// The number of frames in a window.
+type Width = Int where 1 <= it <= 1 << 20
+
+// Takes the level below which a window is silent, and the rise above which it's an attack, in
 // decibels. Whichever is none isn't avoided.
 pub fn clear_stretches(recording: Recording, silence: F64?, attack: F64?) -> List<Stretch> {
   claim result.all(stretch => stretch.to <= recording.frames)
 
   if silence is none and attack is none { return [Stretch { from: 0, to: recording.frames }] }
-  width = recording.sample_rate / slices_per_second
-  powers = slice_powers(recording, width)
+  width: Width = min(recording.sample_rate / windows_per_second, recording.frames)
+  silent_power = silence.map(level => power_of(level - tie))
+  sharp_ratio = attack.map(rise => power_of(rise + tie))
+  quietest_power = power_of(quietest_attack - tie)
+
   var stretches = List<Stretch>(), from: Size = 0
-  for index, power in powers {
-    is_silent = silence is some(level) and power < power_of(level)
-
-    // An attack that begins late in one slice goes on into the next.
-    is_sharp = attack is some(rise)
-      and (is_attack(powers, index, rise) or (index > 0 and is_attack(powers, index - 1, rise)))
-
+  for_each_window(recording, width, (start, power, before) => {
+    is_silent = silent_power is some(limit) and power < limit
+    is_sharp = sharp_ratio is some(ratio) and power >= quietest_power and power > before * ratio
     if is_silent or is_sharp {
-      to = index * width
-      if to - from >= min_frames { stretches.push(Stretch { from, to }) }
-      from = to + width
+      if start - from >= min_frames { stretches.push(Stretch { from, to: start }) }
+
+      // An attack takes the next 10 ms too, so an earlier window may reach past this one.
+      from = max(from, start + if is_sharp { 2 * width } else { width })
     }
-  }
+  })
 
   if recording.frames - from >= min_frames {
     stretches.push(Stretch { from, to: recording.frames })
@@ -43,32 +50,72 @@ pub fn clear_stretches(recording: Recording, silence: F64?, attack: F64?) -> Lis
   stretches
 }
 
-// Returns the mean square of each slice's samples, over all the channels.
-fn slice_powers(recording: Recording, width: Int) -> List<F64> {
-  require 1 <= width <= 1 << 20
+// Visits each window that's wholly in the recording, in order, with its first frame, its power and
+// the power before it. A power is a mean square, over all the channels.
+//
+// The first window follows silence, since a recording is often trimmed to begin with a hit.
+fn for_each_window(recording: Recording, width: Width, visit: fn(Size, F64, F64)) {
+  channels = recording.channels.size
+  history = windows_compared * width
+  starts = recording.frames - width + 1
 
-  claim (result.size - 1) * width < recording.frames
-
-  List.filled_by(recording.frames.ceil_div(width), index => {
-    from = index * width
-    to = min(from + width, recording.frames)
-    var total = 0.0
-    for channel in recording.channels {
-      for sample in channel.value[from..to] { total += F64(sample) * F64(sample) }
+  // The energies of the windows that begin in the `history` frames before `first`.
+  var earlier = List.filled(history - width, 0.0) + window_energies(recording, -width, width)
+  for first in 0..starts by width {
+    energies = window_energies(recording, first, width)
+    for offset in 0..min(width, starts - first) {
+      start = first + offset
+      var before = 0.0
+      for window in 0..windows_compared { before += earlier[window * width + offset] }
+      if start > 0 { before /= F64(min(start, history) * channels) }
+      visit(start, energies[offset] / F64(width * channels), before)
     }
 
-    total / F64((to - from) * recording.channels.size)
-  })
+    earlier.remove_range(0, width)
+    earlier.append(energies)
+  }
 }
 
-// What comes before the recording counts as silence, since one is often trimmed to begin with a
-// hit.
-fn is_attack(powers: [F64], index: Size, rise: F64) -> Bool {
-  require index < powers.size
+// Returns the sum of the squared samples in each of the `width` windows that begin from `first` on.
+//
+// Each is the end of one run of `width` frames plus the beginning of the next. A running total that
+// subtracted old frames would lose a quiet passage in the rounding of a loud one before it.
+fn window_energies(recording: Recording, first: Int, width: Width) -> List<F64> {
+  require -width <= first <= recording.frames
 
-  earlier = powers[..index].last_items(slices_compared)
-  before = if earlier.is_empty() { 0.0 } else { earlier.sum() / F64(earlier.size) }
-  powers[index] >= power_of(quietest_attack) and powers[index] > before * power_of(rise)
+  claim result.size == width
+
+  squares = frame_energies(recording, first, 2 * width)
+  var energies = List.filled(width, 0.0), ending = 0.0, beginning = 0.0
+  for offset in reverse 0..width {
+    ending += squares[offset]
+    energies[offset] = ending
+  }
+
+  for offset in 0..width {
+    energies[offset] += beginning
+    beginning += squares[width + offset]
+  }
+
+  energies
+}
+
+// Returns the sum of the squared samples in each of `count` frames, or 0 outside the recording.
+fn frame_energies(recording: Recording, first: Int, count: Size) -> List<F64> {
+  require -count <= first <= recording.frames
+
+  claim result.size == count
+
+  var energies = List.filled(count, 0.0)
+  from = max(first, 0)
+  to = min(first + count, recording.frames)
+  for channel in recording.channels {
+    for index, sample in channel.value[from..to] {
+      energies[from - first + index] += F64(sample) * F64(sample)
+    }
+  }
+
+  energies
 }
 
 fn power_of(decibels: F64) -> F64 { 10.0.pow(decibels / 10.0) }

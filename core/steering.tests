@@ -1,7 +1,7 @@
 import math { tau }
 import random
 
-// Takes the level and the number of frames of each part. A slice is 10 frames.
+// Takes the level and the number of frames of each part. A window is 10 frames.
 fn steps(parts: [(F32, Size)]) -> Recording {
   Recording.mono(parts.flat_map(((level, frames)) => List.filled(frames, level)), 1000)
 }
@@ -18,11 +18,11 @@ test "silence is left out only when asked" {
   expect ranges(recording, silence: 0.0) == []
 }
 
-test "an attack is left out, with the slice after it" {
+test "an attack is left out, with the 10 ms after it" {
   recording = steps([(0.0001, 50), (0.2, 100), (0.4, 50)])
-  expect ranges(recording, attack: 9.0) == [(0, 50), (70, 200)]
-  expect ranges(recording, attack: 5.0) == [(0, 50), (70, 150), (170, 200)]
-  expect ranges(recording, silence: -50.0, attack: 9.0) == [(70, 200)]
+  expect ranges(recording, attack: 9.0) == [(0, 41), (73, 200)]
+  expect ranges(recording, attack: 5.0) == [(0, 41), (79, 148), (172, 200)]
+  expect ranges(recording, silence: -50.0, attack: 9.0) == [(73, 200)]
 }
 
 test "a recording that begins loudly begins with an attack" {
@@ -44,11 +44,11 @@ test "a sound on one side isn't silence" {
 }
 
 test "a steady low note or noise has no attack after its start, and no silence" {
-  hertz = each(0.0, 30.0, 41.0, 55.0, 440.0)
+  (hertz, from) = each((0.0, 160), (30.0, 184), (41.0, 175), (55.0, 170), (440.0, 162))
   var rng = random.new(1)
   samples = List.filled_by(8000, i => {
     F32(if hertz == 0.0 { rng.float() - 0.5 } else { 0.5 * (tau * hertz * F64(i) / 8000.0).sin() })
   })
 
-  expect ranges(Recording.mono(samples, 8000), silence: -30.0, attack: 9.0) == [(160, 8000)]
+  expect ranges(Recording.mono(samples, 8000), silence: -30.0, attack: 9.0) == [(from, 8000)]
 }

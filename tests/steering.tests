@@ -35,8 +35,7 @@ test "steered grains only play the ringing, of every hit" (seed: Int, is_long: B
     Cloud(drum(), Settings { ..settings, avoid_silence_below: -50.0, avoid_attacks_above: 9.0 })
   listed = cloud.next_grains(1000)
   for grain in listed {
-    // A sound's end is found to the nearest 10 ms.
-    expect hits.any(hit => hit + 10 <= grain.first_read() and grain.last_read() < hit + ring + 10)
+    expect hits.any(hit => hit + 20 <= grain.first_read() and grain.last_read() < hit + ring)
   }
 
   expect hits.all(hit => listed.any(grain => hit < grain.source < hit + ring))
@@ -176,12 +175,16 @@ fn mean_square(recording: Recording, from: Int, to: Int) -> F64 {
 // A slow model of the README's rules, which judges each 10 ms by itself, in decibels.
 fn allowed(recording: Recording, silence: F64?, attack: F64?) -> List<(Int, Int)> {
   ten_ms = min(recording.sample_rate / 100, recording.frames)
+  tie = 0.000002
   var is_clear = List.filled(recording.frames, true)
   for start in 0..=recording.frames - ten_ms {
     level = 10.0 * mean_square(recording, start, start + ten_ms).log10()
     before = 10.0 * mean_square(recording, max(start - 3 * ten_ms, 0), start).log10()
-    if silence is some(floor) and level < floor { is_clear[start..start + ten_ms].fill(false) }
-    if attack is some(rise) and level >= -60.0 and level > before + rise {
+    if silence is some(floor) and level < floor - tie {
+      is_clear[start..start + ten_ms].fill(false)
+    }
+
+    if attack is some(rise) and level >= -60.0 - tie and level > before + rise + tie {
       is_clear[start..min(start + 2 * ten_ms, recording.frames)].fill(false)
     }
   }
@@ -225,7 +228,7 @@ test "grains read every frame that the rules allow, and no other" (seed: Int) {
   }
 }
 
-// The model's own sums round, so it can't be trusted with a tie.
+// Drawn noise never gives a tie, so these do.
 test "a level that never changes has no rise after its start, even of 0 dB" (seed: Int) {
   var rng = random.new(seed)
   ten_ms = 10 + rng.below(200)
@@ -238,4 +241,14 @@ test "a level that's exactly at a limit is neither below it nor above it" {
   expect readable(steps([(1.0, 30)]), silence: 0.0) == [(0, 29)]
   expect readable(steps([(0.0, 9), (1.0, 1), (0.0, 9)]), silence: -10.0) == [(0, 18)]
   expect readable(steps([(0.125, 53), (1.25, 40)]), attack: 20.0) == [(20, 92)]
+
+  // An F32 can't hold these levels exactly.
+  expect readable(steps([(0.01, 30)]), silence: -40.0) == [(0, 29)]
+  expect readable(steps([(0.01, 53), (0.1, 40)]), attack: 20.0) == [(20, 92)]
+  expect readable(steps([(0.0, 20), (0.001, 40)]), attack: 9.0) == [(0, 19), (42, 59)]
+}
+
+test "a level that's only just past a limit is avoided" {
+  expect readable(steps([(0.01, 30)]), silence: -39.99999) fails :nothing_to_play
+  expect readable(steps([(0.01, 53), (0.1, 40)]), attack: 19.99999) == [(20, 52), (73, 92)]
 }

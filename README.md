@@ -97,7 +97,8 @@ A grain that doesn't fit where it was aimed moves to the nearest place where it 
 nowhere, it's shortened before it begins, and its `is_shortened` is true.
 
 On one server core, bench/main.stet mixes a minute of about 245 voices at 48 kHz in 1 second from a
-mono recording, and 1.6 from a stereo one.
+mono recording, and 1.6 from a stereo one. Steering an hour of 48 kHz stereo takes under 2 seconds
+when the cloud is made, as test/hour.stet shows.
 
 ## What's proved
 These hold for every call that returns.

@@ -9,7 +9,7 @@ import ./core/curve
 import ./core/grain { Frame }
 import ./core/plan { Plan }
 import ./core/recording
-import ./core/schedule { Schedule }
+import ./core/schedule { Schedule, ends_by, goes_on_after }
 import ./core/settings
 import ./core/timeline { output_sample, tally_before }
 
@@ -129,10 +129,40 @@ pub fn Cloud.skipped(self) -> Size {
 }
 
 // Returns how many of the grains that have begun were shortened to fit the recording.
-pub fn Cloud.shortened(self) -> Size { @schedule.shortened }
+pub fn Cloud.shortened(self) -> Size {
+  claim result == tally_before(@schedule.plan, @now).begun.count(grain => grain.is_shortened)
+
+  @schedule.shortened
+}
 
 // Whether the last grain has ended, so that only silence is left.
 pub fn Cloud.is_finished(self) -> Bool {
+  spec plan = @schedule.plan
+
+  // Stopping here loses nothing: the counts are final, and every later sample is zero.
+  claim if result {
+    every later: Frame {
+      if later >= @now {
+        identical(tally_before(plan, later), tally_before(plan, @now))
+      }
+    }
+  }
+
+  claim if result {
+    every index: Size {
+      if index >= 2 * @now { identical(output_sample(plan, index), 0.0) }
+    }
+  }
+
+  // Nor does it say so late: until then, some grain has yet to end.
+  claim if not result and @schedule.can_plan_next() {
+    any later: Frame {
+      tally_before(plan, later).begun.any(grain => grain.end() > @now)
+    }
+  }
+
+  proof ends_by(@schedule, @now)
+  proof goes_on_after(@schedule, @now)
   @schedule.next is none and @schedule.voices.all(voice => voice.end() <= @now)
 }
 

@@ -70,3 +70,20 @@ test "the limit only removes grains, and just those that find every voice in use
 }
 
 expect Cloud(level(), even(0.1, voice_limit: 0)) fails :out_of_range(:voice_limit, _)
+
+test "a cloud isn't finished during a rest, or while an earlier grain outlasts the last" {
+  length = Curve.through([(0.0, 0.01), (0.5, 0.01), (0.5, 0.8), (0.6, 0.01)])
+  var cloud = Cloud(level(), Settings { ..even(0.01, voice_limit: 8), length })
+  while cloud.now < 1300 {
+    expect not cloud.is_finished()
+    _ = cloud.next_block(1)
+  }
+
+  expect cloud.is_finished() and cloud.next_block(500).all(sample => sample == 0.0)
+}
+
+test "a grain that's skipped isn't counted as shortened" {
+  var cloud = Cloud(level(), even(2.0, voice_limit: 3))
+  _ = cloud.next_grains(1000)
+  expect (cloud.started(), cloud.skipped(), cloud.shortened()) == (3, 7, 3)
+}

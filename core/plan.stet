@@ -27,7 +27,7 @@ pub type Plan {
   timetable: Timetable,
 
   // Grains begin before this frame.
-  closing: Frame,
+  pub readonly closing: Frame,
 }
   claim @places.stretches.all(stretch => stretch.to <= @recording.frames)
 

@@ -6,7 +6,10 @@
 import ./grain { Frame, Grain }
 import ./plan { Onset, Plan }
 import ./recording { Recording }
-import ./timeline { Tally, mix_of, planned_grain, tally_before, tally_from, tally_with }
+import ./timeline {
+  Tally, mix_of, nothing_is_forgotten, output_sample, planned_grain, tally_before, tally_from,
+  tally_with,
+}
 
 pub type Schedule {
   pub readonly plan: Plan,
@@ -35,9 +38,9 @@ pub type Schedule {
 
   // Every grain that was due has either begun or been counted as skipped.
   claim if @next is some(onset) {
-    @started + @skipped == onset.index and @latest <= onset.start
+    @started + @skipped == onset.index and @latest <= onset.start < @plan.closing
   }
-  claim @started == @history.size and @shortened <= @started
+  claim @started == @history.size and @shortened == @history.count(grain => grain.is_shortened)
 
   claim every grain in @history { grain.start <= @latest and @plan.allows(grain) }
 
@@ -114,6 +117,11 @@ pub spec fn Schedule.is_behind(self, frame: Int) -> Bool {
   @latest < frame or (@latest == 0 and @started + @skipped == 0)
 }
 
+// This is false only if planning the next grain would panic.
+pub spec fn Schedule.can_plan_next(self) -> Bool {
+  if @next is some(onset) { planned_grain(@plan, onset) is not none }
+}
+
 pub spec fn unfinished(grains: [Grain], frame: Int) -> [Grain] {
   grains.filter(grain => grain.end() > frame)
 }
@@ -149,5 +157,42 @@ pub proof fn finished_are_silent(recording: Recording, grains: [Grain], frame: F
 
   if grains.size > 0 {
     finished_are_silent(recording, grains[..grains.size - 1], frame, index)
+  }
+}
+
+// With no grain to come and every voice ended, the rest of the output is silence.
+pub proof fn ends_by(schedule: Schedule, now: Frame) {
+  require schedule.is_behind(now)
+
+  claim if schedule.next is none and schedule.voices.all(voice => voice.end() <= now) {
+    every index: Size {
+      if index >= 2 * now { identical(output_sample(schedule.plan, index), 0.0) }
+    }
+  }
+
+  if schedule.next is none and schedule.voices.all(voice => voice.end() <= now) {
+    unfinished_later(schedule.history, schedule.latest, now)
+    prove unfinished(schedule.history, now).size == 0
+    prove every index: Size {
+      if index >= 2 * now { identical(output_sample(schedule.plan, index), 0.0) }
+    } by {
+      finished_are_silent(schedule.plan.recording, schedule.history, now, index)
+      prove identical(tally_before(schedule.plan, index / 2 + 1), schedule.tally())
+    }
+  }
+}
+
+// The next grain either begins, or is skipped because others are sounding when it's due.
+pub proof fn goes_on_after(schedule: Schedule, now: Frame) {
+  require schedule.is_behind(now), not schedule.is_due_before(now)
+
+  claim if schedule.next is some(onset) and schedule.can_plan_next() {
+    tally_before(schedule.plan, onset.start + 1).begun.any(grain => grain.end() > now)
+  }
+
+  if schedule.next is some(onset) and schedule.can_plan_next() {
+    after = tally_with(schedule.plan, onset, schedule.tally())
+    prove after.begun.any(grain => grain.end() > now)
+    nothing_is_forgotten(schedule.plan, schedule.plan.onset_after(onset), after, onset.start + 1)
   }
 }

@@ -27,6 +27,22 @@ pub spec fn tally_from(plan: Plan, next: Onset?, so_far: Tally, frame: Int) -> T
   tally_from(plan, plan.onset_after(onset), after, frame)
 }
 
+// Going further only adds grains.
+pub proof fn nothing_is_forgotten(plan: Plan, next: Onset?, so_far: Tally, frame: Int) {
+  decreases room_to_count(so_far)
+
+  claim every grain in so_far.begun {
+    tally_from(plan, next, so_far, frame).begun.any(kept => identical(kept, grain))
+  }
+
+  if next is some(onset) and room_to_count(so_far) > 0 {
+    after = tally_with(plan, onset, so_far)
+    if after.size() > so_far.size() {
+      nothing_is_forgotten(plan, plan.onset_after(onset), after, frame)
+    }
+  }
+}
+
 // A grain is skipped exactly when the limit's worth of others are sounding.
 pub spec fn tally_with(plan: Plan, onset: Onset, so_far: Tally) -> Tally {
   if so_far.begun.count(grain => grain.sounds_at(onset.start)) >= plan.voice_limit {

@@ -41,10 +41,17 @@ pub type Cloud {
   claim @schedule.is_behind(@now) and not @schedule.is_due_before(@now)
 
 pub fn Cloud.new(recording: Recording, settings: Settings) -> Cloud fails CloudError {
+  claim (fails :out_of_range(_, _)) == not settings.are_in_range()
   claim if succeeds {
     result.now == 0
+      and identical(result.schedule.plan.settings, settings)
       and identical(result.schedule.plan.recording, recording)
       and result.schedule.plan.voice_limit == settings.voice_limit
+  }
+
+  // Nothing else goes into it, so the same recording and settings always give the same cloud.
+  claim if succeeds {
+    identical(result.schedule.plan, Plan.new(recording, settings))
   }
 
   Cloud { schedule: Schedule.new(Plan.new(recording, settings)) }
@@ -93,6 +100,7 @@ pub fn Cloud.next_grains(edit self, frames: Size) -> List<Grain> {
   claim @now == old @now + frames and identical(@schedule.plan, old @schedule.plan)
   claim identical(@schedule.history, old @schedule.history + result)
   claim every grain in result { old @now <= grain.start < @now }
+  claim every grain in result { grain.start < @schedule.plan.closing }
   claim every grain in result {
     0 <= grain.first_read() and grain.last_read() < @schedule.plan.recording.frames
   }
@@ -112,7 +120,13 @@ pub fn Cloud.next_grains(edit self, frames: Size) -> List<Grain> {
 }
 
 // Returns the sample rate of the output.
-pub fn Cloud.sample_rate(self) -> SampleRate { @schedule.plan.sample_rate }
+pub fn Cloud.sample_rate(self) -> SampleRate {
+  spec plan = @schedule.plan
+
+  claim result == (plan.settings.sample_rate else plan.recording.sample_rate)
+
+  @schedule.plan.sample_rate
+}
 
 // Returns how many grains have begun so far.
 pub fn Cloud.started(self) -> Size {

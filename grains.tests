@@ -87,3 +87,8 @@ test "a grain that's skipped isn't counted as shortened" {
   _ = cloud.next_grains(1000)
   expect (cloud.started(), cloud.skipped(), cloud.shortened()) == (3, 7, 3)
 }
+
+test "the output has the recording's sample rate, unless another is asked for" {
+  expect Cloud(level(), Settings { seed: 0 }).sample_rate() == 1000
+  expect Cloud(level(), Settings { seed: 0, sample_rate: 44_100 }).sample_rate() == 44_100
+}

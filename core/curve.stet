@@ -23,10 +23,23 @@ pub CurveError is Shown {
   }
 }
 
-pub fn Curve.constant(value: F64) -> Curve { Curve { points: [Point { time: 0.0, value }] } }
+pub fn Curve.constant(value: F64) -> Curve {
+  claim result.points.size == 1 and identical(result.points[0].value, value)
+
+  Curve { points: [Point { time: 0.0, value }] }
+}
 
 // Takes `(seconds, value)` pairs in order of time. Two points at the same time make a jump.
 pub fn Curve.through(pairs: [(F64, F64)]) -> Curve fails CurveError {
+  claim succeeds
+    == (pairs.size > 0 and every i, (time, value) in pairs {
+      0.0 <= time <= 1e9 and value.is_finite() and (i == 0 or pairs[i - 1].0 <= time)
+    })
+
+  claim if succeeds {
+    identical(result.points.map(point => (point.time, point.value)), pairs)
+  }
+
   if pairs.is_empty() { fail :no_points }
   for index, (time, value) in pairs {
     if not (0.0 <= time <= max_time) { fail :bad_time(index) }
@@ -49,4 +62,8 @@ pub fn Curve.at(self, time: F64) -> F64 {
   // Rounding could otherwise take the value just outside the range that its points were checked
   // for.
   min(max(value, min(before.value, after.value)), max(before.value, after.value))
+}
+
+pub spec fn Curve.stays_in(self, low: F64, high: F64) -> Bool {
+  every point in @points { low <= point.value <= high }
 }

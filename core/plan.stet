@@ -23,7 +23,7 @@ pub type Plan {
   pub readonly sample_rate: SampleRate,
   pub readonly places: Places,
   pub readonly voice_limit: VoiceLimit,
-  settings: Settings,
+  pub readonly settings: Settings,
   timetable: Timetable,
 
   // Grains begin before this frame.
@@ -31,11 +31,18 @@ pub type Plan {
 }
   claim @places.stretches.all(stretch => stretch.to <= @recording.frames)
 
+  // What's worked out once agrees with the settings.
+  claim @settings.are_in_range() and @voice_limit == @settings.voice_limit
+  claim @sample_rate == (@settings.sample_rate else @recording.sample_rate)
+  claim identical(@timetable, Timetable.new(@settings.density))
+  claim is_nearest(@closing, (@settings.duration else 1e9) * F64(@sample_rate))
+
 // The moment at which a grain is due. `due` is the area under the density curve up to then.
 pub data Onset { index: Size, due: F64, start: Frame }
 
 pub fn Plan.new(take recording: Recording, take settings: Settings) -> Plan fails CloudError {
-  claim if succeeds { result.voice_limit == (old settings).voice_limit }
+  claim (fails :out_of_range(_, _)) == not (old settings).are_in_range()
+  claim if succeeds { identical(result.settings, old settings) }
   claim if succeeds { identical(result.recording, old recording) }
 
   check(settings)
@@ -55,6 +62,7 @@ pub fn Plan.onset_after(self, previous: Onset?) -> Onset? {
     next.start >= last.start and next.index == last.index + 1
   }
 
+  claim if result is some(next) { next.start < @closing }
   claim if result is some(first) and previous is none { first.index == 0 }
 
   index = if previous is some(last) { try Size.of(last.index + 1) } else { 0 }
@@ -143,9 +151,11 @@ fn scattered_pan(center: F64, spread: F64, edit rng: random.Rng) -> F64 {
 
 // Rounds a number that the settings' ranges keep between 0 and `limit`.
 fn nearest(number: F64, limit: Size) -> Int {
-  claim 0 <= result <= limit
+  claim 0 <= result <= limit and is_nearest(result, number)
 
   number.round().to_int(0, limit) else unchecked()
 }
 
 fn unchecked() -> never { panic("a checked setting gave a number that's out of range") }
+
+spec fn is_nearest(whole: Int, number: F64) -> Bool { number.round().to_int() == whole }

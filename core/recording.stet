@@ -25,6 +25,7 @@ pub type Recording {
   where min_frames <= frames <= max_frames
     and 1 <= channels.size <= 2
     and channels.all(channel => channel.value.size == frames)
+  claim every channel in @channels { is_in_range(channel.value) }
 
 // `bad_sample` has the index of the sample in the list that was given.
 pub type RecordingError = too_short | too_long | half_frame | bad_sample(Int) | bad_sample_rate(Int)
@@ -43,16 +44,29 @@ pub RecordingError is Shown {
 
 // Takes samples for which 1.0 is full scale.
 pub fn Recording.mono(samples: [F32], sample_rate: Int) -> Recording fails RecordingError {
+  claim succeeds == is_playable(samples, 1, sample_rate)
+  claim if succeeds {
+    result.sample_rate == sample_rate and result.holds(samples, 1)
+  }
+
   from_interleaved(samples, 1, sample_rate)
 }
 
 // Takes samples in the order left, right, left, right.
 pub fn Recording.stereo(samples: [F32], sample_rate: Int) -> Recording fails RecordingError {
+  claim succeeds == is_playable(samples, 2, sample_rate)
+  claim if succeeds {
+    result.sample_rate == sample_rate and result.holds(samples, 2)
+  }
+
   from_interleaved(samples, 2, sample_rate)
 }
 
 fn from_interleaved(samples: [F32], width: Int, rate: Int) -> Recording fails RecordingError {
   require 1 <= width <= 2
+
+  claim succeeds == is_playable(samples, width, rate)
+  claim if succeeds { result.sample_rate == rate and result.holds(samples, width) }
 
   sample_rate = SampleRate.of(rate) else fail :bad_sample_rate(rate)
   frames = samples.size / width
@@ -69,4 +83,27 @@ fn from_interleaved(samples: [F32], width: Int, rate: Int) -> Recording fails Re
   })
 
   Recording { sample_rate, frames, channels }
+}
+
+pub spec fn is_in_range(samples: [F32]) -> Bool {
+  every sample in samples { sample.abs() <= 1e10 }
+}
+
+// Whether these samples, with `width` of them in each frame, make a recording.
+spec fn is_playable(samples: [F32], width: Int, rate: Int) -> Bool {
+  require width >= 1
+
+  1_000 <= rate <= 768_000
+    and samples.size % width == 0
+    and 4 <= samples.size / width <= 1 << 38
+    and is_in_range(samples)
+}
+
+// Whether it has just these samples, with `width` of them in each frame.
+spec fn Recording.holds(self, samples: [F32], width: Int) -> Bool {
+  @channels.size == width and @frames * width == samples.size and every side, channel in @channels {
+    every frame, sample in channel.value {
+      identical(samples.get(frame * width + side), some(sample))
+    }
+  }
 }

@@ -42,7 +42,9 @@ pub type Schedule {
   }
   claim @started == @history.size and @shortened == @history.count(grain => grain.is_shortened)
 
-  claim every grain in @history { grain.start <= @latest and @plan.allows(grain) }
+  claim every grain in @history {
+    grain.start <= @latest and grain.start < @plan.closing and @plan.allows(grain)
+  }
 
   // Going on from here comes to the same as going from the start.
   claim every frame: Frame {

@@ -94,7 +94,12 @@ pub CloudError is Shown {
 
 // Fails with the first value that's out of range.
 pub fn check(settings: Settings) fails CloudError {
-  for setting in Setting.all {
+  claim succeeds == settings.are_in_range()
+  claim if fails { fails :out_of_range(_, _) }
+
+  for at, setting in Setting.all {
+    invariant every earlier in Setting.all[..at] { settings.is_in_range(earlier) }
+
     for value in values_of(settings, setting) {
       if not (setting.low <= value <= setting.high) { fail :out_of_range(setting, value) }
     }
@@ -102,6 +107,8 @@ pub fn check(settings: Settings) fails CloudError {
 }
 
 fn values_of(settings: Settings, setting: Setting) -> List<F64> {
+  claim result.all(value => setting.low <= value <= setting.high) == settings.is_in_range(setting)
+
   match setting {
     :density => corners(settings.density)
     :irregularity => corners(settings.irregularity)
@@ -130,4 +137,33 @@ fn corners(curve: Curve) -> List<F64> { curve.points.map(point => point.value) }
 
 fn if_given(option: F64?) -> List<F64> {
   if option is some(value) { [value] } else { [] }
+}
+
+pub spec fn Settings.are_in_range(self) -> Bool {
+  every setting: Setting { @is_in_range(setting) }
+}
+
+// The ranges are written out again, so that a slip in the table shows.
+pub spec fn Settings.is_in_range(self, setting: Setting) -> Bool {
+  match setting {
+    :density => @density.stays_in(0.0, 1e6)
+    :irregularity => @irregularity.stays_in(0.0, 1.0)
+    :length => @length.stays_in(0.0, 600.0)
+    :length_spread => @length_spread.stays_in(0.0, 1.0)
+    :position => @position.stays_in(0.0, 1.0)
+    :position_spread => @position_spread.stays_in(0.0, 1.0)
+    :pitch => @pitch.stays_in(-48.0, 48.0)
+    :pitch_spread => @pitch_spread.stays_in(0.0, 48.0)
+    :pan => @pan.stays_in(-1.0, 1.0)
+    :pan_spread => @pan_spread.stays_in(0.0, 2.0)
+    :gain => @gain.stays_in(0.0, 1000.0)
+    :gain_spread => @gain_spread.stays_in(0.0, 1.0)
+    :fade_in => @fade_in.stays_in(0.001, 1.0)
+    :fade_out => @fade_out.stays_in(0.001, 1.0)
+    :avoid_silence_below => if @avoid_silence_below is some(level) { -200.0 <= level <= 200.0 }
+    :avoid_attacks_above => if @avoid_attacks_above is some(rise) { 0.0 <= rise <= 200.0 }
+    :voice_limit => @voice_limit >= 1
+    :duration => if @duration is some(seconds) { 0.0 <= seconds <= 1e9 }
+    :sample_rate => if @sample_rate is some(rate) { 1_000 <= rate <= 768_000 }
+  }
 }

@@ -1,5 +1,9 @@
 // Finds the stretches of a recording that are clear of silence and sharp attacks.
 
+import ./levels {
+  channels_energy, energy_at, frame_energy, frames_avoided, is_clear, nothing_before, power_at,
+  power_before, sum_backward, sum_forward, ten_ms,
+}
 import ./places { Stretch }
 import ./recording { Recording, min_frames }
 
@@ -25,6 +29,18 @@ type Width = Int where 1 <= it <= 1 << 20
 pub fn clear_stretches(recording: Recording, silence: F64?, attack: F64?) -> List<Stretch> {
   claim result.all(stretch => stretch.to <= recording.frames)
 
+  // Nothing that's to be avoided is left.
+  claim every stretch in result {
+    is_clear(recording, silence, attack, stretch.from, stretch.to)
+  }
+
+  // Nothing else is taken away.
+  claim every run: Stretch {
+    if is_clear(recording, silence, attack, run.from, run.to) {
+      result.any(stretch => stretch.contains(run))
+    }
+  }
+
   if silence is none and attack is none { return [Stretch { from: 0, to: recording.frames }] }
   width: Width = min(recording.sample_rate / windows_per_second, recording.frames)
   silent_power = silence.map(level => power_of(level - tie))
@@ -32,7 +48,29 @@ pub fn clear_stretches(recording: Recording, silence: F64?, attack: F64?) -> Lis
   quietest_power = power_of(quietest_attack - tie)
 
   var stretches = List<Stretch>(), from: Size = 0
+  spec var judged = 0
   for_each_window(recording, width, (start, power, before) => {
+    invariant every stretch in stretches {
+      is_clear(recording, silence, attack, stretch.from, stretch.to)
+    }
+
+    invariant every earlier in 0..judged {
+      avoided = frames_avoided(recording, silence, attack, earlier)
+      avoided == 0 or earlier + avoided <= from
+    }
+
+    invariant every run: Stretch {
+      if is_clear(recording, silence, attack, run.from, run.to) {
+        run.from >= from or stretches.any(stretch => stretch.contains(run))
+      }
+    }
+
+    // Every window comes in turn, with the levels that the rules give it.
+    prove start == judged
+    prove identical(power, power_at(recording, start))
+    prove identical(before, power_before(recording, start))
+    spec judged += 1
+
     is_silent = silent_power is some(limit) and power < limit
     is_sharp = sharp_ratio is some(ratio) and power >= quietest_power and power > before * ratio
     if is_silent or is_sharp {
@@ -55,13 +93,20 @@ pub fn clear_stretches(recording: Recording, silence: F64?, attack: F64?) -> Lis
 //
 // The first window follows silence, since a recording is often trimmed to begin with a hit.
 fn for_each_window(recording: Recording, width: Width, visit: fn(Size, F64, F64)) {
+  proved require width == ten_ms(recording)
+
   channels = recording.channels.size
   history = windows_compared * width
   starts = recording.frames - width + 1
 
   // The energies of the windows that begin in the `history` frames before `first`.
   var earlier = List.filled(history - width, 0.0) + window_energies(recording, -width, width)
+  proof nothing_before(recording)
   for first in 0..starts by width {
+    invariant earlier.size == history and every i in 0..history {
+      identical(earlier[i], energy_at(recording, first - history + i))
+    }
+
     energies = window_energies(recording, first, width)
     for offset in 0..min(width, starts - first) {
       start = first + offset
@@ -83,16 +128,37 @@ fn for_each_window(recording: Recording, width: Width, visit: fn(Size, F64, F64)
 fn window_energies(recording: Recording, first: Int, width: Width) -> List<F64> {
   require -width <= first <= recording.frames
 
+  proved require width == ten_ms(recording) and first % width == 0
+
   claim result.size == width
+  claim every i in 0..width { identical(result[i], energy_at(recording, first + i)) }
 
   squares = frame_energies(recording, first, 2 * width)
   var energies = List.filled(width, 0.0), ending = 0.0, beginning = 0.0
   for offset in reverse 0..width {
+    invariant identical(ending, sum_backward(recording, first + offset, first + width))
+    invariant every i in offset..width {
+      identical(energies[i], sum_backward(recording, first + i, first + width))
+    }
+
     ending += squares[offset]
     energies[offset] = ending
   }
 
   for offset in 0..width {
+    invariant identical(beginning, sum_forward(recording, first + width, first + width + offset))
+    invariant every i in offset..width {
+      identical(energies[i], sum_backward(recording, first + i, first + width))
+    }
+
+    invariant every i in 0..offset {
+      identical(
+        energies[i],
+        sum_backward(recording, first + i, first + width)
+          + sum_forward(recording, first + width, first + width + i),
+      )
+    }
+
     energies[offset] += beginning
     beginning += squares[width + offset]
   }
@@ -105,12 +171,24 @@ fn frame_energies(recording: Recording, first: Int, count: Size) -> List<F64> {
   require -count <= first <= recording.frames
 
   claim result.size == count
+  claim every i in 0..count { identical(result[i], frame_energy(recording, first + i)) }
 
   var energies = List.filled(count, 0.0)
   from = max(first, 0)
   to = min(first + count, recording.frames)
-  for channel in recording.channels {
+  for side, channel in recording.channels {
+    invariant energies.size == count and every i in 0..count {
+      identical(energies[i], channels_energy(recording, side, first + i))
+    }
+
     for index, sample in channel.value[from..to] {
+      invariant energies.size == count and every i in 0..count {
+        identical(
+          energies[i],
+          channels_energy(recording, side + Int(first + i < from + index), first + i),
+        )
+      }
+
       energies[from - first + index] += F64(sample) * F64(sample)
     }
   }

@@ -7,7 +7,7 @@ must only panic explicitly
 import ./core/blocks { is_mixed_so_far, mix_next, mix_voices }
 import ./core/curve
 import ./core/grain { Frame }
-import ./core/plan { Plan }
+import ./core/plan { Plan, has_something_to_play }
 import ./core/recording
 import ./core/schedule { Schedule, ends_by, goes_on_after }
 import ./core/settings
@@ -40,7 +40,13 @@ pub type Cloud {
   claim identical(@schedule.tally(), tally_before(@schedule.plan, @now))
   claim @schedule.is_behind(@now) and not @schedule.is_due_before(@now)
 
+  // No grain that has been mixed or listed reads silence or an attack that was to be avoided.
+  claim every grain in tally_before(@schedule.plan, @now).begun {
+    @schedule.plan.is_clear(grain.first_read(), grain.last_read() + 1)
+  }
+
 pub fn Cloud.new(recording: Recording, settings: Settings) -> Cloud fails CloudError {
+  claim succeeds == (settings.are_in_range() and has_something_to_play(recording, settings))
   claim (fails :out_of_range(_, _)) == not settings.are_in_range()
   claim if succeeds {
     result.now == 0
@@ -103,6 +109,10 @@ pub fn Cloud.next_grains(edit self, frames: Size) -> List<Grain> {
   claim every grain in result { grain.start < @schedule.plan.closing }
   claim every grain in result {
     0 <= grain.first_read() and grain.last_read() < @schedule.plan.recording.frames
+  }
+
+  claim every grain in result {
+    @schedule.plan.is_clear(grain.first_read(), grain.last_read() + 1)
   }
 
   end = @frame_after(frames)

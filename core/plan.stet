@@ -7,7 +7,8 @@ import ./curve { max_time }
 import ./grain {
   Frame, Grain, Length, Step, frames_read, longest_length, max_length, max_step, whole_frame,
 }
-import ./places { Places }
+import ./levels { is_clear }
+import ./places { Places, Stretch }
 import ./recording { Recording, SampleRate }
 import ./settings { CloudError, Settings, check }
 import ./steering { clear_stretches }
@@ -31,6 +32,16 @@ pub type Plan {
 }
   claim @places.stretches.all(stretch => stretch.to <= @recording.frames)
 
+  // Grains may read every clear run of the recording, and nothing else.
+  claim every stretch in @places.stretches {
+    is_clear_for(@recording, @settings, stretch.from, stretch.to)
+  }
+  claim every run: Stretch {
+    if is_clear_for(@recording, @settings, run.from, run.to) {
+      @places.stretches.any(stretch => stretch.contains(run))
+    }
+  }
+
   // What's worked out once agrees with the settings.
   claim @settings.are_in_range() and @voice_limit == @settings.voice_limit
   claim @sample_rate == (@settings.sample_rate else @recording.sample_rate)
@@ -42,6 +53,8 @@ pub data Onset { index: Size, due: F64, start: Frame }
 
 pub fn Plan.new(take recording: Recording, take settings: Settings) -> Plan fails CloudError {
   claim (fails :out_of_range(_, _)) == not (old settings).are_in_range()
+  claim succeeds
+    == ((old settings).are_in_range() and has_something_to_play(old recording, old settings))
   claim if succeeds { identical(result.settings, old settings) }
   claim if succeeds { identical(result.recording, old recording) }
 
@@ -85,18 +98,26 @@ pub fn Plan.onset_after(self, previous: Onset?) -> Onset? {
 pub fn Plan.grain_at(self, onset: Onset) -> Grain {
   claim result.start == onset.start
   claim @allows(result)
+  claim @is_clear(result.first_read(), result.last_read() + 1)
+
+  // It's shortened only if no clear run of the recording has room for it.
+  spec asked = @length_asked(onset)
+
+  claim if result.is_shortened { result.length < asked } else { result.length == asked }
+  claim result.is_shortened == not any run: Stretch {
+    run.size() >= frames_read(asked, result.step) and @is_clear(run.from, run.to)
+  }
 
   settings = @settings
   time = @time_of(onset.start)
-  var rng = random.stream(settings.seed, 2 * onset.index + 1)
+  var rng = @stream_for(onset)
 
-  seconds = settings.length.at(time) * (1.0 + within(settings.length_spread.at(time), edit rng))
+  wanted = @draw_length(time, edit rng)
   pitch = settings.pitch.at(time) + within(settings.pitch_spread.at(time), edit rng)
   gain = settings.gain.at(time) * (1.0 + within(settings.gain_spread.at(time), edit rng))
   pan = scattered_pan(settings.pan.at(time), settings.pan_spread.at(time), edit rng)
 
   step = @step_for(pitch)
-  wanted = max(nearest(seconds * F64(@sample_rate), max_length), min_length)
   target = @part_of_recording(settings.position.at(time))
   reach = @part_of_recording(settings.position_spread.at(time))
   place = @places.choose(frames_read(wanted, step), target, reach, edit rng)
@@ -113,6 +134,35 @@ pub fn Plan.grain_at(self, onset: Onset) -> Grain {
     pan,
     is_shortened: length < wanted,
   }
+}
+
+// Returns the length that the settings ask of a grain, whether or not the recording has room for
+// it.
+pub fn Plan.length_asked(self, onset: Onset) -> Length {
+  var rng = @stream_for(onset)
+  @draw_length(@time_of(onset.start), edit rng)
+}
+
+fn Plan.stream_for(self, onset: Onset) -> random.Rng {
+  random.stream(@settings.seed, 2 * onset.index + 1)
+}
+
+fn Plan.draw_length(self, time: F64, edit rng: random.Rng) -> Length {
+  seconds = @settings.length.at(time) * (1.0 + within(@settings.length_spread.at(time), edit rng))
+  max(nearest(seconds * F64(@sample_rate), max_length), min_length)
+}
+
+// Whether these frames are in the recording, and free of what the settings ask to avoid.
+pub spec fn Plan.is_clear(self, from: Int, to: Int) -> Bool {
+  is_clear_for(@recording, @settings, from, to)
+}
+
+spec fn is_clear_for(recording: Recording, settings: Settings, from: Int, to: Int) -> Bool {
+  is_clear(recording, settings.avoid_silence_below, settings.avoid_attacks_above, from, to)
+}
+
+pub spec fn has_something_to_play(recording: Recording, settings: Settings) -> Bool {
+  any run: Stretch { is_clear_for(recording, settings, run.from, run.to) }
 }
 
 // Whether all that a grain reads is in one of the stretches that grains may read.

@@ -45,6 +45,7 @@ pub type Schedule {
   claim every grain in @history {
     grain.start <= @latest and grain.start < @plan.closing and @plan.allows(grain)
   }
+  claim every grain in @history { @plan.is_clear(grain.first_read(), grain.last_read() + 1) }
 
   // Going on from here comes to the same as going from the start.
   claim every frame: Frame {

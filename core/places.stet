@@ -8,15 +8,24 @@ pub data Stretch { from: Int, to: Int } where 0 <= from and from + min_frames <=
 
 pub fn Stretch.size(self) -> Int { @to - @from }
 
+pub spec fn Stretch.middle(self) -> Int { @from + @size() / 2 }
+
 pub fn Stretch.contains(self, other: Stretch) -> Bool { @from <= other.from and other.to <= @to }
 
 // The stretches that grains may read, in order.
 pub type Places { pub readonly stretches: List<Stretch>, longest: Int }
   claim @stretches.any(stretch => stretch.size() == @longest)
   claim @stretches.all(stretch => stretch.size() <= @longest)
+  claim are_in_order(@stretches)
+
+pub spec fn are_in_order(stretches: [Stretch]) -> Bool {
+  every i in 1..stretches.size { stretches[i - 1].to <= stretches[i].from }
+}
 
 // Returns none if there are no stretches.
 pub fn Places.of(take stretches: List<Stretch>) -> Places? {
+  proved require are_in_order(stretches)
+
   claim if result is some(places) {
     places.stretches == old stretches
   } else {
@@ -54,6 +63,18 @@ pub fn Places.choose(self, size: Int, target: Int, reach: Int, edit rng: random.
   claim @stretches.any(stretch => stretch.contains(result))
   claim result.size() <= size
   claim if @stretches.any(stretch => stretch.size() >= size) { result.size() == size }
+  claim never panics
+
+  // It misses the target only if it has to.
+  claim every place: Stretch {
+    if place.size() == size and @stretches.any(stretch => stretch.contains(place)) {
+      if (place.middle() - target).abs() <= reach {
+        (result.middle() - target).abs() <= reach
+      } else {
+        (result.middle() - target).abs() <= (place.middle() - target).abs() + reach
+      }
+    }
+  }
 
   var window = Window.around(target, reach), count = @count_in(window, size)
   if count == 0 {
@@ -63,7 +84,11 @@ pub fn Places.choose(self, size: Int, target: Int, reach: Int, edit rng: random.
 
   if count == 0 { panic("the nearest place is in its own window") }
   var pick = rng.below(count)
-  for stretch in @stretches {
+  for at, stretch in @stretches {
+    invariant 0
+      <= pick
+      < count - @stretches[..at].sum(earlier => @choices_in(earlier, window, size))
+
     choices = (@middles(stretch, size) else continue).overlap(window)
     if pick < choices.size() {
       taken = min(size, stretch.size())
@@ -93,8 +118,16 @@ fn Places.middles(self, stretch: Stretch, size: Int) -> Window? {
 fn Places.count_in(self, window: Window, size: Int) -> Size {
   require min_frames <= size
 
+  claim result == @stretches.sum(stretch => @choices_in(stretch, window, size))
+  claim (result > 0) == @stretches.any(stretch => @choices_in(stretch, window, size) > 0)
+  claim never panics
+
   var count: Size = 0
-  for stretch in @stretches {
+  for at, stretch in @stretches {
+    invariant count == @stretches[..at].sum(earlier => @choices_in(earlier, window, size))
+    invariant (count > 0) == @stretches[..at].any(earlier => @choices_in(earlier, window, size) > 0)
+    invariant count <= if at == 0 { 0 } else { @stretches[at - 1].to }
+
     choices = (@middles(stretch, size) else continue).overlap(window)
     count = Size.of(count + choices.size()) else panic("stretches don't overlap")
   }
@@ -102,14 +135,30 @@ fn Places.count_in(self, window: Window, size: Int) -> Size {
   count
 }
 
+spec fn Places.choices_in(self, stretch: Stretch, window: Window, size: Int) -> Int {
+  if size >= min_frames and @middles(stretch, size) is some(middles) {
+    middles.overlap(window).size()
+  } else {
+    0
+  }
+}
+
 // Returns the nearest frame to `target` that the middle of a grain may be at.
 fn Places.nearest(self, target: Int, size: Int) -> Int {
   require min_frames <= size, 0 <= target <= max_frames
 
   claim 0 <= result <= max_frames
+  claim @is_nearest(@stretches, result, target, size)
+  claim never panics
 
   var best: Int? = none
-  for stretch in @stretches {
+  for at, stretch in @stretches {
+    invariant if best is some(middle) {
+      @is_nearest(@stretches[..at], middle, target, size)
+    } else {
+      every earlier in @stretches[..at] { @middles(earlier, size) is none }
+    }
+
     middles = @middles(stretch, size) else continue
     closest = target.clamp(middles.low, middles.high)
     if best is some(middle) and (middle - target).abs() <= (closest - target).abs() { continue }
@@ -117,4 +166,17 @@ fn Places.nearest(self, target: Int, size: Int) -> Int {
   }
 
   best else panic("the longest stretch is never too short")
+}
+
+// Whether a grain's middle may be at `middle` in one of these stretches, and nowhere nearer.
+spec fn Places.is_nearest(self, among: [Stretch], middle: Int, target: Int, size: Int) -> Bool {
+  size >= min_frames
+    and (any stretch in among {
+      @middles(stretch, size) is some(middles) and middles.low <= middle <= middles.high
+    })
+    and every stretch in among {
+      if @middles(stretch, size) is some(middles) {
+        (middle - target).abs() <= max(max(middles.low - target, target - middles.high), 0)
+      }
+    }
 }

@@ -4,7 +4,7 @@ import ./levels {
   channels_energy, energy_at, frame_energy, frames_avoided, is_clear, nothing_before, power_at,
   power_before, sum_backward, sum_forward, ten_ms,
 }
-import ./places { Stretch }
+import ./places { Stretch, are_in_order }
 import ./recording { Recording, min_frames }
 
 // The recording is judged in windows of 10 ms, one of which begins on every frame. Shorter ones
@@ -27,7 +27,7 @@ type Width = Int where 1 <= it <= 1 << 20
 // Takes the level below which a window is silent, and the rise above which it's an attack, in
 // decibels. Whichever is none isn't avoided.
 pub fn clear_stretches(recording: Recording, silence: F64?, attack: F64?) -> List<Stretch> {
-  claim result.all(stretch => stretch.to <= recording.frames)
+  claim result.all(stretch => stretch.to <= recording.frames) and are_in_order(result)
 
   // Nothing that's to be avoided is left.
   claim every stretch in result {
@@ -50,6 +50,7 @@ pub fn clear_stretches(recording: Recording, silence: F64?, attack: F64?) -> Lis
   var stretches = List<Stretch>(), from: Size = 0
   spec var judged = 0
   for_each_window(recording, width, (start, power, before) => {
+    invariant are_in_order(stretches) and stretches.all(stretch => stretch.to <= from)
     invariant every stretch in stretches {
       is_clear(recording, silence, attack, stretch.from, stretch.to)
     }

@@ -11,7 +11,7 @@ import ./core/plan { Plan, has_something_to_play }
 import ./core/recording
 import ./core/schedule { Schedule, ends_by, goes_on_after }
 import ./core/settings
-import ./core/timeline { output_sample, tally_before }
+import ./core/timeline { output_is_safe, output_sample, sample_without_ends, tally_before }
 
 pub type Curve = curve.Curve
 pub type CurveError = curve.CurveError
@@ -72,6 +72,14 @@ pub fn Cloud.fill(edit self, edit block: [F32]) {
     identical(block[i], output_sample(@schedule.plan, 2 * old @now + i))
   }
 
+  // No sample is infinite or NaN, and a grain adds nothing on its first and last frames.
+  claim every i in 0..block.size {
+    block[i].is_finite()
+      and identical(block[i], sample_without_ends(@schedule.plan, 2 * old @now + i))
+  } by {
+    output_is_safe(@schedule.plan, 2 * old @now + i)
+  }
+
   claim @now == old @now + block.size / 2 and identical(@schedule.plan, old @schedule.plan)
 
   end = @frame_after(block.size / 2)
@@ -92,6 +100,11 @@ pub fn Cloud.next_block(edit self, frames: Size) -> List<F32> {
   claim result.size == 2 * frames
   claim every i in 0..result.size {
     identical(result[i], output_sample(@schedule.plan, 2 * old @now + i))
+  }
+
+  claim every i in 0..result.size {
+    result[i].is_finite()
+      and identical(result[i], sample_without_ends(@schedule.plan, 2 * old @now + i))
   }
 
   claim @now == old @now + frames and identical(@schedule.plan, old @schedule.plan)

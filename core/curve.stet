@@ -8,6 +8,7 @@ pub data Point { time: F64, value: F64 }
 
 // Straight lines between points. It's level before the first point and after the last.
 pub type Curve { pub readonly points: List<Point> } where points.size >= 1
+  claim every point in @points { 0.0 <= point.time <= max_time }
 
 // Each number is the index of the point that was refused.
 pub type CurveError = no_points | bad_time(Int) | out_of_order(Int) | not_finite(Int)
@@ -52,11 +53,22 @@ pub fn Curve.through(pairs: [(F64, F64)]) -> Curve fails CurveError {
 
 // Returns the value at a time in seconds. At a jump, that's the later value.
 pub fn Curve.at(self, time: F64) -> F64 {
+  // It never leaves the range of its points.
+  claim every low: F64 {
+    every high: F64 {
+      if -1e9 <= low and high <= 1e9 and @stays_in(low, high) { low <= result <= high }
+    }
+  }
+
   passed = @points.partition_point(point => point.time <= time)
   if passed == 0 { return @points[0].value }
   before = @points[passed - 1]
   after = @points.get(passed) else return before.value
   progress = (time - before.time) / (after.time - before.time)
+  prove before.time <= time < after.time
+  prove after.time - before.time > 0.0
+  prove 0.0 <= time - before.time <= after.time - before.time
+  prove 0.0 <= progress <= 1.0
   value = before.value * (1.0 - progress) + after.value * progress
 
   // Rounding could otherwise take the value just outside the range that its points were checked

@@ -49,6 +49,7 @@ pub inline fn Grain.fade(self, age: Int) -> F32 {
   require 0 <= age < @length
 
   claim if age == 0 or age == @length - 1 { result == 0.0 }
+  claim 0.0 <= result <= 3.0
 
   level = min(ramp(age, @fade_in), ramp(@length - 1 - age, @fade_out))
 
@@ -82,3 +83,11 @@ pub fn longest_length(room: Int, step: Step) -> Length {
 
   min(((room - min_frames + 1) * whole_frame - 1) / step + 1, max_length)
 }
+
+// Whether a frame of the output is after its first and before its last.
+pub spec fn Grain.is_between_ends(self, frame: Int) -> Bool {
+  @start < frame < @start + @length - 1
+}
+
+// Whether its gain and pan are ones that valid settings can give.
+pub spec fn Grain.has_safe_levels(self) -> Bool { 0.0 <= @gain <= 2000.0 and -1.0 <= @pan <= 1.0 }

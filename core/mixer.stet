@@ -4,7 +4,7 @@
 // before, so it's the same wherever a block begins.
 
 import ./grain { Frame, Grain, fraction_bits, whole_frame }
-import ./recording { Recording, max_frames }
+import ./recording { Recording, is_in_range, max_frames }
 
 // The number of frames that are worked out side by side.
 const lanes = 8
@@ -54,7 +54,11 @@ pub simd fn add_grain(recording: Recording, grain: Grain, now: Frame, edit block
 }
 
 // The two sides' power adds up to the same, wherever a grain is panned.
-fn side_gain(gain: F64, toward: F64) -> F32 { F32(gain * ((1.0 + toward) / 2.0).sqrt()) }
+fn side_gain(gain: F64, toward: F64) -> F32 {
+  claim if 0.0 <= gain <= 2000.0 and -1.0 <= toward <= 1.0 { result.abs() <= 2002.0 }
+
+  F32(gain * ((1.0 + toward) / 2.0).sqrt())
+}
 
 // Returns a grain's faded sample from one channel of the recording.
 inline fn sample_at(channel: [F32], grain: Grain, age: Int) -> F32 {
@@ -137,4 +141,61 @@ spec fn is_added_before(
       },
     )
   }
+}
+
+// Whether a sum of grains is finite, and is one that adding zero leaves alone, as -0.0 isn't. One
+// grain is too small to round a sum past this bound, so it holds however many there are.
+pub spec fn is_safe_sum(sample: F32) -> Bool {
+  sample.abs() <= 1e30 and not identical(sample, -0.0)
+}
+
+// A fade of zero silences a grain only because what it multiplies is finite.
+pub proof fn adds_safely(sample: F32, recording: Recording, grain: Grain, index: Int) {
+  require is_safe_sum(sample), grain.has_safe_levels(), index >= 0
+
+  claim is_safe_sum(with_grain(sample, recording, grain, index))
+  claim if not grain.is_between_ends(index / 2) {
+    identical(with_grain(sample, recording, grain, index), sample)
+  }
+
+  if grain.sounds_at(index / 2) and grain.last_read() < recording.frames {
+    channel = recording.channels[if index % 2 == 0 { 0 } else { recording.channels.size - 1 }].value
+    toward = if index % 2 == 0 { -grain.pan } else { grain.pan }
+    age = index / 2 - grain.start
+    sample_is_bounded(channel, grain, age)
+    sum_stays_safe(sample, sample_at(channel, grain, age), side_gain(grain.gain, toward))
+  }
+}
+
+proof fn sample_is_bounded(channel: [F32], grain: Grain, age: Int) {
+  require 0 <= age < grain.length,
+    grain.last_read() < channel.size <= max_frames,
+    is_in_range(channel)
+
+  claim sample_at(channel, grain, age).abs() <= 1e12
+  claim if age == 0 or age == grain.length - 1 { sample_at(channel, grain, age) == 0.0 }
+
+  travel = age * grain.step
+  at = grain.first_read() + travel / whole_frame
+  interpolation_is_bounded(
+    channel[at],
+    channel[at + 1],
+    channel[at + 2],
+    channel[at + 3],
+    i32(travel % whole_frame),
+  )
+}
+
+proof fn interpolation_is_bounded(a: F32, b: F32, c: F32, d: F32, fraction: i32) {
+  require a.abs() <= 1e10, b.abs() <= 1e10, c.abs() <= 1e10, d.abs() <= 1e10
+  require 0 <= fraction < whole_frame
+
+  claim interpolate(a, b, c, d, fraction).abs() <= 2e11
+}
+
+proof fn sum_stays_safe(sum: F32, sample: F32, gain: F32) {
+  require is_safe_sum(sum), sample.abs() <= 1e12, gain.abs() <= 2002.0
+
+  claim is_safe_sum(sum + sample * gain)
+  claim if sample == 0.0 { identical(sum + sample * gain, sum) }
 }

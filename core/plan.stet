@@ -97,7 +97,7 @@ pub fn Plan.onset_after(self, previous: Onset?) -> Onset? {
 
 pub fn Plan.grain_at(self, onset: Onset) -> Grain {
   claim result.start == onset.start
-  claim @allows(result)
+  claim @allows(result) and result.has_safe_levels()
   claim @is_clear(result.first_read(), result.last_read() + 1)
 
   // It's shortened only if no clear run of the recording has room for it.
@@ -114,7 +114,13 @@ pub fn Plan.grain_at(self, onset: Onset) -> Grain {
 
   wanted = @draw_length(time, edit rng)
   pitch = settings.pitch.at(time) + within(settings.pitch_spread.at(time), edit rng)
-  gain = settings.gain.at(time) * (1.0 + within(settings.gain_spread.at(time), edit rng))
+  prove settings.is_in_range(:gain) and settings.is_in_range(:gain_spread)
+  prove settings.is_in_range(:pan) and settings.is_in_range(:pan_spread)
+  prove 0.0 <= settings.gain.at(time) <= 1000.0
+  prove 0.0 <= settings.gain_spread.at(time) <= 1.0
+  prove -1.0 <= settings.pan.at(time) <= 1.0
+  prove 0.0 <= settings.pan_spread.at(time) <= 2.0
+  gain = varied(settings.gain.at(time), settings.gain_spread.at(time), edit rng)
   pan = scattered_pan(settings.pan.at(time), settings.pan_spread.at(time), edit rng)
 
   step = @step_for(pitch)
@@ -148,7 +154,7 @@ fn Plan.stream_for(self, onset: Onset) -> random.Rng {
 }
 
 fn Plan.draw_length(self, time: F64, edit rng: random.Rng) -> Length {
-  seconds = @settings.length.at(time) * (1.0 + within(@settings.length_spread.at(time), edit rng))
+  seconds = varied(@settings.length.at(time), @settings.length_spread.at(time), edit rng)
   max(nearest(seconds * F64(@sample_rate), max_length), min_length)
 }
 
@@ -190,10 +196,25 @@ fn fade_frames(fraction: F64, length: Length) -> Length {
 }
 
 // Returns a random number from `-spread` to `spread`.
-fn within(spread: F64, edit rng: random.Rng) -> F64 { spread * (2.0 * rng.float() - 1.0) }
+fn within(spread: F64, edit rng: random.Rng) -> F64 {
+  claim if 0.0 <= spread <= 48.0 { -spread <= result <= spread }
+
+  spread * (2.0 * rng.float() - 1.0)
+}
+
+// Varies a value at random, by up to a fraction of itself each way.
+fn varied(value: F64, fraction: F64, edit rng: random.Rng) -> F64 {
+  claim if 0.0 <= value <= 1000.0 and 0.0 <= fraction <= 1.0 { 0.0 <= result <= 2000.0 }
+
+  value * (1.0 + within(fraction, edit rng))
+}
 
 // Only the part of the spread that's between the speakers is used, so grains don't pile up on one.
 fn scattered_pan(center: F64, spread: F64, edit rng: random.Rng) -> F64 {
+  claim if -1.0 <= center <= 1.0 and 0.0 <= spread <= 2.0 {
+    -1.0 <= result <= 1.0 and center - spread <= result <= center + spread
+  }
+
   left = max(center - spread, -1.0)
   right = min(center + spread, 1.0)
   min(left + (right - left) * rng.float(), right)

@@ -3,7 +3,7 @@
 // The definitions depend only on the plan and a moment, and know nothing of blocks or voices.
 
 import ./grain { Grain }
-import ./mixer { with_grain }
+import ./mixer { adds_safely, is_safe_sum, with_grain }
 import ./plan { Onset, Plan }
 import ./recording { Recording }
 
@@ -64,6 +64,15 @@ pub spec fn output_sample(plan: Plan, index: Int) -> F32 {
   mix_of(plan.recording, tally_before(plan, index / 2 + 1).begun, index)
 }
 
+// The same sample, leaving out each grain on its first and last frames.
+pub spec fn sample_without_ends(plan: Plan, index: Int) -> F32 {
+  mix_of(plan.recording, between_ends(tally_before(plan, index / 2 + 1).begun, index / 2), index)
+}
+
+spec fn between_ends(grains: [Grain], frame: Int) -> [Grain] {
+  grains.filter(grain => grain.is_between_ends(frame))
+}
+
 pub spec fn mix_of(recording: Recording, grains: [Grain], index: Int) -> F32 {
   last = grains.last() else return 0.0
   with_grain(mix_of(recording, grains[..grains.size - 1], index), recording, last, index)
@@ -72,4 +81,45 @@ pub spec fn mix_of(recording: Recording, grains: [Grain], index: Int) -> F32 {
 // Whether a block whose first frame is `now` holds the mix of these grains.
 pub spec fn is_mix_of(block: [F32], now: Int, recording: Recording, grains: [Grain]) -> Bool {
   every i in 0..block.size { identical(block[i], mix_of(recording, grains, 2 * now + i)) }
+}
+
+// No sample is infinite or NaN, and no grain adds anything on its first or last frame.
+pub proof fn output_is_safe(plan: Plan, index: Int) {
+  require index >= 0
+
+  claim output_sample(plan, index).is_finite()
+  claim identical(output_sample(plan, index), sample_without_ends(plan, index))
+
+  levels_stay_safe(plan, plan.onset_after(none), Tally { begun: [], skipped: 0 }, index / 2 + 1)
+  mix_is_safe(plan.recording, tally_before(plan, index / 2 + 1).begun, index)
+}
+
+proof fn levels_stay_safe(plan: Plan, next: Onset?, so_far: Tally, frame: Int) {
+  require every grain in so_far.begun { grain.has_safe_levels() }
+  decreases room_to_count(so_far)
+
+  claim every grain in tally_from(plan, next, so_far, frame).begun { grain.has_safe_levels() }
+
+  if next is some(onset) and room_to_count(so_far) > 0 {
+    after = tally_with(plan, onset, so_far)
+    if after.size() > so_far.size() {
+      levels_stay_safe(plan, plan.onset_after(onset), after, frame)
+    }
+  }
+}
+
+proof fn mix_is_safe(recording: Recording, grains: [Grain], index: Int) {
+  require index >= 0, every grain in grains { grain.has_safe_levels() }
+
+  claim is_safe_sum(mix_of(recording, grains, index))
+  claim identical(
+    mix_of(recording, between_ends(grains, index / 2), index),
+    mix_of(recording, grains, index),
+  )
+
+  if grains.last() is some(last) {
+    earlier = grains[..grains.size - 1]
+    mix_is_safe(recording, earlier, index)
+    adds_safely(mix_of(recording, earlier, index), recording, last, index)
+  }
 }

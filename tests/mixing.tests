@@ -152,3 +152,22 @@ test "the ends of every range give finite samples" {
 
   expect cloud.next_block(8).all(sample => sample.is_finite()) and cloud.started() > 0
 }
+
+test "a grain adds nothing on its first and last frames, however loud it is and short its fades" {
+  length = each(3, 8, 9, 17)
+  var cloud = Cloud(recording_of([1e10; 200], each(false, true)), Settings {
+    seed: 0,
+    density: Curve.constant(1000.0 / F64(length)),
+    irregularity: Curve.constant(0.0),
+    length: Curve.constant(F64(length) / 1000.0),
+    gain: Curve.constant(1000.0),
+    fade_in: Curve.constant(0.001),
+    fade_out: Curve.constant(0.001),
+  })
+
+  // Each grain begins as the one before it ends.
+  for at, sample in cloud.next_block(4 * length) {
+    age = at / 2 % length
+    expect if age == 0 or age == length - 1 { sample.bits() == 0 } else { sample > 7e12 }
+  }
+}

@@ -3,6 +3,8 @@
 //
 // It follows README.md, and shares no numbers or functions with the code that it judges.
 
+part level_bounds
+
 import ./recording { Recording }
 
 // Whether none of the frames from `from` up to, but not including, `to` is to be avoided. The

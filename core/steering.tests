@@ -52,3 +52,10 @@ test "a steady low note or noise has no attack after its start, and no silence" 
 
   expect ranges(Recording.mono(samples, 8000), silence: -30.0, attack: 9.0) == [(from, 8000)]
 }
+
+// The proofs take this on trust.
+test "ten decibels is ten times the power, over the whole range of the limits" {
+  for tens in -20..=20 {
+    expect (power_of(F64(10 * tens) - tie) / 10.0.powi(tens)).is_near(1.0, 1e-6)
+  }
+}

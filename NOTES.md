@@ -23,6 +23,8 @@
 ## Other rules
 - A grain begins on the frame nearest to when it's due. An even cloud begins as soon as its density
   is above zero, and an irregular one after a random gap.
+- Irregularity is read as a grain begins, and sets the gap after it. For the first gap, it's read at
+  time 0.
 - Changing the voice limit only changes which grains are skipped. The others stay as they were.
 - A voice is free on the frame after its grain's last.
 - A grain lasts at least 3 frames, unless it's shortened. One that's shortened to 1 or 2 is silent.

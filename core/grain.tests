@@ -9,6 +9,11 @@ test "a grain fades in, holds and fades out" {
   expect grain.end() == 18
 }
 
+test "a grain sounds from its first frame to its last" {
+  grain = grain_of(8, fade_in: 2, fade_out: 4)
+  expect [9, 10, 17, 18].map(frame => grain.sounds_at(frame)) == [false, true, true, false]
+}
+
 test "a fade never jumps" (length: u8, fade_in: u8, fade_out: u8) {
   grain = grain_of(Int(length) + 1, Int(fade_in) + 1, Int(fade_out) + 1)
   steepest = 1.501 / F32(min(grain.fade_in, grain.fade_out))

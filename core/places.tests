@@ -36,6 +36,11 @@ test "a grain that fits nowhere fills one of the longer stretches" {
   expect choices(gaps, 500, target: 25, reach: 25) == [(0, 20), (40, 50)]
 }
 
+test "half of the longest stretch is rounded down" {
+  gaps = places([(0, 21), (30, 39), (40, 50)])
+  expect choices(gaps, 500, target: 25, reach: 25) == [(0, 21), (40, 50)]
+}
+
 test "grains don't pile up at the edges of stretches" {
   gaps = places([(0, 6), (50, 54)])
   var rng = random.new(2), counts = Map<Int, Int>()

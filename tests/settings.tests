@@ -1,0 +1,119 @@
+// Tests that the grains follow the user's curves and spreads.
+
+import grains { Cloud, Curve, Grain, Recording, Setting, Settings }
+
+// Each of the recording's frames is a millisecond.
+fn grains_of(settings: Settings) -> List<Grain> {
+  var cloud = Cloud(Recording.mono([0.5; 1000], 1000), settings)
+  cloud.next_grains(1 << 55)
+}
+
+fn even(density: F64, duration: F64) -> Settings {
+  Settings {
+    seed: 1,
+    density: Curve.constant(density),
+    irregularity: Curve.constant(0.0),
+    voice_limit: Int.max_value(),
+    duration,
+  }
+}
+
+fn with_curve(settings: Settings, setting: Setting, curve: Curve) -> Settings? {
+  match setting {
+    :length => Settings { ..settings, length: curve }
+    :length_spread => Settings { ..settings, length_spread: curve }
+    :position => Settings { ..settings, position: curve }
+    :position_spread => Settings { ..settings, position_spread: curve }
+    :pitch => Settings { ..settings, pitch: curve }
+    :pitch_spread => Settings { ..settings, pitch_spread: curve }
+    :pan => Settings { ..settings, pan: curve }
+    :pan_spread => Settings { ..settings, pan_spread: curve }
+    :gain => Settings { ..settings, gain: curve }
+    :gain_spread => Settings { ..settings, gain_spread: curve }
+    :fade_in => Settings { ..settings, fade_in: curve }
+    :fade_out => Settings { ..settings, fade_out: curve }
+
+    // These don't shape a grain.
+    :density | :irregularity | :avoid_silence_below | :avoid_attacks_above => none
+    :voice_limit | :duration | :sample_rate => none
+  }
+}
+
+test "a jump in any curve changes just the grains that begin from then on" {
+  settings = Settings { ..even(20.0, 1.0), sample_rate: each(1000, 4000) }
+  setting = each(Setting.all)
+  jump = Curve.through([(0.5, 0.1), (0.5, 0.7)])
+  jumping = with_curve(settings, setting, jump) else return
+  before = grains_of(with_curve(settings, setting, Curve.constant(0.1)) else never)
+  after = grains_of(with_curve(settings, setting, Curve.constant(0.7)) else never)
+  expect before[9] != after[9] and before[10] != after[10]
+  expect grains_of(jumping) == before[..10] + after[10..]
+}
+
+fn gaps_of(settings: Settings) -> List<Int> {
+  listed = grains_of(settings)
+  List.filled_by(listed.size - 1, i => listed[i + 1].start - listed[i].start)
+}
+
+test "irregularity is read as a grain begins, and sets the gap after it" {
+  gaps =
+    gaps_of(Settings { ..even(10.0, 2.0), irregularity: Curve.through([(0.5, 0.0), (0.5, 1.0)]) })
+  expect gaps[..5] == [100; 5] and gaps[5] != 100
+}
+
+test "a partly irregular cloud keeps its density, and that much of each gap is random" {
+  gaps = gaps_of(Settings { ..even(10.0, 300.0), irregularity: Curve.constant(0.25) })
+  expect 2950 < gaps.size < 3050 and gaps.min() == 75
+}
+
+test "an irregular cloud begins after a random gap" {
+  starts = List.filled_by(300, seed => grains_of(Settings { seed, duration: 1.0 })[0].start)
+  expect 42 * 300 < starts.sum() < 58 * 300
+}
+
+test "no grain begins after 10^9 seconds, and one may just before" {
+  density = Curve.through([(1e9 - 1.0, 0.0), (1e9 - 1.0, 2.0)])
+  expect grains_of(Settings { ..even(0.0, 0.0), density, duration: none }).map(grain => grain.start)
+    == [999_999_999_000, 999_999_999_500]
+}
+
+test "a grain lasts at least 3 frames" {
+  (seconds, frames) = each((0.0, 3), (0.002, 3), (0.004, 4))
+  listed = grains_of(Settings { ..even(1.0, 1.0), length: Curve.constant(seconds) })
+  expect listed[0].length == frames and not listed[0].is_shortened
+}
+
+test "a grain that's shortened begins where its stretch does, at any pitch" {
+  pitch = Curve.through([(0.0, 0.0), (1.0, 48.0)])
+  for grain in grains_of(Settings { ..even(50.0, 1.0), length: Curve.constant(2.0), pitch }) {
+    expect grain.is_shortened and grain.first_read() == 0
+
+    // It has no room for another step.
+    expect F64(grain.length) * grain.speed() >= 997.0
+  }
+}
+
+test "the defaults are the ones that README.md gives" {
+  expect Settings { seed: 0 } == Settings {
+    seed: 0,
+    density: Curve.constant(20.0),
+    irregularity: Curve.constant(1.0),
+    length: Curve.constant(0.1),
+    length_spread: Curve.constant(0.0),
+    position: Curve.constant(0.5),
+    position_spread: Curve.constant(0.0),
+    pitch: Curve.constant(0.0),
+    pitch_spread: Curve.constant(0.0),
+    pan: Curve.constant(0.0),
+    pan_spread: Curve.constant(0.0),
+    gain: Curve.constant(1.0),
+    gain_spread: Curve.constant(0.0),
+    fade_in: Curve.constant(0.5),
+    fade_out: Curve.constant(0.5),
+    avoid_silence_below: none,
+    avoid_attacks_above: none,
+    voice_limit: 64,
+    duration: none,
+    sample_rate: none,
+  }
+}

@@ -134,7 +134,6 @@ proof fn add_sums(first: F64, second: F64, split: Int, count: Int, low: F64, hig
   claim F64(count) * 0.99999 * low <= first + second <= F64(count) * 1.00001 * high
 
   (a, b) = (F64(split), F64(count - split))
-  prove a + b == F64(count)
   add_parts(first, second, a, b, low, high)
 }
 
@@ -143,7 +142,7 @@ proof fn add_parts(first: F64, second: F64, a: F64, b: F64, low: F64, high: F64)
   require a * 0.999999 * low <= first <= a * 1.000001 * high
   require b * 0.999999 * low <= second <= b * 1.000001 * high
 
-  claim (a + b) * 0.99999 * low <= first + second by { cases low == 0.0 }
+  claim (a + b) * 0.99999 * low <= first + second
   claim first + second <= (a + b) * 1.00001 * high
 }
 

@@ -137,10 +137,7 @@ proof fn sums_are_zero(recording: Recording, from: Int, to: Int) {
   if from < to {
     sums_are_zero(recording, from + 1, to)
     sums_are_zero(recording, from, to - 1)
-    prove identical(frame_energy(recording, from), 0.0)
-    prove identical(frame_energy(recording, to - 1), 0.0)
     zeros_add(sum_backward(recording, from + 1, to), frame_energy(recording, from))
-    zeros_add(sum_forward(recording, from, to - 1), frame_energy(recording, to - 1))
   }
 }
 

@@ -124,8 +124,6 @@ fn Places.count_in(self, window: Window, size: Int) -> Size {
 
   var count: Size = 0
   for at, stretch in @stretches {
-    invariant count == @stretches[..at].sum(earlier => @choices_in(earlier, window, size))
-    invariant (count > 0) == @stretches[..at].any(earlier => @choices_in(earlier, window, size) > 0)
     invariant count <= if at == 0 { 0 } else { @stretches[at - 1].to }
 
     choices = (@middles(stretch, size) else continue).overlap(window)

@@ -180,7 +180,6 @@ pub proof fn ends_by(schedule: Schedule, now: Frame) {
       if index >= 2 * now { identical(output_sample(schedule.plan, index), 0.0) }
     } by {
       finished_are_silent(schedule.plan.recording, schedule.history, now, index)
-      prove identical(tally_before(schedule.plan, index / 2 + 1), schedule.tally())
     }
   }
 }

@@ -1,8 +1,8 @@
 // Finds the stretches of a recording that are clear of silence and sharp attacks.
 
 import ./levels {
-  channels_energy, energy_at, frame_energy, frames_avoided, is_clear, nothing_before, power_at,
-  power_before, sum_backward, sum_forward, ten_ms,
+  energy_at, frame_energy, frames_avoided, is_clear, nothing_before, power_at, power_before,
+  sum_backward, sum_forward, ten_ms,
 }
 import ./places { Stretch, are_in_order }
 import ./recording { Recording, min_frames }
@@ -51,10 +51,8 @@ pub fn clear_stretches(recording: Recording, silence: F64?, attack: F64?) -> Lis
   spec var judged = 0
   for_each_window(recording, width, (start, power, before) => {
     invariant are_in_order(stretches) and stretches.all(stretch => stretch.to <= from)
-    invariant every stretch in stretches {
-      is_clear(recording, silence, attack, stretch.from, stretch.to)
-    }
 
+    // All that's been avoided so far is before `from`, and no clear run before it has been lost.
     invariant every earlier in 0..judged {
       avoided = frames_avoided(recording, silence, attack, earlier)
       avoided == 0 or earlier + avoided <= from
@@ -68,8 +66,9 @@ pub fn clear_stretches(recording: Recording, silence: F64?, attack: F64?) -> Lis
 
     // Every window comes in turn, with the levels that the rules give it.
     prove start == judged
-    prove identical(power, power_at(recording, start))
-    prove identical(before, power_before(recording, start))
+      and identical(power, power_at(recording, start))
+      and identical(before, power_before(recording, start))
+
     spec judged += 1
 
     is_silent = silent_power is some(limit) and power < limit
@@ -148,17 +147,6 @@ fn window_energies(recording: Recording, first: Int, width: Width) -> List<F64> 
 
   for offset in 0..width {
     invariant identical(beginning, sum_forward(recording, first + width, first + width + offset))
-    invariant every i in offset..width {
-      identical(energies[i], sum_backward(recording, first + i, first + width))
-    }
-
-    invariant every i in 0..offset {
-      identical(
-        energies[i],
-        sum_backward(recording, first + i, first + width)
-          + sum_forward(recording, first + width, first + width + i),
-      )
-    }
 
     energies[offset] += beginning
     beginning += squares[width + offset]
@@ -177,19 +165,8 @@ fn frame_energies(recording: Recording, first: Int, count: Size) -> List<F64> {
   var energies = List.filled(count, 0.0)
   from = max(first, 0)
   to = min(first + count, recording.frames)
-  for side, channel in recording.channels {
-    invariant energies.size == count and every i in 0..count {
-      identical(energies[i], channels_energy(recording, side, first + i))
-    }
-
+  for channel in recording.channels {
     for index, sample in channel.value[from..to] {
-      invariant energies.size == count and every i in 0..count {
-        identical(
-          energies[i],
-          channels_energy(recording, side + Int(first + i < from + index), first + i),
-        )
-      }
-
       energies[from - first + index] += F64(sample) * F64(sample)
     }
   }

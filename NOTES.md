@@ -19,6 +19,8 @@
 6. If I ask to avoid silence or attacks, no grain reads them, wherever in the recording they fall.
 7. Steering takes away nothing else.
 8. The same recording, curves and seed always give me the same cloud.
+9. If I stop as soon as a cloud is finished, I lose none of its sound.
+10. No sample is infinite or NaN.
 
 ## Other rules
 - A grain begins on the frame nearest to when it's due. An even cloud begins as soon as its density

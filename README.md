@@ -102,22 +102,54 @@ when the cloud is made, as test/hour.stet shows.
 
 ## What's proved
 These hold for every call that returns.
-- The samples, the grains and the counts are identical however you divide the output into blocks, and
-  whether you list or mix the earlier ones.
-- No grain reads outside the recording, even to interpolate.
+
+**What goes in**
+- A recording holds just the samples that you gave it, and a curve just its points. A cloud keeps
+  the recording, the seed and every setting, and depends on nothing else.
+- A recording or a curve is refused exactly when it's invalid. A cloud is refused exactly when a
+  setting is out of range, or steering leaves no run of four frames.
+
+**Grains**
+- No grain reads outside the recording, even to interpolate, and none begins after the `duration`.
 - No more grains sound at once than the voice limit. A grain is skipped and counted exactly when that
   many are already sounding.
+- A grain is shortened exactly when no clear run of the recording has room for the length that was
+  drawn for it, and `shortened()` counts just those that began.
+- A place is always found for a grain. If it isn't shortened, it's within the spread of where it was
+  aimed, or else no more than that spread further off than the nearest place that it fits.
+
+**Steering**
+- No grain reads a frame of the silence or the attacks that you asked to avoid, and every other run
+  of at least four frames is left for grains to read. core/levels.stet defines those from the samples
+  and your limits, by the rules above.
+- That definition adds its floats in the same order as the code, and both turn decibels into a power
+  by `pow`, which is only tested. Given that power, 10 ms whose samples are all 0.1% under the limit
+  for silence is avoided, and a recording whose samples are all 0.1% over it has no silence.
+
+**The output**
+- The samples, the grains and the counts are identical however you divide the output into blocks, and
+  whether you list or mix the earlier ones.
 - No grain is cut off: each sample is the sum of all the grains that have begun and not yet ended.
-- A grain's fade is at zero on its first and last frames.
-- A grain reads only within one of the stretches that steering left. Finding the silence and the
-  attacks is only tested.
+- A grain adds nothing on its first and last frames. The sample has the same bits without it.
+- No sample is infinite or NaN.
+- Once `is_finished()` is true, the counts are final and every later sample is zero. Until then some
+  grain has yet to end, unless planning the next one would fail the last check below.
 
 ## What's only tested
-That grains follow their curves and spreads, where they move when they don't fit, the count of
-shortened grains, `is_finished`, the refusal of bad input, and that samples stay finite. How each
-grain is interpolated, faded and panned in the mix is compared with a plain version and a pure tone.
-The frames that steered grains read are compared with a slow model of the rules, on drawn recordings.
+- That grains follow their curves: when each is due, its length, pitch, gain, pan and fades, and
+  where it's aimed.
+- That values and places within a spread are equally likely and independent, and which stretch a
+  shortened grain fills.
+- That changing the voice limit only changes which grains are skipped.
+- That a seed gives the same grains from one version to the next, for one seed.
+- How a grain is interpolated, faded and panned between its ends. That's compared with a plain
+  version and a pure tone.
+- Which point, sample or setting a refusal names, and how long steering takes.
 
-A few things are checked at run time, and panic if they fail: that the block given to `fill` has an
-even size, that a cloud hasn't passed 2^56 frames, and, against a bug in the package, that a grain's
-numbers are in range and a place was found for it.
+The frames that steered grains read are also compared with a slow model of the rules, which works in
+decibels, on drawn recordings.
+
+## What's checked at run time
+These panic if they fail: that the block given to `fill` has an even size, that a cloud hasn't passed
+2^56 frames, and, against a bug in the package, that the numbers worked out from valid settings, such
+as a grain's length and speed, are in range.

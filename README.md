@@ -115,8 +115,9 @@ These hold for every call that returns.
   many are already sounding.
 - A grain is shortened exactly when no clear run of the recording has room for the length that was
   drawn for it, and `shortened()` counts just those that began.
-- A place is always found for a grain. If it isn't shortened, it's within the spread of where it was
-  aimed, or else no more than that spread further off than the nearest place that it fits.
+- Choosing a place for a grain always finds one. If the grain fits, that place is within the spread
+  of its target, or else no more than that spread further off than the nearest place that it fits.
+  Working out the target, and that the grain then reads from just that place, are only tested.
 
 **Steering**
 - No grain reads a frame of the silence or the attacks that you asked to avoid, and every other run
@@ -136,8 +137,8 @@ These hold for every call that returns.
   grain has yet to end, unless planning the next one would fail the last check below.
 
 ## What's only tested
-- That grains follow their curves: when each is due, its length, pitch, gain, pan and fades, and
-  where it's aimed.
+- That grains follow their curves: when each is due, its length, position, pitch, gain, pan
+  and fades.
 - That values and places within a spread are equally likely and independent, and which stretch a
   shortened grain fills.
 - That changing the voice limit only changes which grains are skipped.

@@ -186,9 +186,7 @@ pub fn Cloud.is_finished(self) -> Bool {
   }
 
   claim if result {
-    every index: Size {
-      if index >= 2 * @now { identical(output_sample(plan, index), 0.0) }
-    }
+    every index in 2 * @now..(1 << 57) { identical(output_sample(plan, index), 0.0) }
   }
 
   // Nor does it say so late: until then, some grain has yet to end.

@@ -168,16 +168,14 @@ pub proof fn ends_by(schedule: Schedule, now: Frame) {
   require schedule.is_behind(now)
 
   claim if schedule.next is none and schedule.voices.all(voice => voice.end() <= now) {
-    every index: Size {
-      if index >= 2 * now { identical(output_sample(schedule.plan, index), 0.0) }
-    }
+    every index in 2 * now..(1 << 57) { identical(output_sample(schedule.plan, index), 0.0) }
   }
 
   if schedule.next is none and schedule.voices.all(voice => voice.end() <= now) {
     unfinished_later(schedule.history, schedule.latest, now)
     prove unfinished(schedule.history, now).size == 0
-    prove every index: Size {
-      if index >= 2 * now { identical(output_sample(schedule.plan, index), 0.0) }
+    prove every index in 2 * now..(1 << 57) {
+      identical(output_sample(schedule.plan, index), 0.0)
     } by {
       finished_are_silent(schedule.plan.recording, schedule.history, now, index)
     }

@@ -1,6 +1,7 @@
 // Tests clouds whose curves have rests and jumps, at times that a float can't hold exactly.
 
 import grains { Cloud, Curve, Grain, Recording, Settings }
+import random
 
 fn grains_of(settings: Settings) -> List<Grain> {
   var cloud = Cloud(Recording.mono([0.5; 1000], 1000), settings)
@@ -17,4 +18,43 @@ test "two bursts of three grains each begin on time, and leave their rests empty
   first = [(0.1, 0.0), (0.1, 10.0), (0.4, 10.0), (0.4, 0.0)]
   second = [(1.0, 0.0), (1.0, 10.0), (1.3, 10.0), (1.3, 0.0)]
   expect starts_of(even(Curve.through(first[..] + second[..]))) == [100, 200, 300, 1000, 1100, 1200]
+}
+
+// Its times are in milliseconds, which are frames. It holds `halves` halves of a grain.
+data Burst { from: Int, to: Int, halves: Int, dies_away: Bool }
+
+fn density_of(bursts: [Burst]) -> Curve {
+  Curve.through(bursts.flat_map(burst => {
+    (from, to) = (F64(burst.from) / 1000.0, F64(burst.to) / 1000.0)
+    mean = 500.0 * F64(burst.halves) / F64(burst.to - burst.from)
+    (first, last) = if burst.dies_away { (2.0 * mean, 0.0) } else { (mean, mean) }
+    [(from, 0.0), (from, first), (to, last), (to, 0.0)]
+  }))
+}
+
+test "every burst has its own grains and no more, however late it comes" (seed: Int) {
+  var rng = random.new(seed), bursts = List<Burst>()
+  var now = [0, 3_600_000, 86_400_000][rng.below(3)]
+  for _ in 0..40 {
+    (from, halves) = (now + 1 + rng.below(1000), 1 + rng.below(12))
+    now = from + halves * (2 + rng.below(100))
+    bursts.push(Burst { from, to: now, halves, dies_away: rng.chance(0.3) })
+  }
+
+  starts = starts_of(even(density_of(bursts)))
+  var halves = 0
+  for burst in bursts {
+    within = starts.filter(start => burst.from <= start < burst.to)
+    expect within.size == (halves + burst.halves).ceil_div(2) - halves.ceil_div(2)
+
+    // It begins with a grain, unless half of a gap is left over from the burst before.
+    expect within.has(burst.from) == (halves % 2 == 0)
+    halves += burst.halves
+  }
+
+  expect starts.size == halves.ceil_div(2)
+}
+
+test "a burst that holds just over three grains has a fourth" {
+  expect starts_of(even(Curve.through([(0.300001, 10.0), (0.300001, 0.0)]))) == [0, 100, 200, 300]
 }

@@ -25,6 +25,8 @@
 ## Other rules
 - A grain begins on the frame nearest to when it's due. An even cloud begins as soon as its density
   is above zero, and an irregular one after a random gap.
+- A gap pauses during a rest, where the density is zero. A burst that holds a whole number of even
+  grains, apart from rounding, leaves none of its gap over, so the next one begins with a grain.
 - Irregularity is read as a grain begins, and sets the gap after it. For the first gap, it's read at
   time 0.
 - Changing the voice limit only changes which grains are skipped. The others stay as they were.

@@ -14,8 +14,21 @@ pub type Timetable { marks: List<Mark> } where marks.size >= 1
 pub fn Timetable.new(density: Curve) -> Timetable {
   var last = Mark { time: 0.0, density: density.points[0].value, due: 0.0 }
   var marks: List<Mark> = [last]
+
+  // The most that rounding, here or in the user's times, can have added to the area.
+  var slack = 0.0
   for Point { time, value } in density.points {
-    due = last.due + (time - last.time) * (last.density + value) / 2.0
+    mean = (last.density + value) / 2.0
+    var due = last.due + (time - last.time) * mean
+    slack += 4.0 * F64.epsilon() * (time * mean + due)
+
+    // As floats, 0.4 - 0.1 is just over 0.3. A burst of three grains between those times would
+    // otherwise play a fourth as its rest began, and the next burst would begin a gap late.
+    if last.due < due.floor() and due - due.floor() <= slack {
+      due = due.floor()
+      slack = 0.0
+    }
+
     last = Mark { time, density: value, due }
     marks.push(last)
   }

@@ -58,3 +58,19 @@ test "every burst has its own grains and no more, however late it comes" (seed: 
 test "a burst that holds just over three grains has a fourth" {
   expect starts_of(even(Curve.through([(0.300001, 10.0), (0.300001, 0.0)]))) == [0, 100, 200, 300]
 }
+
+test "a scale with one grain for each step plays every note" {
+  (beat, sample_rate) = each((0.1, 48_000), (60.0 / 110.0, 44_100))
+  steps = List
+    .filled_by(8, i => F64(i))
+    .flat_map(note => [(note * beat, note), ((note + 1.0) * beat, note)])
+  listed = grains_of(Settings {
+    ..even(Curve.constant(1.0 / beat)),
+    pitch: Curve.through(steps),
+    duration: 7.5 * beat,
+    sample_rate,
+  })
+
+  notes = listed.map(grain => (12.0 * (grain.speed() * F64(sample_rate) / 1000.0).log2()).round())
+  expect notes == [0.0, 1.0, 2.0, 3.0, 4.0, 5.0, 6.0, 7.0]
+}

@@ -1,6 +1,7 @@
 // Tests that the grains follow the user's curves and spreads.
 
 import grains { Cloud, Curve, Grain, Recording, Setting, Settings }
+import random
 
 // Each of the recording's frames is a millisecond.
 fn grains_of(settings: Settings) -> List<Grain> {
@@ -48,6 +49,45 @@ test "a jump in any curve changes just the grains that begin from then on" {
   after = grains_of(with_curve(settings, setting, Curve.constant(0.7)) else never)
   expect before[9] != after[9] and before[10] != after[10]
   expect grains_of(jumping) == before[..10] + after[10..]
+}
+
+// Draws the seconds in a beat and an output rate. At 44,100, an odd multiple of 5 ms is halfway
+// between two frames.
+fn draw_pulse(seed: Int) -> (F64, Int) {
+  var rng = random.new(seed)
+  beats = [0.005 * F64(1 + rng.below(100)), 60.0 / F64(40 + rng.below(200)), 0.01 + rng.float()]
+  rates = [44_100, 48_000, 1000 + rng.below(100_000)]
+  (beats[rng.below(3)], rates[rng.below(3)])
+}
+
+test "a grain that's due at a jump in any curve takes the later value, at any rate" (seed: Int) {
+  (beat, sample_rate) = draw_pulse(seed)
+  settings = Settings { ..even(1.0 / beat, 11.5 * beat), sample_rate }
+  values = [0.1, 0.7]
+  alternating = Curve.through(List.filled_by(24, i => (F64((i + 1) / 2) * beat, values[i / 2 % 2])))
+  for setting in Setting.all {
+    jumping = with_curve(settings, setting, alternating) else continue
+    level = values.map(value => {
+      grains_of(with_curve(settings, setting, Curve.constant(value)) else never)
+    })
+
+    expect grains_of(jumping) == List.filled_by(12, i => level[i % 2][i])
+  }
+}
+
+test "a grain that's due at a jump in irregularity sets its gap by the later value" (seed: Int) {
+  (beat, sample_rate) = draw_pulse(seed)
+  settings = Settings { ..even(1.0 / beat, 30.0 * beat), sample_rate }
+  jump_at = [7.0, 6.5].map(beats => Curve.through([(beats * beat, 0.0), (beats * beat, 1.0)]))
+  expect grains_of(Settings { ..settings, irregularity: jump_at[0] })
+    == grains_of(Settings { ..settings, irregularity: jump_at[1] })
+}
+
+test "a jump is made on the nearest frame, and on the earlier one in a tie" {
+  (time, frame) = each((0.0096, 10), (0.01, 10), (0.0104, 10), (0.0105, 10), (0.01051, 11))
+  gain = Curve.through([(time, 0.0), (time, 1.0)])
+  expect grains_of(Settings { ..even(1000.0, 0.02), gain }).map(grain => grain.gain)
+    == List.filled(frame, 0.0) + List.filled(20 - frame, 1.0)
 }
 
 fn gaps_of(settings: Settings) -> List<Int> {

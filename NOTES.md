@@ -41,4 +41,5 @@
   recording's sides stay apart, and pan sets their balance.
 - A recording needs at least 4 frames, and samples within 10^10 of zero.
 - A curve's times are from 0 to 10^9 seconds, and no grain begins after that. At a jump, the later
-  value applies.
+  value applies. A point is reached on the frame nearest to it, and on the earlier one in a tie, so a
+  grain that's due at a jump takes the later value.

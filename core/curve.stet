@@ -76,6 +76,17 @@ pub fn Curve.at(self, time: F64) -> F64 {
   min(max(value, min(before.value, after.value)), max(before.value, after.value))
 }
 
+// Returns the value for a grain that begins on a frame of the output.
+//
+// A grain that's due at a jump may begin just before it, on the nearest frame. So each point is
+// reached on its nearest frame too, and on the earlier one if rounding could go either way.
+internal fn Curve.at_frame(self, frame: Size, rate: Int) -> F64 {
+  time = F64(frame) / F64(rate)
+  horizon = (F64(frame) + 0.501) / F64(rate)
+  reached = @points.partition_point(point => point.time <= horizon)
+  @at(if reached == 0 { time } else { max(time, @points[reached - 1].time) })
+}
+
 pub spec fn Curve.stays_in(self, low: F64, high: F64) -> Bool {
   every point in @points { low <= point.value <= high }
 }

@@ -80,7 +80,7 @@ pub fn Plan.onset_after(self, previous: Onset?) -> Onset? {
 
   index = if previous is some(last) { try Size.of(last.index + 1) } else { 0 }
   earliest = previous?.start else 0
-  irregularity = @settings.irregularity.at(@time_of(earliest))
+  irregularity = @settings.irregularity.at_frame(earliest, @sample_rate)
 
   // Both kinds of gap are one grain long on average, but an even cloud begins at once.
   var rng = random.stream(@settings.seed, 2 * index)
@@ -109,31 +109,40 @@ pub fn Plan.grain_at(self, onset: Onset) -> Grain {
   }
 
   settings = @settings
-  time = @time_of(onset.start)
+  (start, rate) = (onset.start, @sample_rate)
   var rng = @stream_for(onset)
 
-  wanted = @draw_length(time, edit rng)
-  pitch = settings.pitch.at(time) + within(settings.pitch_spread.at(time), edit rng)
+  wanted = @draw_length(start, edit rng)
+  pitch = settings.pitch.at_frame(start, rate)
+    + within(settings.pitch_spread.at_frame(start, rate), edit rng)
   prove settings.is_in_range(:gain) and settings.is_in_range(:gain_spread)
   prove settings.is_in_range(:pan) and settings.is_in_range(:pan_spread)
-  prove 0.0 <= settings.gain.at(time) <= 1000.0
-  prove 0.0 <= settings.gain_spread.at(time) <= 1.0
-  prove -1.0 <= settings.pan.at(time) <= 1.0
-  prove 0.0 <= settings.pan_spread.at(time) <= 2.0
-  gain = varied(settings.gain.at(time), settings.gain_spread.at(time), edit rng)
-  pan = scattered_pan(settings.pan.at(time), settings.pan_spread.at(time), edit rng)
+  prove 0.0 <= settings.gain.at_frame(start, rate) <= 1000.0
+  prove 0.0 <= settings.gain_spread.at_frame(start, rate) <= 1.0
+  prove -1.0 <= settings.pan.at_frame(start, rate) <= 1.0
+  prove 0.0 <= settings.pan_spread.at_frame(start, rate) <= 2.0
+  gain = varied(
+    settings.gain.at_frame(start, rate),
+    settings.gain_spread.at_frame(start, rate),
+    edit rng,
+  )
+  pan = scattered_pan(
+    settings.pan.at_frame(start, rate),
+    settings.pan_spread.at_frame(start, rate),
+    edit rng,
+  )
 
   step = @step_for(pitch)
-  target = @part_of_recording(settings.position.at(time))
-  reach = @part_of_recording(settings.position_spread.at(time))
+  target = @part_of_recording(settings.position.at_frame(start, rate))
+  reach = @part_of_recording(settings.position_spread.at_frame(start, rate))
   place = @places.choose(frames_read(wanted, step), target, reach, edit rng)
   length = min(wanted, longest_length(place.size(), step))
 
   Grain {
-    start: onset.start,
+    start,
     length,
-    fade_in: fade_frames(settings.fade_in.at(time), length),
-    fade_out: fade_frames(settings.fade_out.at(time), length),
+    fade_in: fade_frames(settings.fade_in.at_frame(start, rate), length),
+    fade_out: fade_frames(settings.fade_out.at_frame(start, rate), length),
     source: place.from + 1,
     step,
     gain,
@@ -146,15 +155,16 @@ pub fn Plan.grain_at(self, onset: Onset) -> Grain {
 // it.
 pub fn Plan.length_asked(self, onset: Onset) -> Length {
   var rng = @stream_for(onset)
-  @draw_length(@time_of(onset.start), edit rng)
+  @draw_length(onset.start, edit rng)
 }
 
 fn Plan.stream_for(self, onset: Onset) -> random.Rng {
   random.stream(@settings.seed, 2 * onset.index + 1)
 }
 
-fn Plan.draw_length(self, time: F64, edit rng: random.Rng) -> Length {
-  seconds = varied(@settings.length.at(time), @settings.length_spread.at(time), edit rng)
+fn Plan.draw_length(self, start: Frame, edit rng: random.Rng) -> Length {
+  usual = @settings.length.at_frame(start, @sample_rate)
+  seconds = varied(usual, @settings.length_spread.at_frame(start, @sample_rate), edit rng)
   max(nearest(seconds * F64(@sample_rate), max_length), min_length)
 }
 
@@ -177,8 +187,6 @@ pub spec fn Plan.allows(self, grain: Grain) -> Bool {
     stretch => stretch.from <= grain.first_read() and grain.last_read() < stretch.to
   )
 }
-
-fn Plan.time_of(self, frame: Frame) -> F64 { F64(frame) / F64(@sample_rate) }
 
 fn Plan.step_for(self, semitones: F64) -> Step {
   speed = (semitones / 12.0).exp2() * F64(@recording.sample_rate) / F64(@sample_rate)

@@ -74,3 +74,12 @@ test "a scale with one grain for each step plays every note" {
   notes = listed.map(grain => (12.0 * (grain.speed() * F64(sample_rate) / 1000.0).log2()).round())
   expect notes == [0.0, 1.0, 2.0, 3.0, 4.0, 5.0, 6.0, 7.0]
 }
+
+test "a cloud that's even by the time that its density begins has a grain right then" {
+  expect starts_of(Settings {
+    seed: 1,
+    density: Curve.through([(2.0, 0.0), (2.0, 4.0)]),
+    irregularity: Curve.through([(0.0, 1.0), (1.0, 0.0)]),
+    duration: 3.0,
+  }) == [2000, 2250, 2500, 2750]
+}

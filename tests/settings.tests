@@ -101,6 +101,23 @@ test "irregularity is read as a grain begins, and sets the gap after it" {
   expect gaps[..5] == [100; 5] and gaps[5] != 100
 }
 
+test "what a curve does before the density begins makes no difference" (seed: Int) {
+  var rng = random.new(seed)
+  begins = 0.01 + 10.0 * rng.float()
+  density = Curve.through([(begins, 0.0), (begins + each(0.0, 0.5), 20.0)])
+  settings = Settings { ..even(0.0, begins + 1.0), seed, density }
+  (before, after) = (0.001 + 0.999 * rng.float(), 0.001 + 0.999 * rng.float())
+  curves = [Curve.constant(after), Curve.through([(begins, before), (begins, after)])]
+  for setting in Setting.all {
+    tried = curves.filter_map(curve => {
+      if setting is :irregularity { return Settings { ..settings, irregularity: curve } }
+      with_curve(settings, setting, curve)
+    })
+
+    if tried is [level, jumping] { expect grains_of(jumping) == grains_of(level) }
+  }
+}
+
 test "a partly irregular cloud keeps its density, and that much of each gap is random" {
   gaps = gaps_of(Settings { ..even(10.0, 300.0), irregularity: Curve.constant(0.25) })
   expect 2950 < gaps.size < 3050 and gaps.min() == 75

@@ -27,8 +27,8 @@
   is above zero, and an irregular one after a random gap.
 - A gap pauses during a rest, where the density is zero. A burst that holds a whole number of even
   grains, apart from rounding, leaves none of its gap over, so the next one begins with a grain.
-- Irregularity is read as a grain begins, and sets the gap after it. For the first gap, it's read at
-  time 0.
+- Irregularity is read as a grain begins, and sets the gap after it. For the first gap, it's read
+  where the density first rises above zero.
 - Changing the voice limit only changes which grains are skipped. The others stay as they were.
 - A voice is free on the frame after its grain's last.
 - A grain lasts at least 3 frames, unless it's shortened. One that's shortened to 1 or 2 is silent.

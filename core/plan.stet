@@ -79,7 +79,9 @@ pub fn Plan.onset_after(self, previous: Onset?) -> Onset? {
   claim if result is some(first) and previous is none { first.index == 0 }
 
   index = if previous is some(last) { try Size.of(last.index + 1) } else { 0 }
-  earliest = previous?.start else 0
+
+  // The first gap begins where the density does.
+  earliest = previous?.start else frame_at(try @timetable.time_of(0.0), @sample_rate)
   irregularity = @settings.irregularity.at_frame(earliest, @sample_rate)
 
   // Both kinds of gap are one grain long on average, but an even cloud begins at once.

@@ -32,17 +32,34 @@ pub data Grain {
 } where 1 <= source <= max_frames
 
 // Returns the first frame of the output after the grain.
-pub fn Grain.end(self) -> Int { @start + @length }
+pub fn Grain.end(self) -> Int {
+  claim result - @start == @length
 
-pub fn Grain.sounds_at(self, frame: Int) -> Bool { @start <= frame < @end() }
+  @start + @length
+}
+
+pub fn Grain.sounds_at(self, frame: Int) -> Bool {
+  // It sounds for the whole of its length. The claims about voices and samples rest on this.
+  claim result == (0 <= frame - @start < @length)
+
+  @start <= frame < @end()
+}
 
 // Returns how many frames of the recording it plays in one frame of the output.
 pub fn Grain.speed(self) -> F64 { F64(@step) / F64(whole_frame) }
 
 // Returns the first frame of the recording that it reads, including those for interpolation.
-pub fn Grain.first_read(self) -> Int { @source - 1 }
+pub fn Grain.first_read(self) -> Int {
+  claim result + 1 == @source
 
-pub fn Grain.last_read(self) -> Int { @first_read() + frames_read(@length, @step) - 1 }
+  @source - 1
+}
+
+pub fn Grain.last_read(self) -> Int {
+  claim result == @source + frames_moved(@length, @step) + 2
+
+  @first_read() + frames_read(@length, @step) - 1
+}
 
 // Returns the level of its fade, from 0 to 1, when it's `age` frames old.
 pub inline fn Grain.fade(self, age: Int) -> F32 {
@@ -69,6 +86,9 @@ inline fn ramp(frames: Int, width: Length) -> F32 {
 
 // Returns how many frames of the recording a grain of this length and step reads.
 pub fn frames_read(length: Length, step: Step) -> Int {
+  // It needs the frames that it plays, one before them and two after, and no more room than that.
+  claim result == 1 + (frames_moved(length, step) + 1) + 2
+
   Int(i128(length - 1) * step / whole_frame) + min_frames
 }
 
@@ -83,6 +103,9 @@ pub fn longest_length(room: Int, step: Step) -> Length {
 
   min(((room - min_frames + 1) * whole_frame - 1) / step + 1, max_length)
 }
+
+// How many whole frames of the recording a grain has moved on by its last frame.
+spec fn frames_moved(length: Int, step: Int) -> Int { (length - 1) * step / (1 << 24) }
 
 // Whether a frame of the output is after its first and before its last.
 pub spec fn Grain.is_between_ends(self, frame: Int) -> Bool {

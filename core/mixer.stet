@@ -123,6 +123,19 @@ pub spec fn with_grain(sample: F32, recording: Recording, grain: Grain, index: I
   }
 }
 
+// What a grain adds is the same whatever the recording holds outside the frames that it says it
+// reads. So keeping those frames clear keeps silence and attacks out of the sound.
+pub proof fn reads_nothing_else(sample: F32, a: Recording, b: Recording, grain: Grain, index: Int) {
+  require index >= 0, a.channels.size == b.channels.size, grain.last_read() < a.frames == b.frames
+  require every side in 0..a.channels.size {
+    every frame in grain.first_read()..=grain.last_read() {
+      identical(a.channels[side].value[frame], b.channels[side].value[frame])
+    }
+  }
+
+  claim identical(with_grain(sample, a, grain, index), with_grain(sample, b, grain, index))
+}
+
 spec fn is_added_before(
   frame: Int,
   block: [F32],

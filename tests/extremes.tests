@@ -49,6 +49,33 @@ test "any allowed settings give finite samples, and grains that keep the rules" 
   }
 }
 
+test "odd curves can be listed to the end of time, and give the grains that they hold" (seed: Int) {
+  var rng = random.new(seed), pairs: List<(F64, F64)> = [(0.0, 0.0)], area = 0.0
+  late_times = times[..] + [3600.1, 1e9 - 0.3, 1e9 - 1e-6]
+  for time in List.filled_by(6, _ => late_times[rng.below(late_times.size)]).sorted() {
+    // A rise and a fall hold a few grains between them, if the density's range allows that many.
+    (from, _) = pairs.last() else never
+    peak = min([1e-300, 3.0, 9.0 * rng.float()][rng.below(3)] / (time - from), 1e6)
+    pairs.extend([(from + rng.float() * (time - from), peak), (time, 0.0)])
+    area += peak * (time - from) / 2.0
+  }
+
+  rates = [1000, 44_100, 768_000]
+  var cloud = Cloud(Recording.mono([0.5; 500], rates[rng.below(3)]), Settings {
+    seed,
+    density: Curve.through(pairs),
+    irregularity: Curve.constant(0.0),
+    length: odd_curve(:length, edit rng),
+    length_spread: odd_curve(:length_spread, edit rng),
+    pitch: odd_curve(:pitch, edit rng),
+    pitch_spread: odd_curve(:pitch_spread, edit rng),
+    sample_rate: rates[rng.below(3)],
+  })
+
+  count = F64(cloud.next_grains(1 << 55).size)
+  expect cloud.is_finished() and count.is_near(area, 1.001)
+}
+
 test "a sparse cloud is listed years ahead, without going through the frames between" {
   settings = Settings { seed: 0, density: Curve.constant(1e-8), irregularity: Curve.constant(0.0) }
   var cloud = Cloud(Recording.mono([0.5; 100], 48_000), settings)
@@ -65,4 +92,17 @@ test "a density that begins very faintly doesn't end the cloud" {
   })
 
   expect cloud.next_grains(2000).size == 10
+}
+
+test "a spike of density decades into a cloud takes no grain from the burst after it" {
+  late = 1e9 - 1.0
+  spike = [(late, 0.0), (late, 1e6), (late, 0.0)]
+  burst = [(late, 10.0), (late + 0.25, 10.0), (late + 0.25, 0.0)]
+  var cloud = Cloud(Recording.mono([0.5; 100], 1000), Settings {
+    seed: 0,
+    density: Curve.through(spike[..] + burst[..]),
+    irregularity: Curve.constant(0.0),
+  })
+
+  expect cloud.next_grains(1 << 55).size == 3
 }

@@ -5,6 +5,9 @@
 
 import ./curve { Curve, Point }
 
+// The largest part of a grain that's ever put down to rounding, however late and dense a curve is.
+const max_slack = 0.001
+
 // A point of the curve, with the area before it.
 data Mark { time: F64, density: F64, due: F64 }
 
@@ -24,7 +27,7 @@ pub fn Timetable.new(density: Curve) -> Timetable {
 
     // As floats, 0.4 - 0.1 is just over 0.3. A burst of three grains between those times would
     // otherwise play a fourth as its rest began, and the next burst would begin a gap late.
-    if last.due < due.floor() and due - due.floor() <= slack {
+    if last.due < due.floor() and due - due.floor() <= min(slack, max_slack) {
       due = due.floor()
       slack = 0.0
     }

@@ -8,6 +8,15 @@
   doesn't say. It's shortened before it begins, so it still fades in and out, and it's counted.
 - **What if steering leaves nothing of the recording?** The cloud is refused, and doesn't quietly
   play what the user asked to avoid.
+- **Should the rhythm start afresh after a rest?** SPEC.md doesn't say, and it doesn't: the gap that
+  was under way goes on. So an even burst that follows rain, or two and a half grains, begins late.
+- **Should a position's spread keep its width where few places in it fit?** It doesn't. At position
+  0, a spread of just half a grain gives every grain the same place, though a smaller one gives many.
+  Moving the spread whenever its center doesn't fit would mend that, and change existing clouds.
+- **Should raised grains be filtered?** They aren't, so they can alias. A filter would be slower, and
+  each grain would need more room in the recording.
+- **Does a long steered recording have to play densely in real time?** SPEC.md says that a recording
+  is brief, so each grain looks through every clear stretch. README.md has the cost.
 
 ## Rules that must always hold
 1. I get the same samples, the same grains and the same counts however I divide them into blocks.

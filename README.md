@@ -58,7 +58,8 @@ A frame is one moment of sound: a left and a right sample in the output.
 | `now`, `sample_rate()` | The output's next frame, and its rate. |
 
 The output isn't clipped or normalized, so turn `gain` down for a dense cloud. Pitch is changed by
-cubic interpolation with no filter, so a bright recording aliases if it's raised a long way.
+cubic interpolation with no filter, so a bright recording aliases if it's raised a long way, or if
+the output's sample rate is well below its own.
 
 ## Settings
 Only `seed` is required. Each of these is a `Curve`, which joins `(seconds, value)` points with
@@ -98,7 +99,8 @@ nowhere, it's shortened before it begins, and its `is_shortened` is true.
 
 On one server core, bench/main.stet mixes a minute of about 245 voices at 48 kHz in 1 second from a
 mono recording, and 1.6 from a stereo one. Steering an hour of 48 kHz stereo takes under 2 seconds
-when the cloud is made, as test/hour.stet shows.
+when the cloud is made, as test/hour.stet shows. Placing each grain takes time in proportion to the
+clear stretches that steering left: up to 0.08 ms with 14,000 of them, and 0.6 ms with 115,000.
 
 ## What's proved
 These hold for every call that returns.
@@ -106,11 +108,13 @@ These hold for every call that returns.
 **What goes in**
 - A recording holds just the samples that you gave it, and a curve just its points. A cloud keeps
   the recording, the seed and every setting, and depends on nothing else.
-- A recording or a curve is refused exactly when it's invalid. A cloud is refused exactly when a
-  setting is out of range, or steering leaves no run of four frames.
+- A recording, or a curve from `Curve.through`, is refused exactly when it's invalid. A cloud is
+  refused exactly when a setting is out of range, as a `Curve.constant` of NaN is, or when steering
+  leaves no run of four frames.
 
 **Grains**
 - No grain reads outside the recording, even to interpolate, and none begins after the `duration`.
+- A grain's sound depends on no frame of the recording outside its `first_read()` to `last_read()`.
 - No more grains sound at once than the voice limit. A grain is skipped and counted exactly when that
   many are already sounding.
 - A grain is shortened exactly when no clear run of the recording has room for the length that was
@@ -130,21 +134,22 @@ These hold for every call that returns.
 **The output**
 - The samples, the grains and the counts are identical however you divide the output into blocks, and
   whether you list or mix the earlier ones.
-- No grain is cut off: each sample is the sum of all the grains that have begun and not yet ended.
+- No grain is cut off: each sample is the sum of all the grains that have begun and not yet had their
+  whole `length`.
 - A grain adds nothing on its first and last frames. The sample has the same bits without it.
 - No sample is infinite or NaN.
 - Once `is_finished()` is true, the counts are final and every later sample is zero. Until then some
   grain has yet to end, unless planning the next one would fail the last check below.
 
 ## What's only tested
-- That grains follow their curves: when each is due, its length, position, pitch, gain, pan
-  and fades.
+- That grains follow their curves, including at rests and jumps: whether and when each is due, its
+  length, position, pitch, gain, pan and fades. A cloud with no grains would pass every proof.
 - That values and places within a spread are equally likely and independent, and which stretch a
   shortened grain fills.
 - That changing the voice limit only changes which grains are skipped.
 - That a seed gives the same grains from one version to the next, for one seed.
-- How a grain is interpolated, faded and panned between its ends. That's compared with a plain
-  version and a pure tone.
+- How a grain is interpolated, faded and panned between its ends, so also that its fades are gradual.
+  That's compared with a plain version and a pure tone.
 - Which point, sample or setting a refusal names, and how long steering takes.
 
 The frames that steered grains read are also compared with a slow model of the rules, which works in

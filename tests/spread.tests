@@ -1,6 +1,7 @@
 // Tests which places in the recording a position and its spread take grains from.
 
 import grains { Cloud, Curve, Recording, Settings }
+import random
 
 fn level() -> Recording { Recording.mono([0.5; 1000], 1000) }
 
@@ -49,4 +50,84 @@ test "a spread that's aimed into what's avoided reaches out on both sides" {
   expect first_reads(with_gap(), aimed(0.5, 0.0)) == [700]
   expect first_reads(with_gap(), aimed(0.5, 0.01)) == frames(188, 197) + frames(700, 710)
   expect first_reads(with_gap(), aimed(0.5, 0.5)) == frames(0, 197) + frames(700, 897)
+}
+
+test "with no spread, two places that tie for nearest are both used" {
+  // Each grain reads 104 frames, so its middle is at 248 or 752.
+  tied = Settings { ..aimed(0.5, 0.0), length: Curve.constant(0.101), duration: 0.1 }
+  expect first_reads(with_gap(), tied) == [196, 700]
+}
+
+// Runs of sound with silence between them, and a grain of `size` frames that's aimed at `target`.
+data Scene { recording: Recording, runs: List<(Int, Int)>, size: Int, target: Int }
+
+fn draw_scene(edit rng: random.Rng) -> Scene {
+  var samples = List.filled([0, 10][rng.below(2)], F32(0.0)), runs = List<(Int, Int)>()
+  for run in 0..=rng.below(4) {
+    if run > 0 { samples.grow_by(10 + rng.below(10), 0.0) }
+    from = samples.size
+    samples.grow_by(4 + rng.below(16), 0.5)
+    runs.push((from, samples.size))
+  }
+
+  recording = Recording.mono(samples, 1000)
+  Scene { recording, runs, size: 6 + rng.below(12), target: rng.below(samples.size + 1) }
+}
+
+// Counts how many of `grains` grains read each run of frames, given as its first and its size.
+fn Scene.tally(self, spread: Int, grains: Int, seed: Int) -> Map<(Int, Int), Int> {
+  whole = F64(@recording.frames)
+  var cloud = Cloud(@recording, Settings {
+    ..aimed(F64(@target) / whole, F64(spread) / whole),
+    seed,
+    irregularity: Curve.constant(0.0),
+    length: Curve.constant(F64(@size - 3) / 1000.0),
+  })
+
+  var counts = Map<(Int, Int), Int>()
+  for grain in cloud.next_grains(grains) {
+    counts.increment((grain.first_read(), grain.last_read() + 1 - grain.first_read()))
+  }
+
+  counts
+}
+
+// A slow model of the README's rule, which lists every place and then keeps the near ones.
+fn Scene.places_within(self, spread: Int) -> List<(Int, Int)> {
+  var places = List<(Int, Int)>()
+  for (from, to) in @runs {
+    for first in from..=to - @size { places.push((first, @size)) }
+  }
+
+  if places.is_empty() {
+    longest = @runs.map(((from, to)) => to - from).max() else never
+    places = @runs.map(((from, to)) => (from, to - from)).filter(((_, size)) => size >= longest / 2)
+  }
+
+  nearest = places.map(place => @distance_to(place)).min() else never
+  places.filter(place => @distance_to(place) <= nearest + spread)
+}
+
+fn Scene.distance_to(self, place: (Int, Int)) -> Int { (place.0 + place.1 / 2 - @target).abs() }
+
+test "grains come equally from every place within the spread of the nearest" (seed: Int) {
+  var rng = random.new(seed)
+  scene = draw_scene(edit rng)
+  spread = rng.below(1 + scene.recording.frames / [1, 4, 16][rng.below(3)])
+  expected = scene.places_within(spread)
+  counts = scene.tally(spread, grains: 100 * expected.size, seed)
+  expect counts.keys().sorted() == expected
+  expect counts.all((_, count) => 40 < count < 170)
+}
+
+test "widening a spread never takes away a place" (seed: Int) {
+  var rng = random.new(seed)
+  scene = draw_scene(edit rng)
+  var before = List<(Int, Int)>()
+  for spread in 0..=min(scene.recording.frames, 12) {
+    // Each frame of spread adds at most a place on each side, so these grains are enough for all.
+    after = scene.tally(spread, grains: 30 * (before.size + 2), seed)
+    expect before.all(place => after.has(place))
+    before = after.keys()
+  }
 }

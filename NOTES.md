@@ -10,9 +10,6 @@
   play what the user asked to avoid.
 - **Should the rhythm start afresh after a rest?** SPEC.md doesn't say, and it doesn't: the gap that
   was under way goes on. So an even burst that follows rain, or two and a half grains, begins late.
-- **Should a position's spread keep its width where few places in it fit?** It doesn't. At position
-  0, a spread of just half a grain gives every grain the same place, though a smaller one gives many.
-  Moving the spread whenever its center doesn't fit would mend that, and change existing clouds.
 - **Should raised grains be filtered?** They aren't, so they can alias. A filter would be slower, and
   each grain would need more room in the recording.
 - **Does a long steered recording have to play densely in real time?** SPEC.md says that a recording
@@ -30,6 +27,7 @@
 8. The same recording, curves and seed always give me the same cloud.
 9. If I stop as soon as a cloud is finished, I lose none of its sound.
 10. No sample is infinite or NaN.
+11. Widening my position spread never takes away a place that a grain could come from.
 
 ## Other rules
 - A grain begins on the frame nearest to when it's due. An even cloud begins as soon as its density
@@ -41,10 +39,8 @@
 - Changing the voice limit only changes which grains are skipped. The others stay as they were.
 - A voice is free on the frame after its grain's last.
 - A grain lasts at least 3 frames, unless it's shortened. One that's shortened to 1 or 2 is silent.
-- Every place within the position's spread that a grain fits is equally likely. If there's none, the
-  spread is centered on the nearest place that it fits, and on the earlier one in a tie.
 - A grain that fits nowhere fills one of the clear stretches that are at least half as long as the
-  longest, rounded down to a whole frame.
+  longest, rounded down to a whole frame. Its position and spread choose among them by their middles.
 - Preparing a steered recording of an hour takes only seconds.
 - Panning keeps the power constant, so a centered grain is 3 dB down on each side. A stereo
   recording's sides stay apart, and pan sets their balance.

@@ -94,8 +94,11 @@ at least four frames.
 - Near the start, 10 ms is compared with as much as there is before it. A recording that begins with
   sound begins with an attack. Nothing under -60 dB is an attack.
 
-A grain that doesn't fit where it was aimed moves to the nearest place where it does. If it fits
-nowhere, it's shortened before it begins, and its `is_shortened` is true.
+`position_spread` is counted from the nearest place where a grain fits, so it keeps its width at an
+end of the recording and beside what's avoided. Take the distance from the grain's position to that
+place, which is zero if it fits where it was aimed. The grain may come from every place that fits and
+is within that distance plus the spread of its position, on either side, and all are equally likely.
+If it fits nowhere, it's shortened before it begins, and its `is_shortened` is true.
 
 On one server core, bench/main.stet mixes a minute of about 245 voices at 48 kHz in 1 second from a
 mono recording, and 1.6 from a stereo one. Steering an hour of 48 kHz stereo takes under 2 seconds
@@ -119,8 +122,8 @@ These hold for every call that returns.
   many are already sounding.
 - A grain is shortened exactly when no clear run of the recording has room for the length that was
   drawn for it, and `shortened()` counts just those that began.
-- Choosing a place for a grain always finds one. If the grain fits, that place is within the spread
-  of its target, or else no more than that spread further off than the nearest place that it fits.
+- Choosing a place for a grain always finds one. If the grain fits, that place is no more than the
+  spread further from its target than the nearest place that it fits.
   Working out the target, and that the grain then reads from just that place, are only tested.
 
 **Steering**

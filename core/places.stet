@@ -39,10 +39,10 @@ pub fn Places.of(take stretches: List<Stretch>) -> Places? {
 // The frames from `low` to `high`, including both. It's empty if `high` is the lower.
 data Window { low: Offset, high: Offset }
 
-type Offset = Int where -2 * max_frames <= it <= 2 * max_frames
+type Offset = Int where -2 * max_frames <= it <= 3 * max_frames
 
 fn Window.around(middle: Int, reach: Int) -> Window {
-  require 0 <= middle <= max_frames, 0 <= reach <= max_frames
+  require 0 <= middle <= max_frames, 0 <= reach <= 2 * max_frames
 
   Window { low: middle - reach, high: middle + reach }
 }
@@ -53,8 +53,8 @@ fn Window.overlap(self, other: Window) -> Window {
   Window { low: max(@low, other.low), high: min(@high, other.high) }
 }
 
-// Returns `size` frames for a grain to read, whose middle is within `reach` of `target`. Every such
-// place is equally likely. If there's none, the target moves to the nearest place that there is.
+// Returns `size` frames for a grain to read, whose middle is at most `reach` further from `target`
+// than that of the nearest place that there is. Every such place is equally likely.
 //
 // If no stretch is long enough, it returns fewer frames.
 pub fn Places.choose(self, size: Int, target: Int, reach: Int, edit rng: random.Rng) -> Stretch {
@@ -65,24 +65,16 @@ pub fn Places.choose(self, size: Int, target: Int, reach: Int, edit rng: random.
   claim if @stretches.any(stretch => stretch.size() >= size) { result.size() == size }
   claim never panics
 
-  // It misses the target only if it has to.
+  // No place that fits is nearer to the target by more than the reach.
   claim every place: Stretch {
     if place.size() == size and @stretches.any(stretch => stretch.contains(place)) {
-      if (place.middle() - target).abs() <= reach {
-        (result.middle() - target).abs() <= reach
-      } else {
-        (result.middle() - target).abs() <= (place.middle() - target).abs() + reach
-      }
+      (result.middle() - target).abs() <= (place.middle() - target).abs() + reach
     }
   }
 
-  var window = Window.around(target, reach), count = @count_in(window, size)
-  if count == 0 {
-    window = Window.around(@nearest(target, size), reach)
-    count = @count_in(window, size)
-  }
-
-  if count == 0 { panic("the nearest place is in its own window") }
+  window = Window.around(target, (@nearest(target, size) - target).abs() + reach)
+  count = @count_in(window, size)
+  if count == 0 { panic("the nearest place is in the window") }
   var pick = rng.below(count)
   for at, stretch in @stretches {
     invariant 0

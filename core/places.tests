@@ -25,9 +25,10 @@ test "a grain near an end moves inward, and keeps its spread" {
   expect choices(whole, 10, target: 100, reach: 0) == [(90, 100)]
 }
 
-test "a grain goes to the nearest stretch that it fits in, and the earlier one in a tie" {
+test "a grain goes to the nearest stretch that it fits in, and to either one in a tie" {
   gaps = places([(0, 20), (48, 54), (80, 100)])
-  expect choices(gaps, 10, target: 50, reach: 0) == [(10, 20)]
+  expect choices(gaps, 10, target: 49, reach: 0) == [(10, 20)]
+  expect choices(gaps, 10, target: 50, reach: 0) == [(10, 20), (80, 90)]
   expect choices(gaps, 10, target: 51, reach: 0) == [(80, 90)]
 }
 

@@ -16,7 +16,8 @@ pub data Settings {
   length: Curve = Curve.constant(0.1),
   length_spread: Curve = Curve.constant(0.0),
 
-  // Where the middle of a grain is taken from: 0 is the recording's start, and 1 is its end.
+  // Where the middle of a grain is taken from: 0 is the recording's start, and 1 is its end. Its
+  // spread begins at the distance of the nearest place where the grain fits.
   position: Curve = Curve.constant(0.5),
   position_spread: Curve = Curve.constant(0.0),
 

@@ -138,35 +138,47 @@ fn Places.nearest(self, target: Int, size: Int) -> Int {
   require min_frames <= size, 0 <= target <= max_frames
 
   claim 0 <= result <= max_frames
-  claim @is_nearest(@stretches, result, target, size)
+  claim @is_nearest(result, target, size)
   claim never panics
 
-  var best: Int? = none
-  for at, stretch in @stretches {
-    invariant if best is some(middle) {
-      @is_nearest(@stretches[..at], middle, target, size)
-    } else {
-      every earlier in @stretches[..at] { @middles(earlier, size) is none }
-    }
+  proof are_all_in_order(@stretches)
 
-    middles = @middles(stretch, size) else continue
-    closest = target.clamp(middles.low, middles.high)
-    if best is some(middle) and (middle - target).abs() <= (closest - target).abs() { continue }
-    best = closest
-  }
-
-  best else panic("the longest stretch is never too short")
+  // Only the closest stretch that's long enough on each side of the target can have it.
+  split = @stretches.partition_point(stretch => stretch.from + stretch.to <= 2 * target)
+  before = @stretches[..split].last_where(stretch => @middles(stretch, size) is not none)
+  after = @stretches[split..].first_where(stretch => @middles(stretch, size) is not none)
+  earlier = before.map(stretch => @nearest_in(stretch, target, size))
+  later = after.map(stretch => @nearest_in(stretch, target, size))
+  if earlier is some(a) and later is some(b) and b - target < target - a { return b }
+  earlier else later else panic("the longest stretch is never too short")
 }
 
-// Whether a grain's middle may be at `middle` in one of these stretches, and nowhere nearer.
-spec fn Places.is_nearest(self, among: [Stretch], middle: Int, target: Int, size: Int) -> Bool {
+fn Places.nearest_in(self, stretch: Stretch, target: Int, size: Int) -> Int {
+  require min_frames <= size
+
+  middles = @middles(stretch, size) else panic("the stretch is long enough")
+  target.clamp(middles.low, middles.high)
+}
+
+// Whether a grain's middle may be at `middle` in some stretch, and nowhere nearer.
+spec fn Places.is_nearest(self, middle: Int, target: Int, size: Int) -> Bool {
   size >= min_frames
-    and (any stretch in among {
+    and (any stretch in @stretches {
       @middles(stretch, size) is some(middles) and middles.low <= middle <= middles.high
     })
-    and every stretch in among {
+    and every stretch in @stretches {
       if @middles(stretch, size) is some(middles) {
         (middle - target).abs() <= max(max(middles.low - target, target - middles.high), 0)
       }
     }
+}
+
+proof fn are_all_in_order(stretches: [Stretch]) {
+  require are_in_order(stretches)
+
+  claim every j in 0..stretches.size {
+    every i in 0..j { stretches[i].to <= stretches[j].from }
+  }
+
+  if stretches.size > 0 { are_all_in_order(stretches[..stretches.size - 1]) }
 }

@@ -124,7 +124,9 @@ These hold for every call that returns.
   drawn for it, and `shortened()` counts just those that began.
 - Choosing a place for a grain always finds one. If the grain fits, that place is no more than the
   spread further from its target than the nearest place that it fits.
-  Working out the target, and that the grain then reads from just that place, are only tested.
+  The range that it's drawn from holds every such place, and a wider spread's range holds all of a
+  narrower one's. Working out the target and the spread in frames, that every place in the range
+  comes up, and that the grain then reads from just that place, are only tested.
 
 **Steering**
 - No grain reads a frame of the silence or the attacks that you asked to avoid, and every other run

@@ -49,6 +49,8 @@ fn Window.around(middle: Int, reach: Int) -> Window {
 
 fn Window.size(self) -> Int { max(@high - @low + 1, 0) }
 
+spec fn Window.has(self, frame: Int) -> Bool { @low <= frame <= @high }
+
 fn Window.overlap(self, other: Window) -> Window {
   Window { low: max(@low, other.low), high: min(@high, other.high) }
 }
@@ -67,12 +69,12 @@ pub fn Places.choose(self, size: Int, target: Int, reach: Int, edit rng: random.
 
   // No place that fits is nearer to the target by more than the reach.
   claim every place: Stretch {
-    if place.size() == size and @stretches.any(stretch => stretch.contains(place)) {
+    if @fits(place, size) {
       (result.middle() - target).abs() <= (place.middle() - target).abs() + reach
     }
   }
 
-  window = Window.around(target, (@nearest(target, size) - target).abs() + reach)
+  window = @window_for(size, target, reach)
   count = @count_in(window, size)
   if count == 0 { panic("the nearest place is in the window") }
   var pick = rng.below(count)
@@ -92,6 +94,43 @@ pub fn Places.choose(self, size: Int, target: Int, reach: Int, edit rng: random.
   }
 
   panic("the pick is one of the places that were counted")
+}
+
+spec fn Places.fits(self, place: Stretch, size: Int) -> Bool {
+  place.size() == size and @stretches.any(stretch => stretch.contains(place))
+}
+
+// Returns the frames among which the middle of a grain is drawn.
+fn Places.window_for(self, size: Int, target: Int, reach: Int) -> Window {
+  require min_frames <= size, 0 <= target <= max_frames, 0 <= reach <= max_frames
+
+  // A place that fits is left out only if another is nearer by more than the reach.
+  claim every place: Stretch {
+    if @fits(place, size) and not result.has(place.middle()) {
+      any other: Stretch {
+        @fits(other, size)
+          and (other.middle() - target).abs() + reach < (place.middle() - target).abs()
+      }
+    }
+  }
+
+  middle = @nearest(target, size)
+  prove if size <= @longest {
+    @fits(Stretch { from: middle - size / 2, to: middle - size / 2 + size }, size)
+  }
+
+  Window.around(target, (middle - target).abs() + reach)
+}
+
+// Widening the reach never takes away a place, even from a grain that has to be shortened.
+pub proof fn widening_keeps_places(places: Places, size: Int, target: Int, narrow: Int, wide: Int) {
+  require min_frames <= size, 0 <= target <= max_frames, 0 <= narrow <= wide <= max_frames
+
+  claim every frame: Int {
+    if places.window_for(size, target, narrow).has(frame) {
+      places.window_for(size, target, wide).has(frame)
+    }
+  }
 }
 
 // Returns where the middle of a grain may be in a stretch, or none if the stretch is too short.

@@ -83,3 +83,43 @@ test "a cloud that's even by the time that its density begins has a grain right 
     duration: 3.0,
   }) == [2000, 2250, 2500, 2750]
 }
+
+// The density is 10 for the first `open` of each second.
+fn gated(seconds: Int, open: F64) -> Curve {
+  Curve.through(List.filled_by(seconds, i => F64(i)).flat_map(time => {
+    [(time, 0.0), (time, 10.0), (time + open, 10.0), (time + open, 0.0)]
+  }))
+}
+
+test "an even cloud that's gated once a second comes in on every beat" {
+  expect starts_of(even(gated(3, 0.25))) == [0, 100, 200, 1000, 1100, 1200, 2000, 2100, 2200]
+}
+
+test "a gate that's shorter than a gap has a grain every time" {
+  expect starts_of(even(gated(6, 0.05))) == [0, 1000, 2000, 3000, 4000, 5000]
+}
+
+test "rain through a short gate keeps its density" {
+  expect 420 <= grains_of(Settings { seed: each(1..6), density: gated(1000, 0.05) }).size <= 580
+}
+
+test "an even burst that follows rain begins on time" {
+  starts = starts_of(Settings {
+    seed: each(1..20),
+    density: Curve.through([(1.0, 40.0), (1.0, 0.0), (2.0, 0.0), (2.0, 4.0)]),
+    irregularity: Curve.through([(1.5, 1.0), (1.5, 0.0)]),
+    duration: 3.0,
+  })
+
+  expect starts.filter(start => start > 1000) == [2000, 2250, 2500, 2750]
+}
+
+test "a density that only touches zero leaves the gap under way to go on" {
+  density = Curve.through([(0.0, 5.0), (1.0, 0.0), (2.0, 5.0)])
+  expect starts_of(Settings { ..even(density), duration: 1.9 }) == [0, 225, 553, 1447, 1775]
+}
+
+test "a burst that swells from a rest has a grain as soon as it begins to" {
+  density = Curve.through([(0.0, 5.0), (1.0, 0.0), (1.5, 0.0), (2.5, 5.0)])
+  expect starts_of(Settings { ..even(density), duration: 2.45 }) == [0, 225, 553, 1500, 2132, 2394]
+}

@@ -1,5 +1,6 @@
 // Tests clouds whose curves have rests and jumps, at times that a float can't hold exactly.
 
+import arrays
 import grains { Cloud, Curve, Grain, Recording, Settings }
 import random
 
@@ -42,17 +43,12 @@ test "every burst has its own grains and no more, however late it comes" (seed: 
   }
 
   starts = starts_of(even(density_of(bursts)))
-  var halves = 0
   for burst in bursts {
     within = starts.filter(start => burst.from <= start < burst.to)
-    expect within.size == (halves + burst.halves).ceil_div(2) - halves.ceil_div(2)
-
-    // It begins with a grain, unless half of a gap is left over from the burst before.
-    expect within.has(burst.from) == (halves % 2 == 0)
-    halves += burst.halves
+    expect within.size == burst.halves.ceil_div(2) and within[0] == burst.from
   }
 
-  expect starts.size == halves.ceil_div(2)
+  expect starts.size == bursts.sum(burst => burst.halves.ceil_div(2))
 }
 
 test "a burst that holds just over three grains has a fourth" {
@@ -122,4 +118,88 @@ test "a density that only touches zero leaves the gap under way to go on" {
 test "a burst that swells from a rest has a grain as soon as it begins to" {
   density = Curve.through([(0.0, 5.0), (1.0, 0.0), (1.5, 0.0), (2.5, 5.0)])
   expect starts_of(Settings { ..even(density), duration: 2.45 }) == [0, 225, 553, 1500, 2132, 2394]
+}
+
+// Draws jumps and slopes that begin and end at zero, and are above it from the start.
+fn draw_burst(from: F64, edit rng: random.Rng) -> List<(F64, F64)> {
+  var pairs: List<(F64, F64)> = [(from, 0.0)], now = from
+  for _ in 0..=rng.below(3) {
+    density = [1e-200, 10.0, 0.1 + 50.0 * rng.float()][rng.below(3)]
+    if rng.chance(0.5) { pairs.push((now, density)) }
+    now += [1e-5, 0.25, 0.001 + rng.float()][rng.below(3)]
+    pairs.push((now, density))
+  }
+
+  pairs + [(now + [0.0, rng.float()][rng.below(2)], 0.0)]
+}
+
+test "an even burst begins with a grain and plays as it would alone, whatever came before" (
+  seed: Int,
+) {
+  var rng = random.new(seed), before = List<(F64, F64)>()
+  var now = [0.0, 3600.1, 1e7][rng.below(3)]
+  for _ in 0..=rng.below(4) {
+    before.append(draw_burst(now, edit rng))
+    now = (before.last() else never).0
+
+    // Neither a point in a rest nor a spike that takes no time ends it.
+    half = [0.6e-6, 0.0002, 0.001 + rng.float()][rng.below(3)]
+    if rng.chance(0.5) { before.push((now + half, 0.0)) }
+    if rng.chance(0.3) {
+      before.extend([0.0, 30.0, 0.0].map(density => (now + half, density)))
+    }
+
+    now += 2.0 * half
+  }
+
+  burst = draw_burst(now, edit rng)
+  irregularity = Curve.through([(now, [0.0, 1.0, rng.float()][rng.below(3)]), (now, 0.0)])
+  [earlier, alone, both] = [before[..], burst[..], before + burst].map(pairs => {
+    starts_of(Settings { ..even(Curve.through(pairs)), seed, irregularity })
+  }) else never
+
+  expect F64(alone[0]) == (1000.0 * now).round()
+  expect both == earlier + alone
+}
+
+test "a rest is more than a microsecond, whenever it comes" (seed: Int) {
+  var rng = random.new(seed)
+  from = [0, 3_600_000, 86_400_000][rng.below(3)] + rng.below(5000)
+  (nanoseconds, is_rest) = each((0, false), (900, false), (1000, false), (1100, true))
+  [begins, stops, resumes, ends] = arrays.map(
+    [0, 250_000_000, 250_000_000 + nanoseconds, 440_000_000],
+    offset => { F64(1_000_000 * from + offset) / 1e9 },
+  )
+
+  first = [(begins, 0.0), (begins, 10.0), (stops, 10.0), (stops, 0.0)]
+  second = [(resumes, 0.0), (resumes, 10.0), (ends, 10.0), (ends, 0.0)]
+  expect starts_of(even(Curve.through(first[..] + second[..]))).map(start => start - from)
+    == if is_rest { [0, 100, 200, 250, 350] } else { [0, 100, 200, 300, 400] }
+}
+
+test "after a rest, an irregular cloud waits a new gap, by the irregularity where it rises" {
+  (rough, mean) = each((1.0, 100), (0.25, 25))
+  density = Curve.through([(0.25, 10.0), (0.25, 0.0), (1.0, 0.0), (1.0, 10.0)])
+  irregularity = Curve.through([(1.0, 0.0), (1.0, rough)])
+  waits = List.filled_by(400, seed => {
+    starts_of(Settings { ..even(density), seed, irregularity, duration: 3.0 })[3] - 1000
+  })
+
+  // Among independent events, 1/e of the gaps are longer than the mean.
+  expect (F64(waits.sum()) / F64(400 * mean)).is_near(1.0, 0.15)
+  expect (F64(waits.count(wait => wait > mean)) / 400.0).is_near(0.368, 0.07)
+}
+
+test "grains play on through a rest, and a burst still needs a voice and time to begin" {
+  var cloud = Cloud(Recording.mono([0.5; 2000], 1000), Settings {
+    ..even(gated(6, 0.05)),
+    length: Curve.constant(1.5),
+    voice_limit: 1,
+    duration: 4.0,
+  })
+
+  var lister = copy cloud
+  expect lister.next_grains(6000).map(grain => grain.start) == [0, 2000]
+  expect lister.skipped() == 2 and lister.is_finished()
+  expect cloud.next_block(1499)[2..].all(sample => sample > 0.0)
 }

@@ -8,8 +8,6 @@
   doesn't say. It's shortened before it begins, so it still fades in and out, and it's counted.
 - **What if steering leaves nothing of the recording?** The cloud is refused, and doesn't quietly
   play what the user asked to avoid.
-- **Should the rhythm start afresh after a rest?** SPEC.md doesn't say, and it doesn't: the gap that
-  was under way goes on. So an even burst that follows rain, or two and a half grains, begins late.
 - **Should raised grains be filtered?** They aren't, so they can alias. A filter would be slower, and
   each grain would need more room in the recording.
 - **Does a long steered recording have to play densely in real time?** SPEC.md says that a recording
@@ -28,14 +26,15 @@
 9. If I stop as soon as a cloud is finished, I lose none of its sound.
 10. No sample is infinite or NaN.
 11. Widening my position spread never takes away a place that a grain could come from.
+12. Every burst of an even cloud begins with a grain, whatever came before its rest, unless there's no
+    free voice or the duration is over.
 
 ## Other rules
-- A grain begins on the frame nearest to when it's due. An even cloud begins as soon as its density
-  is above zero, and an irregular one after a random gap.
-- A gap pauses during a rest, where the density is zero. A burst that holds a whole number of even
-  grains, apart from rounding, leaves none of its gap over, so the next one begins with a grain.
-- Irregularity is read as a grain begins, and sets the gap after it. For the first gap, it's read
-  where the density first rises above zero.
+- A grain begins on the frame nearest to when it's due.
+- A burst that holds a whole number of even grains, apart from rounding, has none as its rest begins.
+- A zero density of just a microsecond, apart from rounding, isn't a rest. A spike that takes no time
+  isn't a burst, and doesn't end a rest.
+- Irregularity is read as a grain begins, and sets the gap after it.
 - Changing the voice limit only changes which grains are skipped. The others stay as they were.
 - A voice is free on the frame after its grain's last.
 - A grain lasts at least 3 frames, unless it's shortened. One that's shortened to 1 or 2 is silent.

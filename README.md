@@ -86,6 +86,11 @@ straight lines and is level outside them. A grain takes its values as it begins,
 | `duration` | Seconds after which no grain begins. Those that are sounding play to their end. | none |
 | `sample_rate` | The output's, from 1,000 to 768,000, as a recording's is | the recording's |
 
+A rest is more than a microsecond in which the density is zero. The rhythm starts afresh after one,
+just as when a cloud begins. An even cloud has a grain as soon as its density rises above zero, and an
+irregular one waits a newly drawn gap, by its irregularity there. Grains that are sounding play on
+through a rest. If the density only touches zero, the gap under way goes on.
+
 Steering judges every 10 ms that lies wholly in the recording, whichever frame it begins on, by its
 mean square over all channels. Grains read no frame of what's avoided, and may read any other run of
 at least four frames.

@@ -1,32 +1,66 @@
 // Turns a density curve into the times at which grains begin.
 //
 // The area under the curve is the number of grains that are due so far. Solving for the time at
-// which it reaches a count costs nothing for the frames in between, and doesn't drift.
+// which it reaches a count costs nothing for the frames in between, and doesn't drift. Each burst
+// has a timetable of its own, so no part of a gap is carried over a rest.
 
 import ./curve { Curve, Point }
 
 // The largest part of a grain that's ever put down to rounding, however late and dense a curve is.
 const max_slack = 0.001
 
+// The density has to be zero for more than this many seconds to make a rest.
+const max_touch = 1e-6
+
 // A point of the curve, with the area before it.
 data Mark { time: F64, density: F64, due: F64 }
 
 pub type Timetable { marks: List<Mark> } where marks.size >= 1
 
-// Takes a curve in grains per second, which is never negative.
-pub fn Timetable.new(density: Curve) -> Timetable {
-  var last = Mark { time: 0.0, density: density.points[0].value, due: 0.0 }
+// Takes a curve in grains per second, which is never negative, and cuts it in each rest that
+// follows a burst. If the curve ends in a rest, the last timetable has no grains.
+pub fn bursts_of(density: Curve) -> List<Timetable> {
+  points = density.points
+  var bursts = List<Timetable>(), first = 0
+  var last = Point { time: 0.0, value: points[0].value }
+
+  // When the density was last above zero, if it has been since the last cut.
+  var stopped: F64? = none
+  for at, point in points {
+    invariant first < points.size and (stopped is none or first < at)
+
+    if last.time < point.time and (last.value > 0.0 or point.value > 0.0) {
+      stopped = point.time
+    } else if stopped is some(time) and is_rest(time, point.time) {
+      bursts.push(Timetable.new(points[first..at]))
+      (first, stopped) = (at, none)
+    }
+
+    last = point
+  }
+
+  bursts.push(Timetable.new(points[first..]))
+  bursts
+}
+
+// This allows for rounding, since as floats, 2.000001 - 2 is just over a microsecond.
+fn is_rest(from: F64, to: F64) -> Bool { to - from > max_touch + F64.epsilon() * to }
+
+fn Timetable.new(points: [Point]) -> Timetable {
+  require points.size >= 1
+
+  var last = Mark { time: 0.0, density: points[0].value, due: 0.0 }
   var marks: List<Mark> = [last]
 
   // The most that rounding, here or in the user's times, can have added to the area.
   var slack = 0.0
-  for Point { time, value } in density.points {
+  for Point { time, value } in points {
     mean = (last.density + value) / 2.0
     var due = last.due + (time - last.time) * mean
     slack += 4.0 * F64.epsilon() * (time * mean + due)
 
     // As floats, 0.4 - 0.1 is just over 0.3. A burst of three grains between those times would
-    // otherwise play a fourth as its rest began, and the next burst would begin a gap late.
+    // otherwise play a fourth as its rest began.
     if last.due < due.floor() and due - due.floor() <= min(slack, max_slack) {
       due = due.floor()
       slack = 0.0

@@ -1,4 +1,4 @@
-fn timetable(pairs: [(F64, F64)]) -> Timetable { Timetable.new(Curve.through(pairs)) }
+fn timetable(pairs: [(F64, F64)]) -> Timetable { Timetable.new(Curve.through(pairs).points) }
 
 test "a level density spaces grains evenly, however late it gets" {
   level = timetable([(3.0, 4.0)])
@@ -30,7 +30,7 @@ test "the area under the curve up to a grain's time is its count" (
 
   pairs.push((now + 1.0, 10.0))
   curve = Curve.through(pairs)
-  time = Timetable.new(curve).time_of(F64(count % 2000)) else panic("the density never ends")
+  time = Timetable.new(curve.points).time_of(F64(count % 2000)) else panic("the density never ends")
 
   // The curve is straight within each second, so its mean there is its value halfway through.
   var area = 0.0, second = 0.0

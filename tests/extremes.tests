@@ -106,3 +106,14 @@ test "a spike of density decades into a cloud takes no grain from the burst afte
 
   expect cloud.next_grains(1 << 55).size == 3
 }
+
+test "an even burst begins with a grain, even if it's too faint for a float to hold its area" {
+  after = each([(2.0, 5e-324), (2.0, 0.0)], [(2.0, 5e-324), (2.05, 10.0)])
+  var cloud = Cloud(Recording.mono([0.5; 100], 1000), Settings {
+    seed: 0,
+    density: Curve.through([(0.25, 10.0), (0.25, 0.0), (1.0, 0.0)][..] + after[..]),
+    irregularity: Curve.constant(0.0),
+  })
+
+  expect cloud.next_grains(2100).map(grain => grain.start) == [0, 100, 200, 1000]
+}

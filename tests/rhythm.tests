@@ -124,7 +124,7 @@ test "a burst that swells from a rest has a grain as soon as it begins to" {
 fn draw_burst(from: F64, edit rng: random.Rng) -> List<(F64, F64)> {
   var pairs: List<(F64, F64)> = [(from, 0.0)], now = from
   for _ in 0..=rng.below(3) {
-    density = [1e-200, 10.0, 0.1 + 50.0 * rng.float()][rng.below(3)]
+    density = [5e-324, 1e-200, 10.0, 0.1 + 50.0 * rng.float()][rng.below(4)]
     if rng.chance(0.5) { pairs.push((now, density)) }
     now += [1e-5, 0.25, 0.001 + rng.float()][rng.below(3)]
     pairs.push((now, density))

@@ -29,7 +29,7 @@ pub fn bursts_of(density: Curve) -> List<Timetable> {
   for at, point in points {
     invariant first < points.size and (stopped is none or first < at)
 
-    if last.time < point.time and (last.value > 0.0 or point.value > 0.0) {
+    if is_above_zero(last, point) {
       stopped = point.time
     } else if stopped is some(time) and is_rest(time, point.time) {
       bursts.push(Timetable.new(points[first..at]))
@@ -41,6 +41,11 @@ pub fn bursts_of(density: Curve) -> List<Timetable> {
 
   bursts.push(Timetable.new(points[first..]))
   bursts
+}
+
+// Whether the density is above zero for any time between two neighboring points.
+fn is_above_zero(from: Point, to: Point) -> Bool {
+  from.time < to.time and (from.value > 0.0 or to.value > 0.0)
 }
 
 // This allows for rounding, since as floats, 2.000001 - 2 is just over a microsecond.
@@ -58,6 +63,11 @@ fn Timetable.new(points: [Point]) -> Timetable {
     mean = (last.density + value) / 2.0
     var due = last.due + (time - last.time) * mean
     slack += 4.0 * F64.epsilon() * (time * mean + due)
+
+    // An area that underflowed to zero would hold no grain, not even a burst's first.
+    if is_above_zero(Point { time: last.time, value: last.density }, Point { time, value }) {
+      due = max(due, 5e-324)
+    }
 
     // As floats, 0.4 - 0.1 is just over 0.3. A burst of three grains between those times would
     // otherwise play a fourth as its rest began.

@@ -124,6 +124,28 @@ test "a tone that's raised a fifth and panned left is just that" {
   expect block[0] == 0.0 and block[2 * 799] == 0.0
 }
 
+test "a grain that's shortened fades in and out by fractions of the length that it's left with" {
+  var cloud = Cloud(Recording.mono([0.5; 104], 1000), Settings {
+    seed: 1,
+    density: Curve.constant(1.0),
+    irregularity: Curve.constant(0.0),
+    length: Curve.constant(2.0),
+    fade_in: Curve.constant(0.25),
+    fade_out: Curve.constant(0.5),
+    duration: 0.5,
+  })
+
+  var lister = copy cloud
+  expect lister.next_grains(500).map(grain => (grain.length, grain.fade_in, grain.fade_out))
+    == [(101, 25, 50)]
+
+  block = cloud.next_block(500)
+  for side in 0..2 {
+    peak = List.filled_by(500, frame => block[2 * frame + side]).max() else never
+    expect F64(peak).is_near(0.35355, 1e-5)
+  }
+}
+
 test "a block's old contents are overwritten" {
   var cloud =
     Cloud(recording_of(noise(4), false), Settings { seed: 0, density: Curve.constant(0.0) })

@@ -28,6 +28,7 @@
 11. Widening my position spread never takes away a place that a grain could come from.
 12. Every burst of an even cloud begins with a grain, whatever came before its rest, unless there's no
     free voice or the duration is over.
+13. A grain's fades are the fractions that I asked for, even when it's shortened.
 
 ## Other rules
 - A grain begins on the frame nearest to when it's due.

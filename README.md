@@ -127,6 +127,9 @@ These hold for every call that returns.
   many are already sounding.
 - A grain is shortened exactly when no clear run of the recording has room for the length that was
   drawn for it, and `shortened()` counts just those that began.
+- A grain's `fade_in` and `fade_out` are their fractions of the length that it really has, even if
+  it's shortened. They're measured from its first frame to its last, rounded to the nearest frame, and
+  at least one. Reading those fractions from their curves is only tested.
 - Choosing a place for a grain always finds one. If the grain fits, that place is no more than the
   spread further from its target than the nearest place that it fits.
   The range that it's drawn from holds every such place, and a wider spread's range holds all of a
@@ -153,7 +156,8 @@ These hold for every call that returns.
 
 ## What's only tested
 - That grains follow their curves, including at rests and jumps: whether and when each is due, its
-  length, position, pitch, gain, pan and fades. A cloud with no grains would pass every proof.
+  length, position, pitch, gain, pan and fades. That includes finding the rests, and that every even
+  burst begins with a grain. A cloud with no grains would pass every proof.
 - That values and places within a spread are equally likely and independent, and which stretch a
   shortened grain fills.
 - That changing the voice limit only changes which grains are skipped.
@@ -163,7 +167,8 @@ These hold for every call that returns.
 - Which point, sample or setting a refusal names, and how long steering takes.
 
 The frames that steered grains read are also compared with a slow model of the rules, which works in
-decibels, on drawn recordings.
+decibels, on drawn recordings. So are the places that a position and its spread give, with a model
+that lists every place.
 
 ## What's checked at run time
 These panic if they fail: that the block given to `fill` has an even size, that a cloud hasn't passed

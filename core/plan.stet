@@ -3,7 +3,7 @@
 // Each grain has random numbers of its own, so skipping one never changes another.
 
 import random
-import ./curve { max_time }
+import ./curve { Curve, max_time }
 import ./grain {
   Frame, Grain, Length, Step, frames_read, longest_length, max_length, max_step, whole_frame,
 }
@@ -117,6 +117,11 @@ pub fn Plan.grain_at(self, onset: Onset) -> Grain {
     run.size() >= frames_read(asked, result.step) and @is_clear(run.from, run.to)
   }
 
+  // Its fades are fractions of the length that it really has, even if it's shortened.
+  claim @is_fade_of(result, @settings.fade_in, result.fade_in)
+  claim @is_fade_of(result, @settings.fade_out, result.fade_out)
+  claim result.fade_in <= result.length and result.fade_out <= result.length
+
   settings = @settings
   (start, rate) = (onset.start, @sample_rate)
   var rng = @stream_for(onset)
@@ -210,6 +215,13 @@ fn frame_at(seconds: F64, rate: SampleRate) -> Frame { nearest(seconds * F64(rat
 
 fn fade_frames(fraction: F64, length: Length) -> Length {
   max(nearest(fraction * F64(length - 1), length), 1)
+}
+
+// Whether a fade is the curve's fraction of the way from a grain's first frame to its last, to the
+// nearest frame, and at least one.
+spec fn Plan.is_fade_of(self, grain: Grain, curve: Curve, frames: Int) -> Bool {
+  fraction = curve.at_frame(grain.start, @sample_rate)
+  (fraction * F64(grain.length - 1)).round().to_int() is some(rounded) and frames == max(rounded, 1)
 }
 
 // Returns a random number from `-spread` to `spread`.

@@ -1,17 +1,7 @@
 # Notes
 
 ## Open questions
-- **Is a level that misses a limit only by rounding past that limit?** No: levels within 0.000002 dB
-  count as equal. As an F32, one sample of 0.01 among nine zeros is 0.0000002 dB below -50, and the
-  owner's example of that has it read, though the rule taken to the letter would avoid it.
-- **What if a grain is too long for the recording, or for every part that it's steered to?** SPEC.md
-  doesn't say. It's shortened before it begins, so it still fades in and out, and it's counted.
-- **What if steering leaves nothing of the recording?** The cloud is refused, and doesn't quietly
-  play what the user asked to avoid.
-- **Should raised grains be filtered?** They aren't, so they can alias. A filter would be slower, and
-  each grain would need more room in the recording.
-- **Does a long steered recording have to play densely in real time?** SPEC.md says that a recording
-  is brief, so each grain looks through every clear stretch. README.md has the cost.
+None.
 
 ## Rules that must always hold
 1. I get the same samples, the same grains and the same counts however I divide them into blocks.
@@ -41,6 +31,7 @@
 - A grain lasts at least 3 frames, unless it's shortened. One that's shortened to 1 or 2 is silent.
 - A grain that fits nowhere fills one of the clear stretches that are at least half as long as the
   longest, rounded down to a whole frame. Its position and spread choose among them by their middles.
+- Levels within 0.000002 dB are equal, so one that misses a limit only by rounding isn't past it.
 - Preparing a steered recording of an hour takes only seconds.
 - Panning keeps the power constant, so a centered grain is 3 dB down on each side. A stereo
   recording's sides stay apart, and pan sets their balance.

@@ -108,7 +108,8 @@ If it fits nowhere, it's shortened before it begins, and its `is_shortened` is t
 On one server core, bench/main.stet mixes a minute of about 245 voices at 48 kHz in 1 second from a
 mono recording, and 1.6 from a stereo one. Steering an hour of 48 kHz stereo takes under 2 seconds
 when the cloud is made, as test/hour.stet shows. Placing each grain takes time in proportion to the
-clear stretches that steering left: up to 0.08 ms with 14,000 of them, and 0.6 ms with 115,000.
+clear stretches that steering left, about 0.3 ms with 115,000 of them, so a long steered recording
+may not play densely in real time.
 
 ## What's proved
 These hold for every call that returns.

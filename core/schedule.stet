@@ -172,7 +172,6 @@ pub proof fn ends_by(schedule: Schedule, now: Frame) {
   }
 
   if schedule.next is none and schedule.voices.all(voice => voice.end() <= now) {
-    unfinished_later(schedule.history, schedule.latest, now)
     prove unfinished(schedule.history, now).size == 0
     prove every index in 2 * now..(1 << 57) {
       identical(output_sample(schedule.plan, index), 0.0)

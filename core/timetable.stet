@@ -27,8 +27,6 @@ pub fn bursts_of(density: Curve) -> List<Timetable> {
   // When the density was last above zero, if it has been since the last cut.
   var stopped: F64? = none
   for at, point in points {
-    invariant first < points.size and (stopped is none or first < at)
-
     if is_above_zero(last, point) {
       stopped = point.time
     } else if stopped is some(time) and is_rest(time, point.time) {

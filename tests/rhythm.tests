@@ -1,6 +1,5 @@
 // Tests clouds whose curves have rests and jumps, at times that a float can't hold exactly.
 
-import arrays
 import grains { Cloud, Curve, Grain, Recording, Settings }
 import random
 
@@ -166,11 +165,8 @@ test "a rest is more than a microsecond, whenever it comes" (seed: Int) {
   var rng = random.new(seed)
   from = [0, 3_600_000, 86_400_000][rng.below(3)] + rng.below(5000)
   (nanoseconds, is_rest) = each((0, false), (900, false), (1000, false), (1100, true))
-  [begins, stops, resumes, ends] = arrays.map(
-    [0, 250_000_000, 250_000_000 + nanoseconds, 440_000_000],
-    offset => { F64(1_000_000 * from + offset) / 1e9 },
-  )
-
+  (begins, stops) = (F64(from) / 1000.0, F64(from + 250) / 1000.0)
+  (resumes, ends) = (F64(1_000_000 * (from + 250) + nanoseconds) / 1e9, F64(from + 440) / 1000.0)
   first = [(begins, 0.0), (begins, 10.0), (stops, 10.0), (stops, 0.0)]
   second = [(resumes, 0.0), (resumes, 10.0), (ends, 10.0), (ends, 0.0)]
   expect starts_of(even(Curve.through(first[..] + second[..]))).map(start => start - from)

@@ -132,10 +132,10 @@ These hold for every call that returns.
   it's shortened. They're measured from its first frame to its last, rounded to the nearest frame, and
   at least one. Reading those fractions from their curves is only tested.
 - Choosing a place for a grain always finds one. If the grain fits, that place is no more than the
-  spread further from its target than the nearest place that it fits.
-  The range that it's drawn from holds every such place, and a wider spread's range holds all of a
-  narrower one's. Working out the target and the spread in frames, that every place in the range
-  comes up, and that the grain then reads from just that place, are only tested.
+  spread further from its target than the nearest place that it fits. Working out the target and the
+  spread in frames, and that the grain then reads from just that place, are only tested.
+- The range that a grain's place is drawn from holds every such place, and a wider spread's range
+  holds all of a narrower one's. That every place in the range comes up is only tested.
 
 **Steering**
 - No grain reads a frame of the silence or the attacks that you asked to avoid, and every other run

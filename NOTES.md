@@ -4,21 +4,27 @@
 None.
 
 ## Rules that must always hold
-1. I get the same samples, the same grains and the same counts however I divide them into blocks.
+1. With the same changes on the same frames, I get the same samples, the same grains and the same
+   counts however I divide the rest into blocks.
 2. No grain reads outside my recording.
-3. No more grains sound at once than my voice limit.
+3. No more grains sound at once than my voice limit, unless I lower it below the number sounding. Then
+   none begins until fewer than the limit are.
 4. A grain that has begun is never cut off. One that finds no free voice is skipped and counted, and
    no other is.
 5. Every grain fades in from silence and out to silence.
 6. If I ask to avoid silence or attacks, no grain reads them, wherever in the recording they fall.
 7. Steering takes away nothing else.
-8. The same recording, curves and seed always give me the same cloud.
-9. If I stop as soon as a cloud is finished, I lose none of its sound.
+8. The same recording, curves, seed and changes always give me the same cloud.
+9. Once a cloud is finished, nothing more sounds unless I change it.
 10. No sample is infinite or NaN.
 11. Widening my position spread never takes away a place that a grain could come from.
 12. Every burst of an even cloud begins with a grain, whatever came before its rest, unless there's no
     free voice or the duration is over.
 13. A grain's fades are the fractions that I asked for, even when it's shortened.
+14. A change never alters a grain that has begun.
+15. Handing a cloud the settings that it already has changes nothing, to the last bit.
+16. A change that's refused leaves the cloud just as it was.
+17. Neither a change's cost nor a cloud's memory grows with the changes made or the time played.
 
 ## Other rules
 - A grain begins on the frame nearest to when it's due.
@@ -39,3 +45,11 @@ None.
 - A curve's times are from 0 to 10^9 seconds, and no grain begins after that. At a jump, the later
   value applies. A point is reached on the frame nearest to it, and on the earlier one in a tie, so a
   grain that's due at a jump takes the later value.
+- A grain that's due in the half frame before a change begins on that change's frame. So it takes the
+  new values, and still begins if the new density is zero, but not if the duration ends there.
+- A glide starts from the value that a grain on that frame would take. Its curve has just its own two
+  points, so whatever the old curve held, earlier or later, is gone from the settings.
+- A change may give the output's sample rate as a number or as none, so long as it's the same rate.
+- A change that's wrong in several ways is refused for a value that's out of range first.
+- A duration that's already past ends the cloud on the frame of the change that sets it.
+- After 10^9 seconds, a release does nothing and every glide is refused.

@@ -12,73 +12,80 @@ const max_slack = 0.001
 // The density has to be zero for more than this many seconds to make a rest.
 const max_touch = 1e-6
 
-// A point of the curve, with the area before it.
-data Mark { time: F64, density: F64, due: F64 }
+// A point of the curve, with the area before it, and all else that's needed to go on from there.
+data Mark {
+  time: F64,
+  density: F64,
+  due: F64 = 0.0,
+
+  // The most that rounding, here or in the user's times, can have added to the area.
+  slack: F64 = 0.0,
+
+  // When the density was last above zero, if it has been in this burst.
+  stopped: F64? = none,
+}
 
 pub type Timetable { marks: List<Mark> } where marks.size >= 1
 
 // Takes a curve in grains per second, which is never negative, and cuts it in each rest that
 // follows a burst. If the curve ends in a rest, the last timetable has no grains.
 pub fn bursts_of(density: Curve) -> List<Timetable> {
-  points = density.points
-  var bursts = List<Timetable>(), first = 0
-  var last = Point { time: 0.0, value: points[0].value }
+  continued(Timetable.new(Point { time: 0.0, value: density.points[0].value }), density.points)
+}
 
-  // When the density was last above zero, if it has been since the last cut.
-  var stopped: F64? = none
-  for at, point in points {
-    if is_above_zero(last, point) {
-      stopped = point.time
-    } else if stopped is some(time) and is_rest(time, point.time) {
-      bursts.push(Timetable.new(points[first..at]))
-      (first, stopped) = (at, none)
+// Adds points to a burst, and begins another in each rest.
+fn continued(take first: Timetable, points: [Point]) -> List<Timetable> {
+  var bursts = List<Timetable>(), burst = first
+  for point in points {
+    if burst.rests_before(point) {
+      bursts.push(replace(edit burst, Timetable.new(point)))
+    } else {
+      burst.add(point)
     }
-
-    last = point
   }
 
-  bursts.push(Timetable.new(points[first..]))
+  bursts.push(burst)
   bursts
 }
 
+fn Timetable.rests_before(self, point: Point) -> Bool {
+  last = @marks[@marks.size - 1]
+  not is_above_zero(last, point) and last.stopped is some(time) and is_rest(time, point.time)
+}
+
 // Whether the density is above zero for any time between two neighboring points.
-fn is_above_zero(from: Point, to: Point) -> Bool {
-  from.time < to.time and (from.value > 0.0 or to.value > 0.0)
+fn is_above_zero(from: Mark, to: Point) -> Bool {
+  from.time < to.time and (from.density > 0.0 or to.value > 0.0)
 }
 
 // This allows for rounding, since as floats, 2.000001 - 2 is just over a microsecond.
 fn is_rest(from: F64, to: F64) -> Bool { to - from > max_touch + F64.epsilon() * to }
 
-fn Timetable.new(points: [Point]) -> Timetable {
-  require points.size >= 1
+fn Timetable.new(first: Point) -> Timetable {
+  Timetable { marks: [Mark { time: first.time, density: first.value }] }
+}
 
-  var last = Mark { time: 0.0, density: points[0].value, due: 0.0 }
-  var marks: List<Mark> = [last]
-
-  // The most that rounding, here or in the user's times, can have added to the area.
-  var slack = 0.0
-  for Point { time, value } in points {
-    mean = (last.density + value) / 2.0
-    var due = last.due + (time - last.time) * mean
-    slack += 4.0 * F64.epsilon() * (time * mean + due)
+fn Timetable.add(edit self, point: Point) {
+  last = @marks[@marks.size - 1]
+  mean = (last.density + point.value) / 2.0
+  var due = last.due + (point.time - last.time) * mean
+  var slack = last.slack + 4.0 * F64.epsilon() * (point.time * mean + due)
+  var stopped = last.stopped
+  if is_above_zero(last, point) {
+    stopped = point.time
 
     // An area that underflowed to zero would hold no grain, not even a burst's first.
-    if is_above_zero(Point { time: last.time, value: last.density }, Point { time, value }) {
-      due = max(due, 5e-324)
-    }
-
-    // As floats, 0.4 - 0.1 is just over 0.3. A burst of three grains between those times would
-    // otherwise play a fourth as its rest began.
-    if last.due < due.floor() and due - due.floor() <= min(slack, max_slack) {
-      due = due.floor()
-      slack = 0.0
-    }
-
-    last = Mark { time, density: value, due }
-    marks.push(last)
+    due = max(due, 5e-324)
   }
 
-  Timetable { marks }
+  // As floats, 0.4 - 0.1 is just over 0.3. A burst of three grains between those times would
+  // otherwise play a fourth as its rest began.
+  if last.due < due.floor() and due - due.floor() <= min(slack, max_slack) {
+    due = due.floor()
+    slack = 0.0
+  }
+
+  @marks.push(Mark { time: point.time, density: point.value, due, slack, stopped })
 }
 
 // Returns the time in seconds after which more than `count` grains are due, or none if that never

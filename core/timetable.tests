@@ -1,4 +1,9 @@
-fn timetable(pairs: [(F64, F64)]) -> Timetable { Timetable.new(Curve.through(pairs).points) }
+// The whole curve in one timetable, which isn't cut at its rests.
+fn timetable(pairs: [(F64, F64)]) -> Timetable {
+  var whole = Timetable.new(Point { time: 0.0, value: pairs[0].1 })
+  for point in Curve.through(pairs).points { whole.add(point) }
+  whole
+}
 
 test "a level density spaces grains evenly, however late it gets" {
   level = timetable([(3.0, 4.0)])
@@ -30,7 +35,7 @@ test "the area under the curve up to a grain's time is its count" (
 
   pairs.push((now + 1.0, 10.0))
   curve = Curve.through(pairs)
-  time = Timetable.new(curve.points).time_of(F64(count % 2000)) else panic("the density never ends")
+  time = timetable(pairs).time_of(F64(count % 2000)) else panic("the density never ends")
 
   // The curve is straight within each second, so its mean there is its value halfway through.
   var area = 0.0, second = 0.0

@@ -10,9 +10,9 @@ import ./grain {
 import ./levels { is_clear }
 import ./places { Places, Stretch }
 import ./recording { Recording, SampleRate }
+import ./rhythm { Onset, Rhythm }
 import ./settings { CloudError, Settings, check }
 import ./steering { clear_stretches }
-import ./timetable { Timetable, bursts_of }
 
 // The first and last frames of a grain are silent, so a shorter one couldn't be heard.
 const min_length = 3
@@ -25,7 +25,7 @@ pub type Plan {
   pub readonly places: Places,
   pub readonly voice_limit: VoiceLimit,
   pub readonly settings: Settings,
-  bursts: List<Timetable>,
+  rhythm: Rhythm,
 
   // Grains begin before this frame.
   pub readonly closing: Frame,
@@ -45,12 +45,8 @@ pub type Plan {
   // What's worked out once agrees with the settings.
   claim @settings.are_in_range() and @voice_limit == @settings.voice_limit
   claim @sample_rate == (@settings.sample_rate else @recording.sample_rate)
-  claim identical(@bursts, bursts_of(@settings.density))
+  claim identical(@rhythm, Rhythm.new(@settings.density, @settings.seed))
   claim is_nearest(@closing, (@settings.duration else 1e9) * F64(@sample_rate))
-
-// The moment at which a grain is due. `due` is the area under the density curve from the start of
-// its burst up to then.
-pub data Onset { index: Size, burst: Size, due: F64, start: Frame }
 
 pub fn Plan.new(take recording: Recording, take settings: Settings) -> Plan fails CloudError {
   claim (fails :out_of_range(_, _)) == not (old settings).are_in_range()
@@ -65,8 +61,8 @@ pub fn Plan.new(take recording: Recording, take settings: Settings) -> Plan fail
   stretches = clear_stretches(recording, settings.avoid_silence_below, settings.avoid_attacks_above)
   places = Places.of(stretches) else fail :nothing_to_play
   closing = frame_at(settings.duration else max_time, sample_rate)
-  bursts = bursts_of(settings.density)
-  Plan { recording, sample_rate, places, voice_limit, settings, bursts, closing }
+  rhythm = Rhythm.new(settings.density, settings.seed)
+  Plan { recording, sample_rate, places, voice_limit, settings, rhythm, closing }
 }
 
 // Returns the onset that follows `previous`, or the first one if that's none. Returns none once no
@@ -80,28 +76,13 @@ pub fn Plan.onset_after(self, previous: Onset?) -> Onset? {
   claim if result is some(first) and previous is none { first.index == 0 }
 
   index = if previous is some(last) { try Size.of(last.index + 1) } else { 0 }
-  var rng = random.stream(@settings.seed, 2 * index)
+  gap = @rhythm.gap_before(@closing, previous, @settings, @sample_rate)
+  time = try @rhythm.end_of(gap)
+  if time >= max_time { return none }
 
-  // A gap that outlasts its burst is dropped, and a new one is drawn where the next burst begins.
-  for burst in (previous?.burst else 0)..@bursts.size {
-    timetable = @bursts[burst]
-    last: Onset? = if previous?.burst == burst { previous } else { none }
-    gap_start = last?.start else frame_at(timetable.time_of(0.0) else continue, @sample_rate)
-    irregularity = @settings.irregularity.at_frame(gap_start, @sample_rate)
-
-    // Both kinds of gap are one grain long on average, but an even burst begins at once.
-    random_gap = -(1.0 - rng.float()).ln()
-    even_gap = if last is none { 0.0 } else { 1.0 }
-    due = (last?.due else 0.0) + ((1.0 - irregularity) * even_gap + irregularity * random_gap)
-    time = timetable.time_of(due) else continue
-    if time >= max_time { return none }
-
-    // Rounding could otherwise swap two grains that are due at almost the same time.
-    start = max(frame_at(time, @sample_rate), previous?.start else 0)
-    return if start < @closing { Onset { index, burst, due, start } } else { none }
-  }
-
-  none
+  // Rounding could otherwise swap two grains that are due at almost the same time.
+  start = max(frame_at(time, @sample_rate), previous?.start else 0)
+  if start < @closing { Onset { index, burst: gap.burst, due: try gap.due, start } } else { none }
 }
 
 pub fn Plan.grain_at(self, onset: Onset) -> Grain {
@@ -211,7 +192,7 @@ fn Plan.part_of_recording(self, fraction: F64) -> Int {
   nearest(fraction * F64(@recording.frames), @recording.frames)
 }
 
-fn frame_at(seconds: F64, rate: SampleRate) -> Frame { nearest(seconds * F64(rate), 1 << 50) }
+pub fn frame_at(seconds: F64, rate: SampleRate) -> Frame { nearest(seconds * F64(rate), 1 << 50) }
 
 fn fade_frames(fraction: F64, length: Length) -> Length {
   max(nearest(fraction * F64(length - 1), length), 1)

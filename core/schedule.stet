@@ -4,8 +4,9 @@
 // passed.
 
 import ./grain { Frame, Grain }
-import ./plan { Onset, Plan }
+import ./plan { Plan }
 import ./recording { Recording }
+import ./rhythm { Onset }
 import ./timeline {
   Tally, mix_of, nothing_is_forgotten, output_sample, planned_grain, tally_before, tally_from,
   tally_with,

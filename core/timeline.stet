@@ -4,8 +4,9 @@
 
 import ./grain { Grain }
 import ./mixer { adds_safely, is_safe_sum, with_grain }
-import ./plan { Onset, Plan }
+import ./plan { Plan }
 import ./recording { Recording }
+import ./rhythm { Onset }
 
 // The grains that have begun, in order, and how many have been skipped.
 pub spec data Tally { begun: List<Grain>, skipped: Int }

@@ -1,0 +1,75 @@
+// Draws the gaps between grains.
+//
+// A gap is an area under the density curve, and not a time. One that outlasts its burst is dropped,
+// and a new one is drawn where the next burst begins.
+
+import random
+import ./curve { Curve, max_time }
+import ./grain { Frame }
+import ./plan { frame_at }
+import ./recording { SampleRate }
+import ./settings { Settings }
+import ./timetable { Timetable, bursts_of }
+
+// The moment at which a grain is due. `due` is the area under the density curve from the start of
+// its burst up to then.
+pub data Onset { index: Size, burst: Size, due: F64, start: Frame }
+
+// The wait for a grain.
+pub data Gap {
+  burst: Size = 0,
+
+  // The area at which it ends. This is none until the burst begins.
+  due: F64? = none,
+
+  // What's left of the grain's random numbers, for the gap that's drawn if this one is dropped.
+  rng: random.Rng,
+}
+
+pub type Rhythm { bursts: List<Timetable>, first_gap: Gap }
+
+pub fn Rhythm.new(density: Curve, seed: Int) -> Rhythm {
+  Rhythm { bursts: bursts_of(density), first_gap: Gap { rng: random.stream(seed, 0) } }
+}
+
+// Of the gaps that are drawn for the grain after `previous`, returns the last that begins before a
+// frame.
+pub fn Rhythm.gap_before(
+  self,
+  frame: Frame,
+  previous: Onset?,
+  settings: Settings,
+  rate: SampleRate,
+) -> Gap {
+  var gap = @first_gap
+  if previous is some(last) {
+    var rng = random.stream(settings.seed, 2 * (last.index + 1))
+    due = last.due + draw_gap(1.0, settings.irregularity.at_frame(last.start, rate), edit rng)
+    gap = Gap { burst: last.burst, due, rng }
+  }
+
+  for burst in gap.burst + Int(gap.due is not none)..@bursts.size {
+    if @end_of(gap) is not none { break }
+    time = @bursts[burst].time_of(0.0) else continue
+    start = frame_at(min(time, max_time), rate)
+    if start >= frame { break }
+
+    // An even burst begins at once.
+    gap.due = draw_gap(0.0, settings.irregularity.at_frame(start, rate), edit gap.rng)
+    gap.burst = burst
+  }
+
+  gap
+}
+
+// Returns the time at which a gap ends in a grain, or none if it doesn't.
+pub fn Rhythm.end_of(self, gap: Gap) -> F64? {
+  timetable = @bursts.get(gap.burst) else panic("a gap is in one of its rhythm's bursts")
+  timetable.time_of(try gap.due)
+}
+
+// Blends an even gap with a random one, which is one grain long on average.
+fn draw_gap(even_gap: F64, irregularity: F64, edit rng: random.Rng) -> F64 {
+  random_gap = -(1.0 - rng.float()).ln()
+  (1.0 - irregularity) * even_gap + irregularity * random_gap
+}

@@ -33,6 +33,47 @@ pub fn bursts_of(density: Curve) -> List<Timetable> {
   continued(Timetable.new(Point { time: 0.0, value: density.points[0].value }), density.points)
 }
 
+// Returns the bursts of a curve that follows `bursts` up to a time, and there jumps to `density`.
+//
+// The grains before `count` in the first burst have been played. What only they needed is left out,
+// so that jumps don't pile up.
+pub fn with_jump(bursts: [Timetable], count: F64, time: F64, density: Curve) -> List<Timetable> {
+  require bursts.size >= 1
+
+  latest = bursts[1..].partition_point(burst => burst.marks[0].time < time)
+  var kept =
+    List.filled_by(latest + 1, at => bursts[at].between(if at == 0 { count } else { 0.0 }, time))
+  under_way = kept.remove(latest)
+
+  var points: List<Point> = [
+    Point { time, value: bursts[latest].density_before(time) },
+    Point { time, value: density.at(time) },
+  ]
+
+  points.extend(density.points[density.points.partition_point(point => point.time <= time)..])
+  kept.append(continued(under_way, points))
+  kept
+}
+
+// Returns the part that's needed for grains from `count` on that are due before `time`.
+fn Timetable.between(self, count: F64, time: F64) -> Timetable {
+  earlier = @marks[..@last_before(time) + 1]
+  Timetable { marks: copy earlier[earlier[1..].partition_point(mark => mark.due <= count)..] }
+}
+
+// Returns the density as it reaches a time, before any jump there.
+fn Timetable.density_before(self, time: F64) -> F64 {
+  at = @last_before(time)
+  from = @marks[at]
+  to = @marks.get(at + 1) else return from.density
+  from.density + (to.density - from.density) * ((time - from.time) / (to.time - from.time))
+}
+
+// Returns the index of the last mark before a time that's after the first.
+fn Timetable.last_before(self, time: F64) -> Int {
+  @marks[1..].partition_point(mark => mark.time < time)
+}
+
 // Adds points to a burst, and begins another in each rest.
 fn continued(take first: Timetable, points: [Point]) -> List<Timetable> {
   var bursts = List<Timetable>(), burst = first

@@ -93,6 +93,39 @@ pub CloudError is Shown {
   }
 }
 
+// What's wrong with a change, other than a value that's out of range.
+pub type ChangeError = different_seed | different(Setting)
+
+pub ChangeError is Shown {
+  fn text(self) -> Text {
+    match self {
+      :different_seed => "a cloud's seed can't be changed"
+      :different(setting) => "a cloud's {setting.name} can't be changed"
+    }
+  }
+}
+
+// Fails if a cloud can't go from its current settings to these. The output has the recording's
+// sample rate wherever they give none.
+pub fn check_change(current: Settings, settings: Settings, recording_rate: Int)
+    fails CloudError | ChangeError {
+  claim succeeds == current.can_become(settings, recording_rate)
+
+  check(settings)
+  if settings.seed != current.seed { fail ChangeError.different_seed }
+  if settings.avoid_silence_below != current.avoid_silence_below {
+    fail ChangeError.different(:avoid_silence_below)
+  }
+
+  if settings.avoid_attacks_above != current.avoid_attacks_above {
+    fail ChangeError.different(:avoid_attacks_above)
+  }
+
+  if (settings.sample_rate else recording_rate) != (current.sample_rate else recording_rate) {
+    fail ChangeError.different(:sample_rate)
+  }
+}
+
 // Fails with the first value that's out of range.
 pub fn check(settings: Settings) fails CloudError {
   claim succeeds == settings.are_in_range()
@@ -138,6 +171,15 @@ fn corners(curve: Curve) -> List<F64> { curve.points.map(point => point.value) }
 
 fn if_given(option: F64?) -> List<F64> {
   if option is some(value) { [value] } else { [] }
+}
+
+// Whether `other` is in range, and has the same seed, steering and output sample rate.
+pub spec fn Settings.can_become(self, other: Settings, recording_rate: Int) -> Bool {
+  other.are_in_range()
+    and other.seed == @seed
+    and other.avoid_silence_below == @avoid_silence_below
+    and other.avoid_attacks_above == @avoid_attacks_above
+    and (other.sample_rate else recording_rate) == (@sample_rate else recording_rate)
 }
 
 pub spec fn Settings.are_in_range(self) -> Bool {

@@ -46,3 +46,32 @@ test "every point of a curve is checked" {
 
 expect check(defaults) succeeds
 expect "{CloudError.out_of_range(:pan, 1.5)}" == "pan has to be from -1 to 1, and can't be 1.5"
+
+test "a change may alter any setting but the seed, the steering and the output's sample rate" {
+  setting = each(Setting.all)
+  changed = with_value(setting, setting.high)
+  if setting is :avoid_silence_below | :avoid_attacks_above | :sample_rate {
+    expect check_change(defaults, changed, 1000) fails ChangeError.different(setting)
+    expect check_change(changed, defaults, 1000) fails ChangeError.different(setting)
+  } else {
+    expect check_change(defaults, changed, 1000) succeeds
+  }
+
+  expect check_change(changed, changed, 1000) succeeds
+  expect check_change(
+    changed,
+    Settings { ..changed, seed: 1 },
+    1000,
+  ) fails ChangeError.different_seed
+  expect check_change(changed, with_value(setting, F64.nan()), 1000) fails CloudError.out_of_range(
+    _, _,
+  )
+}
+
+test "a change may give the recording's sample rate as a number or as none" {
+  spelled_out = Settings { ..defaults, sample_rate: 8000 }
+  expect check_change(defaults, spelled_out, 8000) succeeds
+  expect check_change(spelled_out, defaults, 8000) succeeds
+}
+
+expect "{ChangeError.different(:sample_rate)}" == "a cloud's sample_rate can't be changed"

@@ -10,7 +10,7 @@ import ./core/grain { Frame }
 import ./core/plan { Plan, has_something_to_play }
 import ./core/recording
 import ./core/schedule { Schedule, ends_by, goes_on_after }
-import ./core/settings
+import ./core/settings { check_change }
 import ./core/timeline { output_is_safe, output_sample, sample_without_ends, tally_before }
 
 pub type Curve = curve.Curve
@@ -28,6 +28,7 @@ pub type Step = grain.Step
 pub type Settings = settings.Settings
 pub type Setting = settings.Setting
 pub type CloudError = settings.CloudError
+pub type ChangeError = settings.ChangeError
 
 // A texture that's played from its start, a block at a time. A copy goes on from the same frame.
 pub type Cloud {
@@ -142,6 +143,16 @@ pub fn Cloud.next_grains(edit self, frames: Size) -> List<Grain> {
   begun
 }
 
+// Returns the settings that are in force.
+pub fn Cloud.settings(self) -> Settings { @schedule.plan.settings }
+
+// Gives new settings to the grains that begin from the next frame on. Their times still count from
+// the cloud's start. The seed, the steering and the output's sample rate can't be changed.
+pub fn Cloud.change(edit self, settings: Settings) fails CloudError | ChangeError {
+  check_change(@schedule.plan.settings, settings, @schedule.plan.recording.sample_rate)
+  if settings != @schedule.plan.settings { @schedule.change(settings, @now) }
+}
+
 // Returns the sample rate of the output.
 pub fn Cloud.sample_rate(self) -> SampleRate {
   spec plan = @schedule.plan
@@ -172,7 +183,7 @@ pub fn Cloud.shortened(self) -> Size {
   @schedule.shortened
 }
 
-// Whether the last grain has ended, so that only silence is left.
+// Whether the last grain has ended, so that only silence is left unless the cloud is changed.
 pub fn Cloud.is_finished(self) -> Bool {
   spec plan = @schedule.plan
 

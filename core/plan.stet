@@ -22,13 +22,21 @@ pub type VoiceLimit = Int where it >= 1
 pub type Plan {
   pub readonly recording: Recording,
   pub readonly sample_rate: SampleRate,
-  pub readonly places: Places,
+  pub readonly places: Frozen<Places>,
   pub readonly voice_limit: VoiceLimit,
   pub readonly settings: Settings,
   rhythm: Rhythm,
 
   // Grains begin before this frame.
   pub readonly closing: Frame,
+
+  // The frame on which the settings came into force, and how many grains were due before it.
+  pub readonly since: Frame = 0,
+  pub readonly passed: Int = 0,
+
+  // The rhythm that led up to that frame, unless it's frame 0. Every change on the frame starts
+  // from this, so that only their outcome counts.
+  earlier_rhythm: Rhythm? = none,
 }
   claim @places.stretches.all(stretch => stretch.to <= @recording.frames)
 
@@ -45,7 +53,7 @@ pub type Plan {
   // What's worked out once agrees with the settings.
   claim @settings.are_in_range() and @voice_limit == @settings.voice_limit
   claim @sample_rate == (@settings.sample_rate else @recording.sample_rate)
-  claim identical(@rhythm, Rhythm.new(@settings.density, @settings.seed))
+  claim identical(@rhythm, rhythm_for(@settings, @earlier_rhythm, @since, @sample_rate))
   claim is_nearest(@closing, (@settings.duration else 1e9) * F64(@sample_rate))
 
 pub fn Plan.new(take recording: Recording, take settings: Settings) -> Plan fails CloudError {
@@ -59,10 +67,45 @@ pub fn Plan.new(take recording: Recording, take settings: Settings) -> Plan fail
   voice_limit = VoiceLimit.of(settings.voice_limit) else unchecked()
   sample_rate = SampleRate.of(settings.sample_rate else recording.sample_rate) else unchecked()
   stretches = clear_stretches(recording, settings.avoid_silence_below, settings.avoid_attacks_above)
-  places = Places.of(stretches) else fail :nothing_to_play
+  places = Frozen.of(Places.of(stretches) else fail :nothing_to_play)
   closing = frame_at(settings.duration else max_time, sample_rate)
   rhythm = Rhythm.new(settings.density, settings.seed)
   Plan { recording, sample_rate, places, voice_limit, settings, rhythm, closing }
+}
+
+// Returns the plan from frame `now` on, with other settings. `previous` is the last of this plan's
+// onsets before that frame, if it has one.
+pub fn Plan.changed(self, settings: Settings, now: Frame, previous: Onset?) -> Plan {
+  proved require @settings.can_become(settings, @recording.sample_rate)
+
+  earlier_rhythm = if now == @since { @earlier_rhythm } else { @rhythm_up_to(now, previous) }
+  Plan {
+    recording: @recording,
+    sample_rate: @sample_rate,
+    places: @places,
+    voice_limit: VoiceLimit.of(settings.voice_limit) else unchecked(),
+    settings,
+    rhythm: rhythm_for(settings, earlier_rhythm, now, @sample_rate),
+    closing: frame_at(settings.duration else max_time, @sample_rate),
+    since: now,
+    passed: @index_after(previous),
+    earlier_rhythm,
+  }
+}
+
+// Frames that have gone by since the duration ended count as a rest.
+fn Plan.rhythm_up_to(self, now: Frame, previous: Onset?) -> Rhythm {
+  gap = @rhythm.gap_before(min(now, @closing), previous, @settings, @sample_rate)
+  if now > @closing { Rhythm.rest_in(gap) } else { @rhythm.resumed_in(gap) }
+}
+
+fn rhythm_for(settings: Settings, earlier: Rhythm?, since: Frame, rate: SampleRate) -> Rhythm {
+  rhythm = earlier else return Rhythm.new(settings.density, settings.seed)
+  rhythm.jumping_to(settings.density, F64(since) / F64(rate))
+}
+
+pub fn Plan.index_after(self, previous: Onset?) -> Int {
+  if previous is some(last) { last.index + 1 } else { @passed }
 }
 
 // Returns the onset that follows `previous`, or the first one if that's none. Returns none once no
@@ -73,15 +116,18 @@ pub fn Plan.onset_after(self, previous: Onset?) -> Onset? {
   }
 
   claim if result is some(next) { next.start < @closing }
-  claim if result is some(first) and previous is none { first.index == 0 }
+  claim if result is some(first) and previous is none {
+    first.index == @passed and first.start >= @since
+  }
 
-  index = if previous is some(last) { try Size.of(last.index + 1) } else { 0 }
+  index = try Size.of(@index_after(previous))
   gap = @rhythm.gap_before(@closing, previous, @settings, @sample_rate)
   time = try @rhythm.end_of(gap)
   if time >= max_time { return none }
 
-  // Rounding could otherwise swap two grains that are due at almost the same time.
-  start = max(frame_at(time, @sample_rate), previous?.start else 0)
+  // Rounding could otherwise swap two grains that are due at almost the same time, or put one
+  // before the change that it follows.
+  start = max(frame_at(time, @sample_rate), previous?.start else @since)
   if start < @closing { Onset { index, burst: gap.burst, due: try gap.due, start } } else { none }
 }
 
@@ -130,7 +176,7 @@ pub fn Plan.grain_at(self, onset: Onset) -> Grain {
   step = @step_for(pitch)
   target = @part_of_recording(settings.position.at_frame(start, rate))
   reach = @part_of_recording(settings.position_spread.at_frame(start, rate))
-  place = @places.choose(frames_read(wanted, step), target, reach, edit rng)
+  place = @places.value.choose(frames_read(wanted, step), target, reach, edit rng)
   length = min(wanted, longest_length(place.size(), step))
 
   Grain {

@@ -9,7 +9,7 @@ import ./grain { Frame }
 import ./plan { frame_at }
 import ./recording { SampleRate }
 import ./settings { Settings }
-import ./timetable { Timetable, bursts_of }
+import ./timetable { Timetable, bursts_of, with_jump }
 
 // The moment at which a grain is due. `due` is the area under the density curve from the start of
 // its burst up to then.
@@ -26,10 +26,37 @@ pub data Gap {
   rng: random.Rng,
 }
 
-pub type Rhythm { bursts: List<Timetable>, first_gap: Gap }
+// The timing of a cloud from its start, or from a change. Copies share their curves.
+pub type Rhythm { density: Frozen<Curve>, bursts: Frozen<List<Timetable>>, first_gap: Gap }
 
 pub fn Rhythm.new(density: Curve, seed: Int) -> Rhythm {
-  Rhythm { bursts: bursts_of(density), first_gap: Gap { rng: random.stream(seed, 0) } }
+  Rhythm {
+    density: Frozen.of(density),
+    bursts: Frozen.of(bursts_of(density)),
+    first_gap: Gap { rng: random.stream(seed, 0) },
+  }
+}
+
+// Returns a rhythm that goes on from one of this one's gaps.
+pub fn Rhythm.resumed_in(self, gap: Gap) -> Rhythm { Rhythm { ..self, first_gap: gap } }
+
+// Returns a rest, in which this gap is dropped.
+pub fn Rhythm.rest_in(gap: Gap) -> Rhythm {
+  Rhythm.new(Curve.constant(0.0), seed: 0).resumed_in(Gap { rng: gap.rng })
+}
+
+// Returns a rhythm whose density jumps to another curve, at a time that's within its first gap or
+// less than a frame after.
+pub fn Rhythm.jumping_to(self, density: Curve, time: F64) -> Rhythm {
+  // A jump to the same curve would round differently, and could move a grain by a frame.
+  if density == @density.value { return self }
+  if @first_gap.burst >= @bursts.size { lost_burst() }
+  bursts = with_jump(@bursts.value[@first_gap.burst..], @first_gap.due else 0.0, time, density)
+  Rhythm {
+    density: Frozen.of(density),
+    bursts: Frozen.of(bursts),
+    first_gap: Gap { ..@first_gap, burst: 0 },
+  }
 }
 
 // Of the gaps that are drawn for the grain after `previous`, returns the last that begins before a
@@ -50,7 +77,7 @@ pub fn Rhythm.gap_before(
 
   for burst in gap.burst + Int(gap.due is not none)..@bursts.size {
     if @end_of(gap) is not none { break }
-    time = @bursts[burst].time_of(0.0) else continue
+    time = @bursts.value[burst].time_of(0.0) else continue
     start = frame_at(min(time, max_time), rate)
     if start >= frame { break }
 
@@ -64,9 +91,11 @@ pub fn Rhythm.gap_before(
 
 // Returns the time at which a gap ends in a grain, or none if it doesn't.
 pub fn Rhythm.end_of(self, gap: Gap) -> F64? {
-  timetable = @bursts.get(gap.burst) else panic("a gap is in one of its rhythm's bursts")
+  timetable = @bursts.value.get(gap.burst) else lost_burst()
   timetable.time_of(try gap.due)
 }
+
+fn lost_burst() -> never { panic("a gap isn't in any of its rhythm's bursts") }
 
 // Blends an even gap with a random one, which is one grain long on average.
 fn draw_gap(even_gap: F64, irregularity: F64, edit rng: random.Rng) -> F64 {

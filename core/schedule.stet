@@ -7,6 +7,7 @@ import ./grain { Frame, Grain }
 import ./plan { Plan }
 import ./recording { Recording }
 import ./rhythm { Onset }
+import ./settings { Settings }
 import ./timeline {
   Tally, mix_of, nothing_is_forgotten, output_sample, planned_grain, tally_before, tally_from,
   tally_with,
@@ -15,6 +16,9 @@ import ./timeline {
 pub type Schedule {
   pub readonly plan: Plan,
   pub readonly next: Onset?,
+
+  // The last of this plan's onsets that was passed.
+  pub readonly previous: Onset? = none,
 
   // When the last grain that was passed was due.
   pub readonly latest: Frame = 0,
@@ -60,6 +64,15 @@ pub fn Schedule.new(take plan: Plan) -> Schedule {
   Schedule { plan, next }
 }
 
+// Plans the grains from frame `now` on by other settings. Those that have begun keep their voices.
+pub fn Schedule.change(edit self, settings: Settings, now: Frame) {
+  proved require @plan.settings.can_become(settings, @plan.recording.sample_rate)
+
+  @plan = @plan.changed(settings, now, @previous)
+  @previous = none
+  @next = @plan.onset_after(none)
+}
+
 // Whether the next grain is due before this frame.
 pub fn Schedule.is_due_before(self, frame: Int) -> Bool {
   @next is some(onset) and onset.start < frame
@@ -90,6 +103,7 @@ pub fn Schedule.advance(edit self) -> Grain? {
   onset = @next else never
   proof unfinished_later(@history, @latest, onset.start)
   @next = @plan.onset_after(onset)
+  @previous = onset
   @latest = onset.start
   @voices.retain(grain => grain.end() > onset.start)
   prove @voices.size == @history.count(grain => grain.sounds_at(onset.start))

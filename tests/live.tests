@@ -1,0 +1,158 @@
+// Tests examples of clouds that are changed as they play. Each frame is a millisecond.
+
+import grains { ChangeError, Cloud, CloudError, Curve, Grain, Recording, Settings }
+
+// A grain is due every 100 frames.
+const even = Settings { seed: 1, density: Curve.constant(10.0), irregularity: Curve.constant(0.0) }
+
+fn cloud_of(settings: Settings) -> Cloud { Cloud(Recording.mono([0.5; 1000], 1000), settings) }
+
+fn grains_until(edit cloud: Cloud, frame: Int) -> List<Grain> {
+  cloud.next_grains(frame - cloud.now)
+}
+
+fn starts_until(edit cloud: Cloud, frame: Int) -> List<Int> {
+  grains_until(edit cloud, frame).map(grain => grain.start)
+}
+
+fn set_density(edit cloud: Cloud, density: F64) {
+  cloud.change(Settings { ..cloud.settings(), density: Curve.constant(density) })
+}
+
+fn bits(samples: [F32]) -> List<u32> { samples.map(sample => sample.bits()) }
+
+test "grains take the new values from the frame of a change, and earlier ones keep theirs" {
+  (frame, unchanged) = each((250, 3), (300, 3), (301, 4))
+  var mixed = cloud_of(Settings { ..even, length: Curve.constant(0.2) })
+  var listed = copy mixed, left_alone = copy mixed
+  settings = Settings {
+    ..even,
+    gain: Curve.constant(0.5),
+    pitch: Curve.constant(12.0),
+    length: Curve.constant(0.05),
+  }
+
+  var grains = listed.next_grains(frame), samples = mixed.next_block(frame)
+  listed.change(settings)
+  mixed.change(settings)
+  grains.append(grains_until(edit listed, 500))
+  samples.append(mixed.next_block(301 - frame))
+
+  expect listed.settings() == settings
+  expect grains.map(grain => grain.start) == [0, 100, 200, 300, 400]
+  expect grains.map(grain => (grain.gain, grain.speed(), Int(grain.length)))
+    == List.filled(unchanged, (1.0, 1.0, 200)) + List.filled(5 - unchanged, (0.5, 2.0, 50))
+  expect bits(samples) == bits(left_alone.next_block(301))
+}
+
+test "the gap under way goes on at the new density" {
+  (density, starts) = each((50.0, [260, 280, 300]), (2.0, [500, 1000, 1500]))
+  var cloud = cloud_of(even)
+  expect starts_until(edit cloud, 250) == [0, 100, 200]
+  set_density(edit cloud, density)
+  expect starts_until(edit cloud, starts[2] + 1) == starts[..]
+}
+
+test "a density that's taken away and given back on one frame makes no rest" {
+  var cloud = cloud_of(even)
+  _ = cloud.next_grains(250)
+  set_density(edit cloud, 0.0)
+  _ = cloud.next_block(0)
+  set_density(edit cloud, 10.0)
+  expect starts_until(edit cloud, 500) == [300, 400]
+}
+
+test "a change wakes a finished cloud, and a rest starts its rhythm afresh" {
+  var cloud = cloud_of(Settings { ..even, density: Curve.constant(0.0) })
+  expect cloud.is_finished() and starts_until(edit cloud, 130).is_empty()
+  set_density(edit cloud, 10.0)
+  expect not cloud.is_finished() and starts_until(edit cloud, 430) == [130, 230, 330]
+  set_density(edit cloud, 0.0)
+  expect cloud.is_finished() and starts_until(edit cloud, 1005).is_empty() and cloud.is_finished()
+  set_density(edit cloud, 10.0)
+  expect not cloud.is_finished() and starts_until(edit cloud, 1200) == [1005, 1105]
+}
+
+test "grains play on over a lowered voice limit, and new ones are skipped until there's room" {
+  var cloud = cloud_of(Settings { ..even, length: Curve.constant(0.45) })
+  var grains = cloud.next_grains(350)
+  cloud.change(Settings { ..cloud.settings(), voice_limit: 2 })
+  grains.append(grains_until(edit cloud, 1000))
+  expect grains.map(grain => grain.start) == [0, 100, 200, 300, 700, 800]
+  expect grains.all(grain => grain.length == 450)
+  expect (cloud.started(), cloud.skipped()) == (6, 4)
+}
+
+test "a later duration starts the rhythm afresh only if frames have gone by since the end" {
+  (frame, starts) = each((250, [300, 400]), (251, [251, 351]))
+  var cloud = cloud_of(Settings { ..even, duration: 0.25 })
+  _ = cloud.next_grains(frame)
+  cloud.change(Settings { ..even, duration: 1.0 })
+  expect starts_until(edit cloud, 450) == starts[..]
+}
+
+test "a refusal says what was wrong, and leaves the cloud as it was" {
+  var cloud = cloud_of(even), left_alone = cloud_of(even)
+  expect bits(cloud.next_block(250)) == bits(left_alone.next_block(250))
+
+  quieter = Settings { ..even, gain: Curve.constant(0.5) }
+  expect cloud.change(Settings {
+    ..quieter,
+    pitch: Curve.constant(49.0),
+  }) fails CloudError.out_of_range(:pitch, _)
+
+  expect cloud.change(Settings { ..quieter, seed: 2 }) fails ChangeError.different_seed
+  expect cloud.change(Settings {
+    ..quieter,
+    avoid_silence_below: -50.0,
+  }) fails ChangeError.different(:avoid_silence_below)
+
+  expect cloud.change(Settings { ..quieter, sample_rate: 2000 }) fails ChangeError.different(
+    :sample_rate
+  )
+
+  var lister = copy cloud
+  expect lister.next_grains(100).map(grain => (grain.start, grain.gain)) == [(300, 1.0)]
+  expect cloud.settings() == even
+  expect bits(cloud.next_block(1000)) == bits(left_alone.next_block(1000))
+}
+
+test "changing a copy leaves the original alone" {
+  var original = cloud_of(even)
+  _ = original.next_grains(250)
+  var changed = copy original
+  set_density(edit changed, 50.0)
+  expect starts_until(edit changed, 301) == [260, 280, 300]
+  expect original.settings() == even and starts_until(edit original, 500) == [300, 400]
+}
+
+test "a density that's changed before every frame keeps time" {
+  var cloud = cloud_of(even), starts = List<Int>()
+  for frame in 0..300_000 {
+    set_density(edit cloud, if frame % 2 == 0 { 10.0 } else { 30.0 })
+    starts.append(starts_until(edit cloud, frame + 1))
+  }
+
+  expect starts == List.filled_by(6000, i => 50 * i)
+}
+
+test "handing a cloud its own settings before every frame changes no bit" {
+  half = Curve.constant(0.5)
+  var cloud = cloud_of(Settings {
+    seed: 1,
+    density: Curve.constant(200.0),
+    length_spread: half,
+    position_spread: half,
+    pitch_spread: half,
+    pan_spread: half,
+    gain_spread: half,
+  })
+
+  var left_alone = copy cloud, samples = List<F32>()
+  for _ in 0..5000 {
+    cloud.change(cloud.settings())
+    samples.append(cloud.next_block(1))
+  }
+
+  expect bits(samples) == bits(left_alone.next_block(5000))
+}

@@ -5,7 +5,7 @@ pub module
 must only panic explicitly
 
 import ./core/blocks { is_mixed_so_far, mix_next, mix_voices }
-import ./core/curve
+import ./core/curve { max_time }
 import ./core/grain { Frame }
 import ./core/plan { Plan, has_something_to_play }
 import ./core/recording
@@ -153,6 +153,14 @@ pub fn Cloud.change(edit self, settings: Settings) fails CloudError | ChangeErro
   if settings != @schedule.plan.settings { @schedule.change(settings, @now) }
 }
 
+// Makes the duration end now, unless it has ended already. Sounding grains play to their end.
+pub fn Cloud.release(edit self) {
+  settings = @schedule.plan.settings
+  if @time() < (settings.duration else max_time) {
+    @schedule.change(Settings { ..settings, duration: @time() }, @now)
+  }
+}
+
 // Returns the sample rate of the output.
 pub fn Cloud.sample_rate(self) -> SampleRate {
   spec plan = @schedule.plan
@@ -211,6 +219,9 @@ pub fn Cloud.is_finished(self) -> Bool {
   proof goes_on_after(@schedule, @now)
   @schedule.next is none and @schedule.voices.all(voice => voice.end() <= @now)
 }
+
+// In seconds.
+fn Cloud.time(self) -> F64 { F64(@now) / F64(@sample_rate()) }
 
 fn Cloud.frame_after(self, frames: Size) -> Frame {
   Frame.of(@now + frames) else panic("a cloud can't be played for more than 2^56 frames")

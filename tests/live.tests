@@ -1,6 +1,7 @@
 // Tests examples of clouds that are changed as they play. Each frame is a millisecond.
 
 import grains { ChangeError, Cloud, CloudError, Curve, Grain, Recording, Settings }
+import random
 
 // A grain is due every 100 frames.
 const even = Settings { seed: 1, density: Curve.constant(10.0), irregularity: Curve.constant(0.0) }
@@ -89,6 +90,63 @@ test "a later duration starts the rhythm afresh only if frames have gone by sinc
   _ = cloud.next_grains(frame)
   cloud.change(Settings { ..even, duration: 1.0 })
   expect starts_until(edit cloud, 450) == starts[..]
+}
+
+test "a released cloud plays out its grains, and can be woken" {
+  var cloud = cloud_of(Settings { ..even, length: Curve.constant(0.25) })
+  expect starts_until(edit cloud, 300) == [0, 100, 200]
+  cloud.release()
+  expect starts_until(edit cloud, 449).is_empty() and not cloud.is_finished()
+  expect starts_until(edit cloud, 450).is_empty() and cloud.is_finished()
+  _ = cloud.next_grains(50)
+  cloud.release()
+  expect cloud.settings().duration == 0.3
+  expect starts_until(edit cloud, 1234).is_empty() and cloud.skipped() == 0
+  cloud.change(Settings { ..cloud.settings(), duration: none })
+  expect starts_until(edit cloud, 1400) == [1234, 1334]
+}
+
+test "a release that's taken back on the same frame makes no rest" {
+  var cloud = cloud_of(even)
+  _ = cloud.next_grains(250)
+  cloud.release()
+  cloud.change(even)
+  expect starts_until(edit cloud, 500) == [300, 400]
+}
+
+test "a duration that's already past ends the cloud at the change, and not before" {
+  (wait, starts) = each((0, [300, 400]), (1, [251, 351]))
+  var cloud = cloud_of(even)
+  _ = cloud.next_grains(250)
+  cloud.change(Settings { ..even, duration: 0.1 })
+  expect cloud.next_grains(wait).is_empty()
+  cloud.change(even)
+  expect starts_until(edit cloud, 450) == starts[..]
+}
+
+test "a release leaves no grain on its frame, at any rate and however late" (seed: Int) {
+  var rng = random.new(seed)
+  rate = [44_100, 768_000, 1000 + rng.below(767_000)][rng.below(3)]
+  frame = 5 + rng.below([1, 86_400, 999_999_999][rng.below(3)] * rate)
+
+  // A grain is due on every frame, from just before the release.
+  begins = F64(frame - 5) / F64(rate)
+  density = Curve.through([(begins, 0.0), (begins, F64(rate))])
+  var cloud = cloud_of(Settings { ..even, density, sample_rate: rate })
+  expect starts_until(edit cloud, frame).last() == frame - 1
+  cloud.release()
+  expect cloud.next_grains(10).is_empty() and cloud.skipped() == 0
+}
+
+test "after 10^9 seconds, a release does nothing, and no change wakes a cloud" {
+  var cloud = cloud_of(Settings { ..even, density: Curve.constant(0.0) })
+  _ = cloud.next_grains(each(1_000_000_000_000, 1 << 55))
+  cloud.release()
+  expect cloud.settings().duration is none
+  for density in [10.0, 20.0] {
+    set_density(edit cloud, density)
+    expect cloud.is_finished() and cloud.next_grains(1000).is_empty()
+  }
 }
 
 test "a refusal says what was wrong, and leaves the cloud as it was" {

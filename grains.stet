@@ -10,7 +10,7 @@ import ./core/grain { Frame }
 import ./core/plan { Plan, has_something_to_play }
 import ./core/recording
 import ./core/schedule { Schedule, ends_by, goes_on_after }
-import ./core/settings { check_change }
+import ./core/settings { check_change, with_glide }
 import ./core/timeline { output_is_safe, output_sample, sample_without_ends, tally_before }
 
 pub type Curve = curve.Curve
@@ -151,6 +151,13 @@ pub fn Cloud.settings(self) -> Settings { @schedule.plan.settings }
 pub fn Cloud.change(edit self, settings: Settings) fails CloudError | ChangeError {
   check_change(@schedule.plan.settings, settings, @schedule.plan.recording.sample_rate)
   if settings != @schedule.plan.settings { @schedule.change(settings, @now) }
+}
+
+// Takes one curve in a straight line from its value now to another, where it then stays. Zero
+// seconds is a jump.
+pub fn Cloud.glide(edit self, setting: Setting, to: F64, seconds: F64)
+    fails CloudError | ChangeError {
+  @change(with_glide(@settings(), setting, to, seconds, @now, @sample_rate()))
 }
 
 // Makes the duration end now, unless it has ended already. Sounding grains play to their end.

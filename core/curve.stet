@@ -51,6 +51,13 @@ pub fn Curve.through(pairs: [(F64, F64)]) -> Curve fails CurveError {
   Curve { points: pairs.map(((time, value)) => Point { time, value }) }
 }
 
+// As with `constant`, the values are left for a cloud to check.
+internal fn Curve.line(from: Point, to: Point) -> Curve {
+  proved require 0.0 <= from.time <= to.time <= max_time
+
+  Curve { points: [from, to] }
+}
+
 // Returns the value at a time in seconds. At a jump, that's the later value.
 pub fn Curve.at(self, time: F64) -> F64 {
   // It never leaves the range of its points.

@@ -1,6 +1,7 @@
 // What the user asks of a cloud.
 
-import ./curve { Curve, max_time }
+import ./curve { Curve, Point, max_time }
+import ./recording { SampleRate }
 
 // Curves are read once for each grain, at the time that it begins. A spread is how far from its
 // curve a grain's own value may be, and every value that close is equally likely.
@@ -81,6 +82,27 @@ pub table Setting     | low: F64 | high: F64 {
   sample_rate         | 1000.0   | 768000.0
 }
 
+// Returns none if the setting is a plain number.
+fn Settings.curve(self, setting: Setting) -> edit Curve? {
+  match setting {
+    :density => @density
+    :irregularity => @irregularity
+    :length => @length
+    :length_spread => @length_spread
+    :position => @position
+    :position_spread => @position_spread
+    :pitch => @pitch
+    :pitch_spread => @pitch_spread
+    :pan => @pan
+    :pan_spread => @pan_spread
+    :gain => @gain
+    :gain_spread => @gain_spread
+    :fade_in => @fade_in
+    :fade_out => @fade_out
+    :avoid_silence_below | :avoid_attacks_above | :voice_limit | :duration | :sample_rate => none
+  }
+}
+
 pub type CloudError = out_of_range(Setting, F64) | nothing_to_play
 
 pub CloudError is Shown {
@@ -94,15 +116,39 @@ pub CloudError is Shown {
 }
 
 // What's wrong with a change, other than a value that's out of range.
-pub type ChangeError = different_seed | different(Setting)
+pub type ChangeError =
+  | different_seed
+  | different(Setting)
+  | not_a_curve(Setting)
+  | bad_glide_time(F64)
 
 pub ChangeError is Shown {
   fn text(self) -> Text {
     match self {
       :different_seed => "a cloud's seed can't be changed"
       :different(setting) => "a cloud's {setting.name} can't be changed"
+      :not_a_curve(setting) => "{setting.name} isn't a curve, so it can't glide"
+      :bad_glide_time(seconds) =>
+        "a glide can't take {seconds} seconds: it has to end from now to {max_time} seconds"
     }
   }
+}
+
+// Returns the settings with one curve replaced by a line, from its value on frame `now`. Nothing
+// earlier is kept, so glides don't pile up. The value that it goes to isn't checked here.
+pub fn with_glide(
+  take settings: Settings,
+  setting: Setting,
+  to: F64,
+  seconds: F64,
+  now: Size,
+  rate: SampleRate,
+) -> Settings fails ChangeError {
+  edit curve = settings.curve(setting) else fail :not_a_curve(setting)
+  from = Point { time: F64(now) / F64(rate), value: curve.at_frame(now, rate) }
+  if not (seconds >= 0.0 and from.time + seconds <= max_time) { fail :bad_glide_time(seconds) }
+  curve = Curve.line(from, Point { time: from.time + seconds, value: to })
+  settings
 }
 
 // Fails if a cloud can't go from its current settings to these. The output has the recording's

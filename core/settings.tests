@@ -47,6 +47,18 @@ test "every point of a curve is checked" {
 expect check(defaults) succeeds
 expect "{CloudError.out_of_range(:pan, 1.5)}" == "pan has to be from -1 to 1, and can't be 1.5"
 
+test "each curve is found by its own setting, and the five numbers aren't curves" {
+  setting = each(Setting.all)
+  var settings = copy defaults
+  if edit settings.curve(setting) is some(curve) {
+    curve = Curve.constant(0.123)
+    expect settings == with_value(setting, 0.123)
+  } else {
+    expect setting is :avoid_silence_below | :avoid_attacks_above | :voice_limit | :duration
+      | :sample_rate
+  }
+}
+
 test "a change may alter any setting but the seed, the steering and the output's sample rate" {
   setting = each(Setting.all)
   changed = with_value(setting, setting.high)

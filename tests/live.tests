@@ -92,6 +92,60 @@ test "a later duration starts the rhythm afresh only if frames have gone by sinc
   expect starts_until(edit cloud, 450) == starts[..]
 }
 
+fn has_gains(grains: [Grain], gains: [F64]) -> Bool {
+  grains.size == gains.size
+    and List.filled_by(gains.size, i => i).all(i => grains[i].gain.is_near(gains[i], 1e-12))
+}
+
+test "a glide goes in a straight line and then stays level, even from partway through another" {
+  var cloud = cloud_of(even)
+  _ = cloud.next_grains(200)
+  cloud.glide(:gain, to: 0.0, seconds: 0.4)
+  expect has_gains(cloud.next_grains(200), [1.0, 0.75])
+
+  var turned = copy cloud
+  turned.glide(:gain, to: 1.0, seconds: 0.2)
+  expect has_gains(cloud.next_grains(400), [0.5, 0.25, 0.0, 0.0])
+  expect has_gains(turned.next_grains(400), [0.5, 0.75, 1.0, 1.0])
+}
+
+test "the density glides too" {
+  var cloud = cloud_of(even)
+  _ = cloud.next_grains(500)
+  cloud.glide(:density, to: 30.0, seconds: 1.0)
+  expect starts_until(edit cloud, 807) == [500, 592, 671, 742, 806]
+}
+
+test "a glide of zero seconds is a jump, which the next glide starts from" {
+  var cloud = cloud_of(even)
+  _ = cloud.next_grains(each(0, 200))
+  cloud.glide(:gain, to: 3.0, seconds: 0.0)
+  var jumped = copy cloud
+  expect jumped.next_grains(200).map(grain => grain.gain) == [3.0, 3.0]
+  cloud.glide(:gain, to: 2.0, seconds: 0.2)
+  expect has_gains(cloud.next_grains(400), [3.0, 2.5, 2.0, 2.0])
+}
+
+test "a glide starts from a point that's reached on its frame, and replaces the later ones" {
+  gain = Curve.through([(0.3004, 1.0), (0.3004, 2.0), (0.5, 9.0)])
+  var cloud = cloud_of(Settings { ..even, gain })
+  _ = cloud.next_grains(300)
+  cloud.glide(:gain, to: 4.0, seconds: 0.2)
+  expect has_gains(cloud.next_grains(400), [2.0, 3.0, 4.0, 4.0])
+}
+
+test "a glide is refused unless its time is a number that ends it from now to 10^9 seconds" {
+  var cloud = cloud_of(even)
+  _ = cloud.next_grains(2000)
+  for seconds in [-5e-324, -1.0, F64.nan(), F64.infinity(), 1e9 - 1.999] {
+    expect cloud.glide(:gain, to: 0.0, seconds) fails ChangeError.bad_glide_time(_)
+  }
+
+  expect cloud.settings() == even
+  cloud.glide(:gain, to: 0.0, seconds: 1e9 - 2.0)
+  expect cloud.settings().gain == Curve.through([(2.0, 1.0), (1e9, 0.0)])
+}
+
 test "a released cloud plays out its grains, and can be woken" {
   var cloud = cloud_of(Settings { ..even, length: Curve.constant(0.25) })
   expect starts_until(edit cloud, 300) == [0, 100, 200]
@@ -167,6 +221,13 @@ test "a refusal says what was wrong, and leaves the cloud as it was" {
 
   expect cloud.change(Settings { ..quieter, sample_rate: 2000 }) fails ChangeError.different(
     :sample_rate
+  )
+
+  expect cloud.glide(:pan, to: 2.0, seconds: 1.0) fails CloudError.out_of_range(:pan, _)
+  expect cloud.glide(:pan, to: F64.nan(), seconds: 1.0) fails CloudError.out_of_range(:pan, _)
+  expect cloud.glide(:gain, to: 0.5, seconds: -1.0) fails ChangeError.bad_glide_time(_)
+  expect cloud.glide(:voice_limit, to: 2.0, seconds: 1.0) fails ChangeError.not_a_curve(
+    :voice_limit
   )
 
   var lister = copy cloud

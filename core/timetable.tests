@@ -79,6 +79,12 @@ test "a jump keeps the bursts that begin before it, and drops those that begin l
   expect times_of(bursts, 1) == [0.25, 1.0, 1.25, 1.75, 2.75]
 }
 
+test "the grains that were played from one burst take none from the next" {
+  density = Curve.through([(0.75, 4.0), (0.75, 0.0), (1.0, 0.0), (1.25, 8.0)])
+  expect times_of(with_jump(bursts_of(density), 2.0, 1.5, Curve.constant(0.0)), 2)
+    == [0.5, 1.0, 1.25, 1.375]
+}
+
 test "a rest may be partly before a jump and partly after" {
   (half, resumes) = each((0.4e-6, 1.5), (0.6e-6, 1.0))
   before = Curve.through([(1.0 - half, 0.5), (1.0 - half, 0.0)])

@@ -117,3 +117,38 @@ test "an even burst begins with a grain, even if it's too faint for a float to h
 
   expect cloud.next_grains(2100).map(grain => grain.start) == [0, 100, 200, 1000]
 }
+
+test "odd changes, however late, give finite samples and grains in their own blocks" (seed: Int) {
+  var rng = random.new(seed)
+  rate = [1000, 44_100, 768_000][rng.below(3)]
+  var cloud =
+    Cloud(Recording.mono([0.5; 500], rate), Settings { seed, density: Curve.constant(0.0) })
+  _ = cloud.next_grains([0, 3600 * rate, 1_000_000_000 * rate - 20][rng.below(3)])
+  for _ in 0..8 {
+    cloud.change(Settings {
+      seed,
+      density: odd_curve(:density, edit rng),
+      irregularity: odd_curve(:irregularity, edit rng),
+      length: odd_curve(:length, edit rng),
+      gain: odd_curve(:gain, edit rng),
+      duration: if rng.chance(0.7) { none } else { times[rng.below(times.size)] },
+    })
+
+    var lister = copy cloud
+    (from, size) = (cloud.now, rng.below(8))
+    expect lister.next_grains(size).all(grain => from <= grain.start < from + size)
+    expect cloud.next_block(size).all(sample => sample.is_finite())
+  }
+}
+
+test "an even burst that a change begins has its first grain, however faint it is" {
+  var cloud = Cloud(Recording.mono([0.5; 100], 1000), Settings {
+    seed: 0,
+    density: Curve.constant(0.0),
+    irregularity: Curve.constant(0.0),
+  })
+
+  _ = cloud.next_grains(130)
+  cloud.glide(:density, to: each(5e-324, 1e-200, 1e-3), seconds: each(0.0, 5e-324, 1.0, 1e8))
+  expect cloud.next_grains(100).map(grain => grain.start) == [130]
+}

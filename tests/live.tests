@@ -92,6 +92,41 @@ test "a later duration starts the rhythm afresh only if frames have gone by sinc
   expect starts_until(edit cloud, 450) == starts[..]
 }
 
+test "changing another curve moves no grain, even one that's due halfway between two frames" {
+  var cloud = cloud_of(Settings { ..even, density: Curve.constant(400.0) })
+  var left_alone = copy cloud, starts = List<Int>()
+  for frame in 0..2000 {
+    cloud.glide(:pan, to: F64(frame % 2), seconds: 0.01)
+    starts.append(starts_until(edit cloud, frame + 1))
+  }
+
+  expect starts == starts_until(edit left_alone, 2000)
+}
+
+test "rounding never puts a grain before the change that it follows, or loses it" {
+  gaps = each(1, 3, 7)
+  for frame in 20..1000 {
+    // A grain is due half a frame before the change.
+    due = (F64(frame) - 0.5) / 1000.0
+    density = Curve.through([(0.0, 0.0), (3.0, 6.0 * F64(gaps) / (due * due))])
+    var cloud = cloud_of(Settings { ..even, density })
+    before = starts_until(edit cloud, frame)
+    set_density(edit cloud, 0.0)
+    after = starts_until(edit cloud, 2000)
+    expect after == if before.size > gaps { [] } else { [frame] }
+  }
+}
+
+test "a grain that's due just before the density stops still begins, unless the cloud is released" {
+  var cloud = cloud_of(Settings { ..even, density: Curve.constant(1000.0 / 99.7) })
+  _ = cloud.next_grains(100)
+  var released = copy cloud
+  cloud.change(Settings { ..even, density: Curve.constant(0.0), gain: Curve.constant(0.5) })
+  expect cloud.next_grains(1000).map(grain => (grain.start, grain.gain)) == [(100, 0.5)]
+  released.release()
+  expect released.next_grains(1000).is_empty()
+}
+
 fn has_gains(grains: [Grain], gains: [F64]) -> Bool {
   grains.size == gains.size
     and List.filled_by(gains.size, i => i).all(i => grains[i].gain.is_near(gains[i], 1e-12))

@@ -80,7 +80,7 @@ pub fn Plan.changed(self, settings: Settings, now: Frame, previous: Onset?) -> P
 
   earlier_rhythm = if now == @since { @earlier_rhythm } else { @rhythm_up_to(now, previous) }
   Plan {
-    recording: @recording,
+    recording: copy @recording,  // This shares its samples.
     sample_rate: @sample_rate,
     places: @places,
     voice_limit: VoiceLimit.of(settings.voice_limit) else unchecked(),

@@ -11,7 +11,10 @@ import ./core/plan { Plan, has_something_to_play }
 import ./core/recording
 import ./core/schedule { Schedule, ends_by, goes_on_after }
 import ./core/settings { check_change, with_glide }
-import ./core/timeline { output_is_safe, output_sample, sample_without_ends, tally_before }
+import ./core/timeline {
+  Tally, begins_with, output_is_safe, output_sample, past_is_kept, sample_without_ends,
+  tally_before,
+}
 
 pub type Curve = curve.Curve
 pub type CurveError = curve.CurveError
@@ -40,6 +43,16 @@ pub type Cloud {
   // The grains and the counts so far depend on how much has gone by, and not on how it was divided.
   claim identical(@schedule.tally(), tally_before(@schedule.plan, @now))
   claim @schedule.is_behind(@now) and not @schedule.is_due_before(@now)
+  claim @schedule.plan.since <= @now
+
+  // It's over its voice limit only if more grains than that were sounding when it was last changed.
+  claim every frame: Frame {
+    plan = @schedule.plan
+    if frame >= plan.since {
+      @schedule.history.count(grain => grain.sounds_at(frame))
+        <= max(plan.voice_limit, plan.past.count(grain => grain.sounds_at(plan.since)))
+    }
+  }
 
   // No grain that has been mixed or listed reads silence or an attack that was to be avoided.
   claim every grain in tally_before(@schedule.plan, @now).begun {
@@ -144,28 +157,62 @@ pub fn Cloud.next_grains(edit self, frames: Size) -> List<Grain> {
 }
 
 // Returns the settings that are in force.
-pub fn Cloud.settings(self) -> Settings { @schedule.plan.settings }
+pub fn Cloud.settings(self) -> Settings {
+  claim identical(result, @schedule.plan.settings)
+
+  @schedule.plan.settings
+}
 
 // Gives new settings to the grains that begin from the next frame on. Their times still count from
 // the cloud's start. The seed, the steering and the output's sample rate can't be changed.
 pub fn Cloud.change(edit self, settings: Settings) fails CloudError | ChangeError {
+  spec before = old @schedule.plan
+
+  claim succeeds == before.settings.can_become(settings, before.recording.sample_rate)
+  claim if succeeds {
+    @schedule.plan.settings == settings and @is_change_of(old self, settings)
+  }
+
+  claim if fails { identical(self, old self) }
+  claim if identical(settings, before.settings) { succeeds and identical(self, old self) }
+
   check_change(@schedule.plan.settings, settings, @schedule.plan.recording.sample_rate)
   if settings != @schedule.plan.settings { @schedule.change(settings, @now) }
+  proof past_is_kept(@schedule.plan)
 }
 
 // Takes one curve in a straight line from its value now to another, where it then stays. Zero
 // seconds is a jump.
 pub fn Cloud.glide(edit self, setting: Setting, to: F64, seconds: F64)
     fails CloudError | ChangeError {
+  claim if succeeds {
+    @is_change_of(
+      old self,
+      with_glide(old @schedule.plan.settings, setting, to, seconds, @now, @sample_rate()),
+    )
+  }
+
+  claim if fails { identical(self, old self) }
+
   @change(with_glide(@settings(), setting, to, seconds, @now, @sample_rate()))
 }
 
 // Makes the duration end now, unless it has ended already. Sounding grains play to their end.
 pub fn Cloud.release(edit self) {
+  spec before = old @schedule.plan.settings
+
+  claim if @time() < (before.duration else 1e9) {
+    @is_change_of(old self, Settings { ..before, duration: @time() })
+  } else {
+    identical(self, old self)
+  }
+
   settings = @schedule.plan.settings
   if @time() < (settings.duration else max_time) {
     @schedule.change(Settings { ..settings, duration: @time() }, @now)
   }
+
+  proof past_is_kept(@schedule.plan)
 }
 
 // Returns the sample rate of the output.
@@ -225,6 +272,21 @@ pub fn Cloud.is_finished(self) -> Bool {
   proof ends_by(@schedule, @now)
   proof goes_on_after(@schedule, @now)
   @schedule.next is none and @schedule.voices.all(voice => voice.end() <= @now)
+}
+
+// Whether it's what `before` becomes by a change to these settings.
+spec fn Cloud.is_change_of(self, before: Cloud, settings: Settings) -> Bool {
+  (plan, earlier) = (@schedule.plan, before.schedule.plan)
+  tally = tally_before(earlier, before.now)
+  if settings == earlier.settings { return identical(self, before) }
+
+  // The cloud's tally depends only on its plan and its frame, so this doesn't depend on blocks.
+  @now == before.now
+    and identical(plan, earlier.changed(settings, @now, tally.previous, before.schedule.history))
+    and identical(plan.settings, settings)
+    and identical(plan.recording, earlier.recording)
+    and identical(tally_before(plan, @now), Tally { ..tally, previous: none })
+    and every later: Frame { begins_with(tally_before(plan, later).begun, tally.begun) }
 }
 
 // In seconds.

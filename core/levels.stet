@@ -108,6 +108,31 @@ pub spec fn channels_energy(recording: Recording, count: Int, frame: Int) -> F64
   channels_energy(recording, count - 1, frame) + sample * sample
 }
 
+// Limits that are equal avoid the same frames, even if one is 0.0 and the other is -0.0.
+pub proof fn equal_limits_agree(
+  recording: Recording,
+  silence: F64?,
+  attack: F64?,
+  same_silence: F64?,
+  same_attack: F64?,
+) {
+  require silence == same_silence, attack == same_attack
+
+  claim every from: Int {
+    every to: Int {
+      is_clear(recording, silence, attack, from, to)
+        == is_clear(recording, same_silence, same_attack, from, to)
+    }
+  }
+
+  if silence is some(a) and same_silence is some(b) { prove identical(a - 0.000002, b - 0.000002) }
+  if attack is some(a) and same_attack is some(b) { prove identical(a + 0.000002, b + 0.000002) }
+  prove every start: Int {
+    frames_avoided(recording, silence, attack, start)
+      == frames_avoided(recording, same_silence, same_attack, start)
+  }
+}
+
 // Windows that end before the recording begins are silent.
 pub proof fn nothing_before(recording: Recording) {
   claim every start in -3 * ten_ms(recording)..-ten_ms(recording) {

@@ -7,7 +7,7 @@ import ./curve { Curve, max_time }
 import ./grain {
   Frame, Grain, Length, Step, frames_read, longest_length, max_length, max_step, whole_frame,
 }
-import ./levels { is_clear }
+import ./levels { equal_limits_agree, is_clear }
 import ./places { Places, Stretch }
 import ./recording { Recording, SampleRate }
 import ./rhythm { Onset, Rhythm }
@@ -34,6 +34,9 @@ pub type Plan {
   pub readonly since: Frame = 0,
   pub readonly passed: Int = 0,
 
+  // Those of them that began.
+  pub readonly past: ProofOnly<List<Grain>> = proof_only([]),
+
   // The rhythm that led up to that frame, unless it's frame 0. Every change on the frame starts
   // from this, so that only their outcome counts.
   earlier_rhythm: Rhythm? = none,
@@ -50,6 +53,8 @@ pub type Plan {
     }
   }
 
+  claim every grain in @past { grain.start < @since and grain.has_safe_levels() }
+
   // What's worked out once agrees with the settings.
   claim @settings.are_in_range() and @voice_limit == @settings.voice_limit
   claim @sample_rate == (@settings.sample_rate else @recording.sample_rate)
@@ -62,6 +67,9 @@ pub fn Plan.new(take recording: Recording, take settings: Settings) -> Plan fail
     == ((old settings).are_in_range() and has_something_to_play(old recording, old settings))
   claim if succeeds { identical(result.settings, old settings) }
   claim if succeeds { identical(result.recording, old recording) }
+  claim if succeeds {
+    result.since == 0 and result.passed == 0 and result.past.size == 0
+  }
 
   check(settings)
   voice_limit = VoiceLimit.of(settings.voice_limit) else unchecked()
@@ -75,9 +83,28 @@ pub fn Plan.new(take recording: Recording, take settings: Settings) -> Plan fail
 
 // Returns the plan from frame `now` on, with other settings. `previous` is the last of this plan's
 // onsets before that frame, if it has one.
-pub fn Plan.changed(self, settings: Settings, now: Frame, previous: Onset?) -> Plan {
+pub fn Plan.changed(
+  self,
+  settings: Settings,
+  now: Frame,
+  previous: Onset?,
+  past: ProofOnly<List<Grain>>,
+) -> Plan {
   proved require @settings.can_become(settings, @recording.sample_rate)
+  proved require every grain in past { grain.start < now and grain.has_safe_levels() }
 
+  claim identical(result.settings, settings) and identical(result.recording, @recording)
+  claim identical(result.places, @places) and identical(result.past, past)
+  claim result.since == now and result.passed == @index_after(previous)
+  claim every grain in past {
+    result.is_clear(grain.first_read(), grain.last_read() + 1)
+      == @is_clear(grain.first_read(), grain.last_read() + 1)
+  }
+
+  proof equal_limits_agree(
+    @recording, @settings.avoid_silence_below, @settings.avoid_attacks_above,
+    settings.avoid_silence_below, settings.avoid_attacks_above,
+  )
   earlier_rhythm = if now == @since { @earlier_rhythm } else { @rhythm_up_to(now, previous) }
   Plan {
     recording: copy @recording,  // This shares its samples.
@@ -89,6 +116,7 @@ pub fn Plan.changed(self, settings: Settings, now: Frame, previous: Onset?) -> P
     closing: frame_at(settings.duration else max_time, @sample_rate),
     since: now,
     passed: @index_after(previous),
+    past,
     earlier_rhythm,
   }
 }

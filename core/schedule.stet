@@ -33,9 +33,11 @@ pub type Schedule {
   // Every grain that has begun.
   pub readonly history: ProofOnly<List<Grain>> = proof_only([]),
 }
-  // No more grains ever sound at once than the limit allows.
+  // No more grains ever sound at once than the limit allows, unless they all began before it was
+  // set.
   claim every frame: Frame {
-    @history.count(grain => grain.sounds_at(frame)) <= @plan.voice_limit
+    @history.count(grain => grain.sounds_at(frame))
+      <= max(@plan.voice_limit, @plan.past.count(grain => grain.sounds_at(frame)))
   }
 
   // A grain keeps its voice until it has ended.
@@ -45,10 +47,14 @@ pub type Schedule {
   claim if @next is some(onset) {
     @started + @skipped == onset.index and @latest <= onset.start < @plan.closing
   }
+  claim @started + @skipped == @plan.index_after(@previous)
   claim @started == @history.size and @shortened == @history.count(grain => grain.is_shortened)
 
   claim every grain in @history {
-    grain.start <= @latest and grain.start < @plan.closing and @plan.allows(grain)
+    grain.start <= @latest
+      and grain.start < max(@plan.closing, @plan.since)
+      and @plan.allows(grain)
+      and grain.has_safe_levels()
   }
   claim every grain in @history { @plan.is_clear(grain.first_read(), grain.last_read() + 1) }
 
@@ -60,6 +66,8 @@ pub type Schedule {
   }
 
 pub fn Schedule.new(take plan: Plan) -> Schedule {
+  proved require plan.passed == 0 and plan.past.size == 0
+
   next = plan.onset_after(none)
   Schedule { plan, next }
 }
@@ -67,8 +75,13 @@ pub fn Schedule.new(take plan: Plan) -> Schedule {
 // Plans the grains from frame `now` on by other settings. Those that have begun keep their voices.
 pub fn Schedule.change(edit self, settings: Settings, now: Frame) {
   proved require @plan.settings.can_become(settings, @plan.recording.sample_rate)
+  proved require @is_behind(now)
 
-  @plan = @plan.changed(settings, now, @previous)
+  claim identical(@plan, (old @plan).changed(settings, now, old @previous, old @history))
+  claim identical(self, Schedule { ..old self, plan: @plan, previous: none, next: @next })
+  claim not @is_due_before(now)
+
+  @plan = @plan.changed(settings, now, @previous, @history)
   @previous = none
   @next = @plan.onset_after(none)
 }
@@ -123,7 +136,9 @@ pub fn Schedule.advance(edit self) -> Grain? {
   grain
 }
 
-pub spec fn Schedule.tally(self) -> Tally { Tally { begun: @history, skipped: @skipped } }
+pub spec fn Schedule.tally(self) -> Tally {
+  Tally { begun: @history, skipped: @skipped, previous: @previous }
+}
 
 // A bound on how many more times it can advance.
 pub spec fn Schedule.onsets_left(self) -> Int {

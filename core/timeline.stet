@@ -1,6 +1,7 @@
 // Defines what a plan sounds like, for claims to compare a cloud with. Nothing here is ever run.
 //
-// The definitions depend only on the plan and a moment, and know nothing of blocks or voices.
+// The definitions depend only on the plan and a moment, and know nothing of blocks or voices. They
+// hold from the frame on which the plan came into force.
 
 import ./grain { Grain }
 import ./mixer { adds_safely, is_safe_sum, with_grain }
@@ -8,14 +9,20 @@ import ./plan { Plan }
 import ./recording { Recording }
 import ./rhythm { Onset }
 
-// The grains that have begun, in order, and how many have been skipped.
-pub spec data Tally { begun: List<Grain>, skipped: Int }
+// The grains that have begun, in order, how many have been skipped, and the plan's last onset so
+// far.
+pub spec data Tally { begun: List<Grain>, skipped: Int, previous: Onset? }
 
 spec fn Tally.size(self) -> Int { @begun.size + @skipped }
 
+// What a plan takes over from the plans before it.
+spec fn first_tally(plan: Plan) -> Tally {
+  Tally { begun: plan.past, skipped: plan.passed - plan.past.size, previous: none }
+}
+
 // What has become of the grains that are due before a frame.
 pub spec fn tally_before(plan: Plan, frame: Int) -> Tally {
-  tally_from(plan, plan.onset_after(none), Tally { begun: [], skipped: 0 }, frame)
+  tally_from(plan, plan.onset_after(none), first_tally(plan), frame)
 }
 
 pub spec fn tally_from(plan: Plan, next: Onset?, so_far: Tally, frame: Int) -> Tally {
@@ -36,6 +43,8 @@ pub proof fn nothing_is_forgotten(plan: Plan, next: Onset?, so_far: Tally, frame
     tally_from(plan, next, so_far, frame).begun.any(kept => identical(kept, grain))
   }
 
+  claim begins_with(tally_from(plan, next, so_far, frame).begun, so_far.begun)
+
   if next is some(onset) and room_to_count(so_far) > 0 {
     after = tally_with(plan, onset, so_far)
     if after.size() > so_far.size() {
@@ -44,13 +53,24 @@ pub proof fn nothing_is_forgotten(plan: Plan, next: Onset?, so_far: Tally, frame
   }
 }
 
+// The grains that began before a plan came into force stay just as they were.
+pub proof fn past_is_kept(plan: Plan) {
+  claim every frame: Int { begins_with(tally_before(plan, frame).begun, plan.past) } by {
+    nothing_is_forgotten(plan, plan.onset_after(none), first_tally(plan), frame)
+  }
+}
+
+pub spec fn begins_with(grains: [Grain], first: [Grain]) -> Bool {
+  first.size <= grains.size and every at, grain in first { identical(grains[at], grain) }
+}
+
 // A grain is skipped exactly when the limit's worth of others are sounding.
 pub spec fn tally_with(plan: Plan, onset: Onset, so_far: Tally) -> Tally {
   if so_far.begun.count(grain => grain.sounds_at(onset.start)) >= plan.voice_limit {
-    Tally { begun: so_far.begun, skipped: so_far.skipped + 1 }
+    Tally { begun: so_far.begun, skipped: so_far.skipped + 1, previous: onset }
   } else {
     grain = planned_grain(plan, onset) else return so_far
-    Tally { begun: so_far.begun + [grain], skipped: so_far.skipped }
+    Tally { begun: so_far.begun + [grain], skipped: so_far.skipped, previous: onset }
   }
 }
 
@@ -91,7 +111,7 @@ pub proof fn output_is_safe(plan: Plan, index: Int) {
   claim output_sample(plan, index).is_finite()
   claim identical(output_sample(plan, index), sample_without_ends(plan, index))
 
-  levels_stay_safe(plan, plan.onset_after(none), Tally { begun: [], skipped: 0 }, index / 2 + 1)
+  levels_stay_safe(plan, plan.onset_after(none), first_tally(plan), index / 2 + 1)
   mix_is_safe(plan.recording, tally_before(plan, index / 2 + 1).begun, index)
 }
 

@@ -127,10 +127,6 @@ pub proof fn equal_limits_agree(
 
   if silence is some(a) and same_silence is some(b) { prove identical(a - 0.000002, b - 0.000002) }
   if attack is some(a) and same_attack is some(b) { prove identical(a + 0.000002, b + 0.000002) }
-  prove every start: Int {
-    frames_avoided(recording, silence, attack, start)
-      == frames_avoided(recording, same_silence, same_attack, start)
-  }
 }
 
 // Windows that end before the recording begins are silent.

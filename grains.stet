@@ -157,7 +157,7 @@ pub fn Cloud.next_grains(edit self, frames: Size) -> List<Grain> {
 }
 
 // Returns the settings that are in force.
-pub fn Cloud.settings(self) -> Settings {
+pub fn Cloud.settings(self) -> read Settings {
   claim identical(result, @schedule.plan.settings)
 
   @schedule.plan.settings

@@ -200,16 +200,18 @@ pub fn Cloud.glide(edit self, setting: Setting, to: F64, seconds: F64)
 // Makes the duration end now, unless it has ended already. Sounding grains play to their end.
 pub fn Cloud.release(edit self) {
   spec before = old @schedule.plan.settings
+  spec seconds = F64(old @now) / F64(old @schedule.plan.sample_rate)
 
-  claim if @time() < (before.duration else 1e9) {
-    @is_change_of(old self, Settings { ..before, duration: @time() })
+  claim if seconds < (before.duration else 1e9) {
+    @is_change_of(old self, Settings { ..before, duration: seconds })
   } else {
     identical(self, old self)
   }
 
   settings = @schedule.plan.settings
-  if @time() < (settings.duration else max_time) {
-    @schedule.change(Settings { ..settings, duration: @time() }, @now)
+  time = F64(@now) / F64(@sample_rate())
+  if time < (settings.duration else max_time) {
+    @schedule.change(Settings { ..settings, duration: time }, @now)
   }
 
   proof past_is_kept(@schedule.plan)
@@ -288,9 +290,6 @@ spec fn Cloud.is_change_of(self, before: Cloud, settings: Settings) -> Bool {
     and identical(tally_before(plan, @now), Tally { ..tally, previous: none })
     and every later: Frame { begins_with(tally_before(plan, later).begun, tally.begun) }
 }
-
-// In seconds.
-fn Cloud.time(self) -> F64 { F64(@now) / F64(@sample_rate()) }
 
 fn Cloud.frame_after(self, frames: Size) -> Frame {
   Frame.of(@now + frames) else panic("a cloud can't be played for more than 2^56 frames")

@@ -54,12 +54,70 @@ A frame is one moment of sound: a left and a right sample in the output.
 | `fill(edit block)` | Writes them into your own buffer, whose size has to be even. |
 | `next_grains(frames)` | Moves on without mixing, and returns the grains that begin. It's also how to seek forward. |
 | `started()`, `skipped()`, `shortened()` | Count the grains so far. |
-| `is_finished()` | Says whether the last grain has ended. |
+| `is_finished()` | Says whether nothing more will sound, unless you change the cloud. |
 | `now`, `sample_rate()` | The output's next frame, and its rate. |
 
 The output isn't clipped or normalized, so turn `gain` down for a dense cloud. Pitch is changed by
 cubic interpolation with no filter, so a bright recording aliases if it's raised a long way, or if
 the output's sample rate is well below its own.
+
+## Playing live
+Between any two blocks, you can change a cloud without cutting off the grains that are sounding.
+
+```stet
+import sound/grains { Cloud, Curve, Recording, Settings }
+
+fn main() {
+  samples = List.filled_by(48_000, i => F32(0.5 * (F64(i) / 20.0).sin()))
+  var cloud =
+    Cloud(Recording.mono(samples, 48_000), Settings { seed: 7, gain: Curve.constant(0.1) })
+
+  var block = [F32(0.0); 960]  // 10 ms
+  while not cloud.is_finished() {
+    // In a game or an instrument, these would follow the player.
+    match cloud.now / 480 {
+      100 => cloud.glide(:density, to: 300.0, seconds: 2.0)
+      400 => cloud.change(Settings {
+        ..cloud.settings(),
+        pitch: Curve.constant(-12.0),
+        voice_limit: 16,
+      })
+      600 => cloud.release()
+      else => {}
+    }
+
+    cloud.fill(edit block)  // Send this to the speakers.
+  }
+
+  Console.print("{cloud.now} frames, {cloud.started()} grains, {cloud.skipped()} skipped")
+}
+```
+
+| Call | What it does |
+|-|-|
+| `settings()` | Returns the settings in force, with any glides and release. |
+| `change(settings)` | Changes any of the curves, the voice limit and the duration, together. Times still count from the cloud's start. |
+| `glide(setting, to, seconds)` | Takes one curve in a straight line from its value now to another, where it stays. Zero seconds is a jump. |
+| `release()` | Makes the duration end now, unless it has ended already. |
+
+- A change applies from the next frame to be played. Grains that have begun keep their values and
+  play to their end, and the counts go on. A change can wake a cloud that's finished.
+- You get the grains of curves that jump from old to new at that frame's time, apart from rounding.
+  So the gap under way goes on at the new density, and a new irregularity waits for the next gap.
+- Of several changes on one frame, only the outcome counts. On frame 0, you get the cloud that those
+  settings would have made.
+- If you lower the voice limit below the number sounding, they all play on. New grains are skipped
+  until fewer than the limit are sounding.
+- If frames have gone by since the duration ended, a later one, or none, starts the rhythm afresh.
+
+A change that's refused leaves the cloud as it was. A value that's out of range fails with a
+`CloudError`, as it does for a new cloud. A different seed, steering or output sample rate fails with
+a `ChangeError`. So does a glide of something that isn't a curve, or one whose time is negative, isn't
+a number or ends after 10^9 seconds.
+
+A change takes about a microsecond, plus time in proportion to the points in the settings' curves,
+and it allocates memory. Neither its cost nor the cloud's size grows with the changes made or the time
+played. test/live.stet makes two changes before every block for an hour.
 
 ## Settings
 Only `seed` is required. Each of these is a `Curve`, which joins `(seconds, value)` points with
@@ -116,16 +174,17 @@ These hold for every call that returns.
 
 **What goes in**
 - A recording holds just the samples that you gave it, and a curve just its points. A cloud keeps
-  the recording, the seed and every setting, and depends on nothing else.
+  the recording, the seed and every setting, and depends on nothing else but your changes.
 - A recording, or a curve from `Curve.through`, is refused exactly when it's invalid. A cloud is
   refused exactly when a setting is out of range, as a `Curve.constant` of NaN is, or when steering
   leaves no run of four frames.
 
 **Grains**
-- No grain reads outside the recording, even to interpolate, and none begins after the `duration`.
+- No grain reads outside the recording, even to interpolate, and none begins after the `duration` in
+  force.
 - A grain's sound depends on no frame of the recording outside its `first_read()` to `last_read()`.
-- No more grains sound at once than the voice limit. A grain is skipped and counted exactly when that
-  many are already sounding.
+- No more grains sound at once than the voice limit, or than were sounding at the last change if
+  that's more. A grain is skipped and counted exactly when the limit's worth or more are sounding.
 - A grain is shortened exactly when no clear run of the recording has room for the length that was
   drawn for it, and `shortened()` counts just those that began.
 - A grain's `fade_in` and `fade_out` are their fractions of the length that it really has, even if
@@ -137,6 +196,13 @@ These hold for every call that returns.
 - The range that a grain's place is drawn from holds every such place, and a wider spread's range
   holds all of a narrower one's. That every place in the range comes up is only tested.
 
+**Changes**
+- A change, a glide or a release keeps every grain that has begun just as it was, and the counts.
+- `change` is refused exactly when a setting is out of range, or the seed, the steering or the
+  output's sample rate is different. Otherwise the settings in force are the ones that you gave.
+- A change or a glide that's refused leaves the cloud identical. So does handing it its own settings.
+- A release changes just the duration, to the time now, and does nothing if that's no earlier.
+
 **Steering**
 - No grain reads a frame of the silence or the attacks that you asked to avoid, and every other run
   of at least four frames is left for grains to read. core/levels.stet defines those from the samples
@@ -146,26 +212,33 @@ These hold for every call that returns.
   for silence is avoided, and a recording whose samples are all 0.1% over it has no silence.
 
 **The output**
-- The samples, the grains and the counts are identical however you divide the output into blocks, and
-  whether you list or mix the earlier ones.
+- With the same changes on the same frames, the samples, the grains and the counts are identical
+  however you divide the rest into blocks, and whether you list or mix the earlier ones.
 - No grain is cut off: each sample is the sum of all the grains that have begun and not yet had their
   whole `length`.
 - A grain adds nothing on its first and last frames. The sample has the same bits without it.
 - No sample is infinite or NaN.
-- Once `is_finished()` is true, the counts are final and every later sample is zero. Until then some
-  grain has yet to end, unless planning the next one would fail the last check below.
+- Once `is_finished()` is true, the counts are final and every later sample is zero, unless you change
+  the cloud. Until then some grain has yet to end, unless planning the next one would fail the last
+  check below.
 
 ## What's only tested
 - That grains follow their curves, including at rests and jumps: whether and when each is due, its
   length, position, pitch, gain, pan and fades. That includes finding the rests, and that every even
   burst begins with a grain. A cloud with no grains would pass every proof.
+- When grains are due after a change, including after the duration was over. Drawn performances are
+  compared with curves that are drawn in advance.
+- That only the outcome of a frame's changes counts, that a change on frame 0 gives a new cloud's
+  sound, and that no grain begins on the very frame of a release.
+- The line that a glide takes, and which glides are refused.
 - That values and places within a spread are equally likely and independent, and which stretch a
   shortened grain fills.
 - That changing the voice limit only changes which grains are skipped.
 - That a seed gives the same grains from one version to the next, for one seed.
 - How a grain is interpolated, faded and panned between its ends, so also that its fades are gradual.
   That's compared with a plain version and a pure tone.
-- Which point, sample or setting a refusal names, and how long steering takes.
+- Which point, sample or setting a refusal names, and how long steering and changes take. A cloud's
+  memory over hours of changes was measured by hand.
 
 The frames that steered grains read are also compared with a slow model of the rules, which works in
 decibels, on drawn recordings. So are the places that a position and its spread give, with a model
@@ -174,4 +247,4 @@ that lists every place.
 ## What's checked at run time
 These panic if they fail: that the block given to `fill` has an even size, that a cloud hasn't passed
 2^56 frames, and, against a bug in the package, that the numbers worked out from valid settings, such
-as a grain's length and speed, are in range.
+as a grain's length and speed or the burst that it's in, are in range.

@@ -26,6 +26,7 @@ pub type SampleRate = recording.SampleRate
 
 pub type Grain = grain.Grain
 pub type Length = grain.Length
+pub type Offset = grain.Offset
 pub type Step = grain.Step
 
 pub type Settings = settings.Settings

@@ -18,12 +18,16 @@ pub type Length = Int where 1 <= it <= max_length
 // How far a grain moves through the recording in one frame of the output, as a fixed-point number.
 pub type Step = Int where 1 <= it <= max_step
 
+// How many frames of the recording a grain's right side is ahead of its left.
+pub type Offset = Int where 0 <= it <= max_frames
+
 pub data Grain {
   start: Frame,    // The first frame of the output that it sounds in.
   length: Length,  // In frames of the output, as the fades are.
   fade_in: Length,
   fade_out: Length,
-  source: Int,  // The frame of the recording that it plays first.
+  source: Int,  // The frame of the recording that its left side plays first.
+  offset: Offset = 0,
   step: Step,
   gain: F64,
   pan: F64,  // From -1 for left to 1 for right.
@@ -55,10 +59,12 @@ pub fn Grain.first_read(self) -> Int {
   @source - 1
 }
 
+// Returns the last frame that it reads, which is on its right side. Its left side stops `offset`
+// frames earlier.
 pub fn Grain.last_read(self) -> Int {
-  claim result == @source + frames_moved(@length, @step) + 2
+  claim result == @source + @offset + frames_moved(@length, @step) + 2
 
-  @first_read() + frames_read(@length, @step) - 1
+  @first_read() + @offset + frames_read(@length, @step) - 1
 }
 
 // Returns the level of its fade, from 0 to 1, when it's `age` frames old.
@@ -106,6 +112,14 @@ pub fn longest_length(room: Int, step: Step) -> Length {
 
 // How many whole frames of the recording a grain has moved on by its last frame.
 spec fn frames_moved(length: Int, step: Int) -> Int { (length - 1) * step / (1 << 24) }
+
+// The first frame of the recording after those that its left side reads.
+pub spec fn Grain.left_end(self) -> Int { @last_read() + 1 - @offset }
+
+// Whether either side reads a frame of the recording.
+pub spec fn Grain.reads(self, frame: Int) -> Bool {
+  @first_read() <= frame < @left_end() or @first_read() + @offset <= frame <= @last_read()
+}
 
 // Whether a frame of the output is after its first and before its last.
 pub spec fn Grain.is_between_ends(self, frame: Int) -> Bool {

@@ -29,6 +29,11 @@ test "a grain reads one frame before what it plays, and two after" {
   expect grain.first_read() == 99 and grain.last_read() == 117
 }
 
+test "a wide grain's last read is on its right side" {
+  grain = Grain { ..grain_of(11, 1, 1, step: whole_frame * 3 / 2), offset: 30 }
+  expect grain.first_read() == 99 and grain.last_read() == 147
+}
+
 test longest_length {
   4, whole_frame      => 1
   10, whole_frame     => 7

@@ -23,8 +23,8 @@ pub simd fn add_grain(recording: Recording, grain: Grain, now: Frame, edit block
   if from >= to { return }
 
   left = recording.channels[0].value[..]
-  right = recording.channels[recording.channels.size - 1].value[..]
-  is_stereo = recording.channels.size == 2
+  right = recording.channels[recording.channels.size - 1].value[grain.offset..]
+  sides_differ = recording.channels.size == 2 or grain.offset > 0
   left_gain = side_gain(grain.gain, -grain.pan)
   right_gain = side_gain(grain.gain, grain.pan)
 
@@ -34,7 +34,7 @@ pub simd fn add_grain(recording: Recording, grain: Grain, now: Frame, edit block
 
     age = now + frame - grain.start
     lefts = samples_from(left, grain, age)
-    rights = if is_stereo { samples_from(right, grain, age) } else { lefts }
+    rights = if sides_differ { samples_from(right, grain, age) } else { lefts }
     edit row = block[2 * frame..2 * (frame + lanes)]
     for k in 0..lanes {
       row[2 * k] += lefts[k] * left_gain
@@ -60,10 +60,11 @@ fn side_gain(gain: F64, toward: F64) -> F32 {
   F32(gain * ((1.0 + toward) / 2.0).sqrt())
 }
 
-// Returns a grain's faded sample from one channel of the recording.
+// Returns a grain's faded sample from one channel of the recording. The right side's is given from
+// the grain's offset on, so that both sides read the same indexes.
 inline fn sample_at(channel: [F32], grain: Grain, age: Int) -> F32 {
   require 0 <= age < grain.length
-  proved require grain.last_read() < channel.size <= max_frames
+  proved require grain.left_end() <= channel.size <= max_frames
 
   travel = age * grain.step
   at = grain.first_read() + travel / whole_frame
@@ -76,7 +77,7 @@ inline fn sample_at(channel: [F32], grain: Grain, age: Int) -> F32 {
 // arithmetic can be done on vectors.
 inline fn samples_from(channel: [F32], grain: Grain, age: Int) -> [F32; lanes] {
   require 0 <= age and age + lanes <= grain.length
-  proved require grain.last_read() < channel.size <= max_frames
+  proved require grain.left_end() <= channel.size <= max_frames
 
   claim every k in 0..lanes { identical(result[k], sample_at(channel, grain, age + k)) }
 
@@ -116,10 +117,8 @@ pub spec fn with_grain(sample: F32, recording: Recording, grain: Grain, index: I
   if index % 2 == 0 {
     sample + sample_at(recording.channels[0].value, grain, age) * side_gain(grain.gain, -grain.pan)
   } else {
-    sample
-      + sample_at(recording.channels[recording.channels.size - 1].value, grain, age) * side_gain(
-        grain.gain, grain.pan,
-      )
+    right = recording.channels[recording.channels.size - 1].value[grain.offset..]
+    sample + sample_at(right, grain, age) * side_gain(grain.gain, grain.pan)
   }
 }
 
@@ -129,7 +128,9 @@ pub proof fn reads_nothing_else(sample: F32, a: Recording, b: Recording, grain: 
   require index >= 0, a.channels.size == b.channels.size, grain.last_read() < a.frames == b.frames
   require every side in 0..a.channels.size {
     every frame in grain.first_read()..=grain.last_read() {
-      identical(a.channels[side].value[frame], b.channels[side].value[frame])
+      if grain.reads(frame) {
+        identical(a.channels[side].value[frame], b.channels[side].value[frame])
+      }
     }
   }
 
@@ -172,7 +173,12 @@ pub proof fn adds_safely(sample: F32, recording: Recording, grain: Grain, index:
   }
 
   if grain.sounds_at(index / 2) and grain.last_read() < recording.frames {
-    channel = recording.channels[if index % 2 == 0 { 0 } else { recording.channels.size - 1 }].value
+    channel = if index % 2 == 0 {
+      recording.channels[0].value[..]
+    } else {
+      recording.channels[recording.channels.size - 1].value[grain.offset..]
+    }
+
     toward = if index % 2 == 0 { -grain.pan } else { grain.pan }
     age = index / 2 - grain.start
     sample_is_bounded(channel, grain, age)
@@ -182,7 +188,7 @@ pub proof fn adds_safely(sample: F32, recording: Recording, grain: Grain, index:
 
 proof fn sample_is_bounded(channel: [F32], grain: Grain, age: Int) {
   require 0 <= age < grain.length,
-    grain.last_read() < channel.size <= max_frames,
+    grain.left_end() <= channel.size <= max_frames,
     is_in_range(channel)
 
   claim sample_at(channel, grain, age).abs() <= 1e12

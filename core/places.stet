@@ -96,6 +96,54 @@ pub fn Places.choose(self, size: Int, target: Int, reach: Int, edit rng: random.
   panic("the pick is one of the places that were counted")
 }
 
+// Chooses the frames for a grain's left side as `choose` does, among those that leave its right
+// side clear frames `offset` further on. If there are none, it chooses as if the offset were 0.
+pub fn Places.choose_left(
+  self,
+  size: Int,
+  offset: Int,
+  target: Int,
+  reach: Int,
+  edit rng: random.Rng,
+) -> Stretch {
+  require min_frames <= size, 0 <= offset <= max_frames
+  require 0 <= target <= max_frames, 0 <= reach <= max_frames
+
+  if offset > 0 and @paired(offset) is some(paired) {
+    paired.choose(size, target, reach, edit rng)
+  } else {
+    @choose(size, target, reach, edit rng)
+  }
+}
+
+// Returns the stretches that may be read both where they are and `offset` frames further on, or
+// none if there are none. What lies between the two doesn't matter, since neither side reads it.
+fn Places.paired(self, offset: Int) -> Places? {
+  require 0 <= offset <= max_frames
+
+  var shared = List<Stretch>(), left: Size = 0, right: Size = 0
+  while left < @stretches.size and right < @stretches.size {
+    (near, far) = (@stretches[left], @stretches[right])
+    from = max(near.from, far.from - offset)
+    to = min(near.to, far.to - offset)
+    if to - from >= min_frames { shared.push(Stretch { from, to }) }
+    if near.to <= far.to - offset { left += 1 } else { right += 1 }
+  }
+
+  Places.of(shared)
+}
+
+// Returns the greatest distance, up to `limit`, at which the frames ahead of `left` may be read
+// too.
+pub fn Places.furthest_ahead(self, left: Stretch, limit: Int) -> Int {
+  require 0 <= limit <= max_frames
+
+  reached = @stretches.partition_point(stretch => stretch.from <= left.from + limit)
+  last = @stretches[..reached].last_where(stretch => stretch.size() >= left.size())
+    else panic("the left side's own stretch is long enough")
+  min(last.to - left.to, limit)
+}
+
 spec fn Places.fits(self, place: Stretch, size: Int) -> Bool {
   place.size() == size and @stretches.any(stretch => stretch.contains(place))
 }

@@ -62,4 +62,31 @@ test "a choice is always found" (layout: List<(u8, u8)>, size: u8, target: u16, 
   expect ranges.any(((from, to)) => from <= chosen.from and chosen.to <= to)
 }
 
+fn pairs_of(from: Places, offset: Int) -> List<(Int, Int)> {
+  paired = from.paired(offset) else return []
+  paired.stretches.map(stretch => (stretch.from, stretch.to))
+}
+
+test "the two sides may be in one stretch, or in different ones" {
+  gaps = places([(0, 30), (40, 50), (60, 100)])
+  expect pairs_of(gaps, 0) == [(0, 30), (40, 50), (60, 100)]
+  expect pairs_of(gaps, 25) == [(0, 5), (15, 25), (40, 50), (60, 75)]
+  expect pairs_of(gaps, 96) == [(0, 4)]
+  expect pairs_of(gaps, 97).is_empty()
+}
+
+test "a left side keeps room for the right, unless there's none anywhere" {
+  (offset, from, to) = each((0, 90, 100), (20, 70, 80), (93, 0, 7), (97, 90, 100))
+  var rng = random.new(1)
+  expect places([(0, 100)]).choose_left(10, offset, target: 100, reach: 0, edit rng)
+    == Stretch { from, to }
+}
+
+test "a right side goes as far ahead as it can, over stretches that are too short" {
+  gaps = places([(0, 30), (40, 45), (60, 80)])
+  left = Stretch { from: 10, to: 20 }
+  expect [0, 7, 10, 11, 32, 49, 50, 55, 500].map(limit => gaps.furthest_ahead(left, limit))
+    == [0, 7, 10, 10, 10, 10, 50, 55, 60]
+}
+
 expect Places.of([]) is none

@@ -133,6 +133,7 @@ straight lines and is level outside them. A grain takes its values as it begins,
 | `pan` | Left to right | -1 to 1 | 0 |
 | `gain` | What samples are multiplied by | 0 to 1,000 | 1 |
 | `fade_in`, `fade_out` | Fractions of the grain | 0.001 to 1 | 0.5 |
+| `width` | Seconds of the recording by which a grain's right side is ahead of its left | 0 to 0.1 | 0 |
 | `length_spread`, `gain_spread` | Random variation each way, as a fraction of the value | 0 to 1 | 0 |
 | `position_spread`, `pitch_spread`, `pan_spread` | Random variation each way, in the value's units | 0 to 1, 48 and 2 | 0 |
 

@@ -5,11 +5,12 @@
 import random
 import ./curve { Curve, max_time }
 import ./grain {
-  Frame, Grain, Length, Step, frames_read, longest_length, max_length, max_step, whole_frame,
+  Frame, Grain, Length, Offset, Step, frames_read, longest_length, max_length, max_step,
+  whole_frame,
 }
 import ./levels { equal_limits_agree, is_clear }
 import ./places { Places, Stretch }
-import ./recording { Recording, SampleRate }
+import ./recording { Recording, SampleRate, max_frames }
 import ./rhythm { Onset, Rhythm }
 import ./settings { CloudError, Settings, check }
 import ./steering { clear_stretches }
@@ -204,15 +205,18 @@ pub fn Plan.grain_at(self, onset: Onset) -> Grain {
   step = @step_for(pitch)
   target = @part_of_recording(settings.position.at_frame(start, rate))
   reach = @part_of_recording(settings.position_spread.at_frame(start, rate))
-  place = @places.value.choose(frames_read(wanted, step), target, reach, edit rng)
+  width = @frames_of_width(start)
+  place = @places.value.choose_left(frames_read(wanted, step), width, target, reach, edit rng)
   length = min(wanted, longest_length(place.size(), step))
+  left = Stretch { from: place.from, to: place.from + frames_read(length, step) }
 
   Grain {
     start,
     length,
     fade_in: fade_frames(settings.fade_in.at_frame(start, rate), length),
     fade_out: fade_frames(settings.fade_out.at_frame(start, rate), length),
-    source: place.from + 1,
+    source: left.from + 1,
+    offset: @places.value.furthest_ahead(left, width),
     step,
     gain,
     pan,
@@ -260,6 +264,11 @@ pub spec fn Plan.allows(self, grain: Grain) -> Bool {
 fn Plan.step_for(self, semitones: F64) -> Step {
   speed = (semitones / 12.0).exp2() * F64(@recording.sample_rate) / F64(@sample_rate)
   Step.of(nearest(speed * F64(whole_frame), max_step)) else unchecked()
+}
+
+// The curve is read at a frame of the output, but its seconds are the recording's.
+fn Plan.frames_of_width(self, start: Frame) -> Offset {
+  nearest(@settings.width.at_frame(start, @sample_rate) * F64(@recording.sample_rate), max_frames)
 }
 
 fn Plan.part_of_recording(self, fraction: F64) -> Int {

@@ -38,6 +38,10 @@ pub data Settings {
   fade_in: Curve = Curve.constant(0.5),
   fade_out: Curve = Curve.constant(0.5),
 
+  // How much further on in the recording a grain's right side plays from than its left, in the
+  // recording's seconds. Position places the left side.
+  width: Curve = Curve.constant(0.0),
+
   // Keeps grains off any 10 ms of the recording that's quieter than this, in decibels of full
   // scale.
   // -50 suits most recordings.
@@ -75,6 +79,7 @@ pub table Setting     | low: F64 | high: F64 {
   gain_spread         | 0.0      | 1.0
   fade_in             | 0.001    | 1.0
   fade_out            | 0.001    | 1.0
+  width               | 0.0      | 0.1
   avoid_silence_below | -200.0   | 200.0
   avoid_attacks_above | 0.0      | 200.0
   voice_limit         | 1.0      | F64.infinity()
@@ -99,6 +104,7 @@ fn Settings.curve(self, setting: Setting) -> edit Curve? {
     :gain_spread => @gain_spread
     :fade_in => @fade_in
     :fade_out => @fade_out
+    :width => @width
     :avoid_silence_below | :avoid_attacks_above | :voice_limit | :duration | :sample_rate => none
   }
 }
@@ -204,6 +210,7 @@ fn values_of(settings: Settings, setting: Setting) -> List<F64> {
     :gain_spread => corners(settings.gain_spread)
     :fade_in => corners(settings.fade_in)
     :fade_out => corners(settings.fade_out)
+    :width => corners(settings.width)
     :avoid_silence_below => if_given(settings.avoid_silence_below)
     :avoid_attacks_above => if_given(settings.avoid_attacks_above)
     :voice_limit => [F64(settings.voice_limit)]
@@ -249,6 +256,7 @@ pub spec fn Settings.is_in_range(self, setting: Setting) -> Bool {
     :gain_spread => @gain_spread.stays_in(0.0, 1.0)
     :fade_in => @fade_in.stays_in(0.001, 1.0)
     :fade_out => @fade_out.stays_in(0.001, 1.0)
+    :width => @width.stays_in(0.0, 0.1)
     :avoid_silence_below => if @avoid_silence_below is some(level) { -200.0 <= level <= 200.0 }
     :avoid_attacks_above => if @avoid_attacks_above is some(rise) { 0.0 <= rise <= 200.0 }
     :voice_limit => @voice_limit >= 1

@@ -17,6 +17,7 @@ fn with_value(setting: Setting, value: F64) -> Settings {
     :gain_spread => Settings { ..defaults, gain_spread: curve }
     :fade_in => Settings { ..defaults, fade_in: curve }
     :fade_out => Settings { ..defaults, fade_out: curve }
+    :width => Settings { ..defaults, width: curve }
     :avoid_silence_below => Settings { ..defaults, avoid_silence_below: value }
     :avoid_attacks_above => Settings { ..defaults, avoid_attacks_above: value }
     :voice_limit => Settings {

@@ -19,6 +19,7 @@ fn even(density: F64, duration: F64) -> Settings {
   }
 }
 
+// Takes values up to 1. A width only goes up to 0.1, so it gets a tenth of each.
 fn with_curve(settings: Settings, setting: Setting, curve: Curve) -> Settings? {
   match setting {
     :length => Settings { ..settings, length: curve }
@@ -33,6 +34,10 @@ fn with_curve(settings: Settings, setting: Setting, curve: Curve) -> Settings? {
     :gain_spread => Settings { ..settings, gain_spread: curve }
     :fade_in => Settings { ..settings, fade_in: curve }
     :fade_out => Settings { ..settings, fade_out: curve }
+    :width => Settings {
+      ..settings,
+      width: Curve.through(curve.points.map(point => (point.time, point.value / 10.0))),
+    }
 
     // These don't shape a grain.
     :density | :irregularity | :avoid_silence_below | :avoid_attacks_above => none
@@ -167,6 +172,7 @@ test "the defaults are the ones that README.md gives" {
     gain_spread: Curve.constant(0.0),
     fade_in: Curve.constant(0.5),
     fade_out: Curve.constant(0.5),
+    width: Curve.constant(0.0),
     avoid_silence_below: none,
     avoid_attacks_above: none,
     voice_limit: 64,

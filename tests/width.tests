@@ -1,0 +1,124 @@
+// Tests examples of clouds whose grains' right sides play from further on in the recording.
+
+import grains { Cloud, CloudError, Curve, Grain, Recording, Settings }
+
+// Each frame is a millisecond, and a sample says which frame it is.
+fn ramp() -> Recording {
+  Recording.mono(List.filled_by(1000, i => F32(F64(i) / 1000.0)), 1000)
+}
+
+// A grain is due every 200 frames.
+const wide = Settings {
+  seed: 1,
+  irregularity: Curve.constant(0.0),
+  density: Curve.constant(5.0),
+  length: Curve.constant(0.101),
+  width: Curve.constant(0.02),
+}
+
+fn with_width(width: F64) -> Settings { Settings { ..wide, width: Curve.constant(width) } }
+
+// Returns the frame that the first grain plays from, and its offset.
+fn first_place(settings: Settings) -> (Int, Int) {
+  var cloud = Cloud(ramp(), settings)
+  grain = cloud.next_grains(1)[0]
+  (grain.source, grain.offset)
+}
+
+fn sounds_like(
+  recording: Recording,
+  settings: Settings,
+  frame: Int,
+  left: F64,
+  right: F64,
+) -> Bool {
+  var cloud = Cloud(recording, settings)
+  block = cloud.next_block(frame + 1)
+  F64(block[2 * frame]).is_near(left, 0.0001) and F64(block[2 * frame + 1]).is_near(right, 0.0001)
+}
+
+fn offsets(grains: [Grain]) -> List<(Int, Int)> { grains.map(grain => (grain.start, grain.offset)) }
+
+fn bits(samples: [F32]) -> List<u32> { samples.map(sample => sample.bits()) }
+
+test "the right side plays from further on, and begins and ends with the left" {
+  expect first_place(wide) == (449, 20)
+  expect sounds_like(ramp(), wide, 25, 0.1676, 0.1747)
+  expect sounds_like(ramp(), wide, 50, 0.3528, 0.3670)
+  expect sounds_like(ramp(), wide, each(0, 100), 0.0, 0.0)
+}
+
+test "with no width, both sides play the same frames" {
+  expect first_place(with_width(0.0)) == (449, 0)
+  expect sounds_like(ramp(), with_width(0.0), 50, 0.3528, 0.3528)
+}
+
+test "the pitch doesn't alter the distance" {
+  raised = Settings { ..wide, pitch: Curve.constant(12.0) }
+  expect first_place(raised) == (399, 20)
+  expect sounds_like(ramp(), raised, 25, 0.1587, 0.1658)
+}
+
+test "the output's sample rate doesn't alter the distance" {
+  faster = Settings { ..wide, sample_rate: 2000 }
+  expect first_place(faster) == (449, 20)
+  expect sounds_like(ramp(), faster, 100, 0.3527, 0.3669)
+}
+
+test "a width is rounded to the recording's nearest frame" {
+  expect [0.0004, 0.0106, 0.1].map(width => first_place(with_width(width)).1) == [0, 11, 100]
+}
+
+test "each side of a stereo recording plays its own channel" {
+  samples = List.filled_by(2000, i => F32(F64(i / 2) / if i % 2 == 0 { 1000.0 } else { -1000.0 }))
+  panned = Settings { ..wide, pan: Curve.constant(0.5) }
+  expect sounds_like(Recording.stereo(samples, 1000), panned, 50, 0.2495, -0.4495)
+}
+
+test "each grain takes its width from the curve as it begins" {
+  var cloud = Cloud(ramp(), Settings { ..wide, width: Curve.through([(0.0, 0.0), (0.8, 0.04)]) })
+  expect offsets(cloud.next_grains(1001))
+    == [(0, 0), (200, 10), (400, 20), (600, 30), (800, 40), (1000, 40)]
+}
+
+test "the width glides, and a grain that's sounding keeps its own" {
+  var listed = Cloud(ramp(), wide), mixed = Cloud(ramp(), wide), left_alone = Cloud(ramp(), wide)
+  var grains = listed.next_grains(250), samples = mixed.next_block(250)
+  listed.glide(:width, to: 0.06, seconds: 0.4)
+  mixed.glide(:width, to: 0.06, seconds: 0.4)
+  grains.append(listed.next_grains(551))
+  samples.append(mixed.next_block(151))
+  expect offsets(grains) == [(0, 20), (200, 20), (400, 35), (600, 55), (800, 60)]
+  expect bits(samples) == bits(left_alone.next_block(401))
+}
+
+test "a width that's out of range is refused in a new cloud, a change and a glide" {
+  width = each(-0.001, 0.101, F64.nan())
+  var cloud = Cloud(ramp(), wide)
+  expect Cloud(ramp(), with_width(width)) fails CloudError.out_of_range(:width, _)
+  expect cloud.change(with_width(width)) fails CloudError.out_of_range(:width, _)
+  expect cloud.glide(:width, to: width, seconds: 0.4) fails CloudError.out_of_range(:width, _)
+  expect cloud.settings() == wide
+}
+
+test "where there's room, width changes nothing but the right side" {
+  busy = Settings {
+    ..wide,
+    irregularity: Curve.constant(1.0),
+    density: Curve.constant(200.0),
+    position_spread: Curve.constant(0.1),
+    pitch_spread: Curve.constant(5.0),
+    pan_spread: Curve.constant(1.0),
+    voice_limit: 16,
+  }
+
+  var cloud = Cloud(ramp(), busy)
+  var narrow = Cloud(ramp(), Settings { ..busy, width: Curve.constant(0.0) })
+  var lister = copy cloud, narrow_lister = copy narrow
+  expect lister.next_grains(5000)
+    == narrow_lister.next_grains(5000).map(grain => Grain { ..grain, offset: 20 })
+  expect (lister.started(), lister.skipped()) == (707, 302)
+
+  (ours, theirs) = (bits(cloud.next_block(5000)), bits(narrow.next_block(5000)))
+  for frame in 0..5000 { expect ours[2 * frame] == theirs[2 * frame] }
+}

@@ -1,6 +1,7 @@
 // Tests examples of clouds whose grains' right sides play from further on in the recording.
 
 import grains { Cloud, CloudError, Curve, Grain, Recording, Settings }
+import random
 
 // Each frame is a millisecond, and a sample says which frame it is.
 fn ramp() -> Recording {
@@ -121,4 +122,68 @@ test "where there's room, width changes nothing but the right side" {
 
   (ours, theirs) = (bits(cloud.next_block(5000)), bits(narrow.next_block(5000)))
   for frame in 0..5000 { expect ours[2 * frame] == theirs[2 * frame] }
+}
+
+// Returns the first frame that the first grain reads, its length and its offset.
+fn first_fit(recording: Recording, settings: Settings) -> (Int, Int, Int) {
+  var cloud = Cloud(recording, settings)
+  grain = cloud.next_grains(1)[0]
+  (grain.first_read(), grain.length, grain.offset)
+}
+
+fn level(frames: Size) -> Recording { Recording.mono(List.filled(frames, F32(0.5)), 1000) }
+
+test "a grain at the end of the recording moves inward, and keeps its width" {
+  expect first_fit(ramp(), Settings { ..wide, position: Curve.constant(1.0) }) == (876, 101, 20)
+  expect first_fit(ramp(), Settings { ..wide, position: Curve.constant(0.0) }) == (0, 101, 20)
+}
+
+test "a grain with no room for both sides is shortened, and keeps its width" {
+  (frames, length) = each((124, 101), (123, 100), (24, 1))
+  expect first_fit(level(frames), wide) == (0, length, 20)
+
+  var cloud = Cloud(level(frames), wide)
+  expect cloud.next_grains(1)[0].is_shortened == (length < 101)
+}
+
+test "a width that fits nowhere gives way, and the grain is placed as it would be with none" {
+  brief = Settings { ..with_width(0.1), length: Curve.constant(0.021) }
+  expect first_fit(level(103), brief) == (40, 21, 39)
+  expect first_fit(level(103), Settings { ..brief, position: Curve.constant(0.0) }) == (0, 21, 79)
+  expect first_fit(level(4), brief) == (0, 1, 0)
+}
+
+test "the right side keeps off silence, and may be on the far side of it" {
+  recording = Recording.mono([F32(0.5); 60][..] + [0.0; 40] + [0.5; 60], 1000)
+  steered = Settings { ..wide, length: Curve.constant(0.051), avoid_silence_below: -50.0 }
+  expect first_fit(recording, Settings { ..steered, width: Curve.constant(0.1) }) == (6, 51, 100)
+  expect first_fit(recording, steered) == (100, 37, 20)
+}
+
+test "a width counts the recording's frames at the highest sample rate too" {
+  recording = Recording.mono(List.filled(200_000, F32(0.5)), 768_000)
+  expect first_fit(recording, Settings { ..with_width(0.1), sample_rate: 1000 }).2 == 76_800
+}
+
+test "width makes the two sides of a cloud of noise unrelated" {
+  (width, expected) = each((0.0, 0.79), (0.02, 0.0))
+  var rng = random.new(1)
+  noise = Recording.mono(List.filled_by(8000, _ => F32(rng.float() - 0.5)), 8000)
+  var cloud = Cloud(noise, Settings {
+    seed: 1,
+    density: Curve.constant(200.0),
+    position_spread: Curve.constant(0.5),
+    pan_spread: Curve.constant(2.0),
+    width: Curve.constant(width),
+  })
+
+  var shared = 0.0, lefts = 0.0, rights = 0.0
+  for frame in cloud.next_block(40_000).chunks(2) {
+    (left, right) = (F64(frame[0]), F64(frame[1]))
+    shared += left * right
+    lefts += left * left
+    rights += right * right
+  }
+
+  expect (shared / (lefts * rights).sqrt()).is_near(expected, 0.03)
 }

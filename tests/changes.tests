@@ -36,6 +36,11 @@ fn draw_settings(take settings: Settings, now: Int, rate: Int, edit rng: random.
     settings.length = draw_curve(0.0, 60.0 / F64(rate), now, rate, edit rng)
   }
 
+  // The widest fit nowhere in the recording, except at the lowest sample rate.
+  if rng.chance(0.3) {
+    settings.width = draw_curve(0.0, min(250.0 / F64(rate), 0.1), now, rate, edit rng)
+  }
+
   if rng.chance(0.3) { settings.voice_limit = pick([1, 3, 8, 1000], edit rng) }
   if rng.chance(0.6) {
     end = max(now + pick([-30, 0, 1, 2, 30], edit rng), 0)
@@ -107,6 +112,7 @@ fn in_advance(parts: [Part], rate: Int) -> Settings {
     whole.irregularity = joined(whole.irregularity, time, settings.irregularity)
     whole.gain = joined(whole.gain, time, settings.gain)
     whole.length = joined(whole.length, time, settings.length)
+    whole.width = joined(whole.width, time, settings.width)
 
     end = max(((settings.duration else 1e9) * F64(rate)).round(), F64(from))
     if end < F64(to) {

@@ -36,6 +36,7 @@ test "any allowed settings give finite samples, and grains that keep the rules" 
     gain_spread: odd_curve(:gain_spread, edit rng),
     fade_in: odd_curve(:fade_in, edit rng),
     fade_out: odd_curve(:fade_out, edit rng),
+    width: odd_curve(:width, edit rng),
     voice_limit,
     sample_rate: rates[rng.below(3)],
   })

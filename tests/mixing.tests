@@ -31,6 +31,11 @@ fn restless(seed: Int) -> Settings {
   }
 }
 
+// The width is 0 for a while, so narrow grains and wide ones sound together.
+fn widening(seed: Int) -> Settings {
+  Settings { ..restless(seed), width: Curve.through([(0.1, 0.0), (0.4, 0.1)]) }
+}
+
 fn bits(samples: [F32]) -> List<u32> { samples.map(sample => sample.bits()) }
 
 test "the output is identical however it's divided into blocks" (
@@ -38,7 +43,7 @@ test "the output is identical however it's divided into blocks" (
   is_stereo: Bool,
   sizes: List<u8>,
 ) {
-  var whole = Cloud(recording_of(noise(400), is_stereo), restless(seed))
+  var whole = Cloud(recording_of(noise(400), is_stereo), each(restless(seed), widening(seed)))
   var divided = copy whole, samples = List<F32>()
   for size in sizes {
     if divided.now + size <= 700 { samples.append(divided.next_block(size)) }
@@ -59,8 +64,8 @@ test "mixing goes on correctly after frames that were only listed" (seed: Int, p
 }
 
 // A plain version of one grain's sound in one channel, before it's panned.
-fn plain_sample(channel: [F32], grain: Grain, age: Int) -> F64 {
-  position = F64(grain.source) + F64(age) * grain.speed()
+fn plain_sample(channel: [F32], grain: Grain, source: Int, age: Int) -> F64 {
+  position = F64(source) + F64(age) * grain.speed()
   whole = position.floor().to_int() else panic("not a number")
   var sum = 0.0
   for index in whole - 1..=whole + 2 {
@@ -84,7 +89,7 @@ test "the samples are the sum of the listed grains, each played in full" (
   is_stereo: Bool,
 ) {
   samples = noise(400)
-  var cloud = Cloud(recording_of(samples, is_stereo), restless(seed))
+  var cloud = Cloud(recording_of(samples, is_stereo), each(restless(seed), widening(seed)))
   var lister = copy cloud, expected = List.filled(1400, 0.0)
   sides = List.filled_by(2, side => {
     if is_stereo { List.filled_by(200, i => samples[2 * i + side]) } else { copy samples }
@@ -93,8 +98,10 @@ test "the samples are the sum of the listed grains, each played in full" (
   for grain in lister.next_grains(700) {
     for age in 0..grain.length {
       at = 2 * (grain.start + age)
-      expected[at] += plain_sample(sides[0], grain, age) * ((1.0 - grain.pan) / 2.0).sqrt()
-      expected[at + 1] += plain_sample(sides[1], grain, age) * ((1.0 + grain.pan) / 2.0).sqrt()
+      left = plain_sample(sides[0], grain, grain.source, age)
+      right = plain_sample(sides[1], grain, grain.source + grain.offset, age)
+      expected[at] += left * ((1.0 - grain.pan) / 2.0).sqrt()
+      expected[at + 1] += right * ((1.0 + grain.pan) / 2.0).sqrt()
     }
   }
 

@@ -59,9 +59,10 @@ test "with no spread, two places that tie for nearest are both used" {
 }
 
 // Runs of sound with silence between them, and a grain of `size` frames that's aimed at `target`.
-data Scene { recording: Recording, runs: List<(Int, Int)>, size: Int, target: Int }
+// Its width is in frames too.
+data Scene { recording: Recording, runs: List<(Int, Int)>, size: Int, target: Int, width: Int = 0 }
 
-fn draw_scene(edit rng: random.Rng) -> Scene {
+fn draw_scene(is_wide: Bool, edit rng: random.Rng) -> Scene {
   var samples = List.filled([0, 10][rng.below(2)], F32(0.0)), runs = List<(Int, Int)>()
   for run in 0..=rng.below(4) {
     if run > 0 { samples.grow_by(10 + rng.below(10), 0.0) }
@@ -71,10 +72,13 @@ fn draw_scene(edit rng: random.Rng) -> Scene {
   }
 
   recording = Recording.mono(samples, 1000)
-  Scene { recording, runs, size: 6 + rng.below(12), target: rng.below(samples.size + 1) }
+  (size, target) = (6 + rng.below(12), rng.below(samples.size + 1))
+  width = if is_wide { 1 + rng.below([8, 40, 100][rng.below(3)]) } else { 0 }
+  Scene { recording, runs, size, target, width }
 }
 
-// Counts how many of `grains` grains read each run of frames, given as its first and its size.
+// Counts how many of `grains` grains' left sides read each run of frames, given as its first and
+// its size. It checks each one's offset against the model.
 fn Scene.tally(self, spread: Int, grains: Int, seed: Int) -> Map<(Int, Int), Int> {
   whole = F64(@recording.frames)
   var cloud = Cloud(@recording, Settings {
@@ -82,26 +86,56 @@ fn Scene.tally(self, spread: Int, grains: Int, seed: Int) -> Map<(Int, Int), Int
     seed,
     irregularity: Curve.constant(0.0),
     length: Curve.constant(F64(@size - 3) / 1000.0),
+    width: Curve.constant(F64(@width) / 1000.0),
   })
 
   var counts = Map<(Int, Int), Int>()
   for grain in cloud.next_grains(grains) {
-    counts.increment((grain.first_read(), grain.last_read() + 1 - grain.first_read()))
+    place = (grain.first_read(), grain.last_read() + 1 - grain.offset - grain.first_read())
+    expect grain.offset == @offset_from(place)
+    counts.increment(place)
   }
 
   counts
 }
 
+fn Scene.is_sound(self, first: Int, size: Int) -> Bool {
+  @runs.any(((from, to)) => from <= first and first + size <= to)
+}
+
+// Tries the width, and then each smaller distance.
+fn Scene.offset_from(self, place: (Int, Int)) -> Int {
+  for offset in reverse 0..=@width {
+    if @is_sound(place.0 + offset, place.1) { return offset }
+  }
+
+  panic("the left side reads silence")
+}
+
+// Finds, a frame at a time, the runs of the left side along which both sides have sound.
+fn Scene.runs_for_both_sides(self) -> List<(Int, Int)> {
+  var runs = List<(Int, Int)>(), from = 0
+  for frame in 0..=@recording.frames {
+    if not (@is_sound(frame, 1) and @is_sound(frame + @width, 1)) {
+      if frame - from >= 4 { runs.push((from, frame)) }
+      from = frame + 1
+    }
+  }
+
+  if runs.is_empty() { @runs } else { runs }
+}
+
 // A slow model of the README's rule, which lists every place and then keeps the near ones.
 fn Scene.places_within(self, spread: Int) -> List<(Int, Int)> {
+  runs = @runs_for_both_sides()
   var places = List<(Int, Int)>()
-  for (from, to) in @runs {
+  for (from, to) in runs {
     for first in from..=to - @size { places.push((first, @size)) }
   }
 
   if places.is_empty() {
-    longest = @runs.map(((from, to)) => to - from).max() else never
-    places = @runs.map(((from, to)) => (from, to - from)).filter(((_, size)) => size >= longest / 2)
+    longest = runs.map(((from, to)) => to - from).max() else never
+    places = runs.map(((from, to)) => (from, to - from)).filter(((_, size)) => size >= longest / 2)
   }
 
   nearest = places.map(place => @distance_to(place)).min() else never
@@ -112,7 +146,7 @@ fn Scene.distance_to(self, place: (Int, Int)) -> Int { (place.0 + place.1 / 2 - 
 
 test "grains come equally from every place within the spread of the nearest" (seed: Int) {
   var rng = random.new(seed)
-  scene = draw_scene(edit rng)
+  scene = draw_scene(is_wide: each(false, true), edit rng)
   spread = rng.below(1 + scene.recording.frames / [1, 4, 16][rng.below(3)])
   expected = scene.places_within(spread)
   counts = scene.tally(spread, grains: 100 * expected.size, seed)
@@ -122,7 +156,7 @@ test "grains come equally from every place within the spread of the nearest" (se
 
 test "widening a spread never takes away a place" (seed: Int) {
   var rng = random.new(seed)
-  scene = draw_scene(edit rng)
+  scene = draw_scene(is_wide: each(false, true), edit rng)
   var before = List<(Int, Int)>()
   for spread in 0..=min(scene.recording.frames, 12) {
     // Each frame of spread adds at most a place on each side, so these grains are enough for all.

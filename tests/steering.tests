@@ -42,6 +42,31 @@ test "steered grains only play the ringing, of every hit" (seed: Int, is_long: B
   expect cloud.shortened() == if is_long { listed.size } else { 0 }
 }
 
+test "both sides of wide grains only play the ringing, with the same times, pitch, gain and pan" (
+  seed: Int,
+  is_long: Bool,
+) {
+  settings = Settings {
+    ..roaming(seed, if is_long { 5.0 } else { 0.05 }),
+    pan_spread: Curve.constant(1.0),
+    gain_spread: Curve.constant(0.5),
+    avoid_silence_below: -50.0,
+    avoid_attacks_above: 9.0,
+    voice_limit: 1000,
+  }
+
+  var narrow = Cloud(drum(), settings)
+  var wide = Cloud(drum(), Settings { ..settings, width: Curve.constant(0.1) })
+  listed = wide.next_grains(1000)
+  for grain in listed {
+    expect grain.offset == 100
+    expect hits.any(hit => hit + 20 <= grain.first_read() and grain.last_read() < hit + ring)
+  }
+
+  expect listed.map(grain => (grain.start, grain.step, grain.gain, grain.pan))
+    == narrow.next_grains(1000).map(grain => (grain.start, grain.step, grain.gain, grain.pan))
+}
+
 test "without steering, grains play the silence and the hits too" {
   var cloud = Cloud(drum(), roaming(1, 0.05))
   listed = cloud.next_grains(1000)

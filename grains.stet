@@ -57,7 +57,7 @@ pub type Cloud {
 
   // No grain that has been mixed or listed reads silence or an attack that was to be avoided.
   claim every grain in tally_before(@schedule.plan, @now).begun {
-    @schedule.plan.is_clear(grain.first_read(), grain.last_read() + 1)
+    @schedule.plan.reads_clear(grain)
   }
 
 pub fn Cloud.new(recording: Recording, settings: Settings) -> Cloud fails CloudError {
@@ -139,9 +139,7 @@ pub fn Cloud.next_grains(edit self, frames: Size) -> List<Grain> {
     0 <= grain.first_read() and grain.last_read() < @schedule.plan.recording.frames
   }
 
-  claim every grain in result {
-    @schedule.plan.is_clear(grain.first_read(), grain.last_read() + 1)
-  }
+  claim every grain in result { @schedule.plan.reads_clear(grain) }
 
   end = @frame_after(frames)
   var begun = List<Grain>()

@@ -109,6 +109,26 @@ pub fn Places.choose_left(
   require min_frames <= size, 0 <= offset <= max_frames
   require 0 <= target <= max_frames, 0 <= reach <= max_frames
 
+  claim @holds(result.from, result.to) and result.size() <= size
+  claim if any place: Stretch { @holds_both(place, offset) } {
+    @holds_both(result, offset)
+  } else {
+    if @stretches.any(stretch => stretch.size() >= size) { result.size() == size }
+  }
+
+  claim every run: Stretch {
+    if run.size() >= size and @holds_both(run, offset) { result.size() == size }
+  }
+
+  // No place where both sides fit is nearer to the target by more than the reach.
+  claim every place: Stretch {
+    if place.size() == size and @holds_both(place, offset) {
+      (result.middle() - target).abs() <= (place.middle() - target).abs() + reach
+    }
+  }
+
+  claim never panics
+
   if offset > 0 and @paired(offset) is some(paired) {
     paired.choose(size, target, reach, edit rng)
   } else {
@@ -121,8 +141,32 @@ pub fn Places.choose_left(
 fn Places.paired(self, offset: Int) -> Places? {
   require 0 <= offset <= max_frames
 
+  claim every run: Stretch {
+    @holds_both(run, offset) == (result is some(paired) and paired.holds(run.from, run.to))
+  }
+
+  claim never panics
+
+  proof are_all_in_order(@stretches)
   var shared = List<Stretch>(), left: Size = 0, right: Size = 0
   while left < @stretches.size and right < @stretches.size {
+    invariant are_in_order(shared) and shared.all(stretch => @holds_both(stretch, offset))
+    invariant if left < @stretches.size and right < @stretches.size {
+      shared.all(
+        stretch => stretch.to <= max(@stretches[left].from, @stretches[right].from - offset)
+      )
+    }
+
+    // No pair of stretches that has been passed had a run that isn't in `shared`.
+    invariant every run: Stretch {
+      if @holds_both(run, offset) and not shared.any(stretch => stretch.contains(run)) {
+        left < @stretches.size
+          and right < @stretches.size
+          and @stretches[left].from <= run.from
+          and @stretches[right].from <= run.from + offset
+      }
+    }
+
     (near, far) = (@stretches[left], @stretches[right])
     from = max(near.from, far.from - offset)
     to = min(near.to, far.to - offset)
@@ -137,11 +181,26 @@ fn Places.paired(self, offset: Int) -> Places? {
 // too.
 pub fn Places.furthest_ahead(self, left: Stretch, limit: Int) -> Int {
   require 0 <= limit <= max_frames
+  proved require @holds(left.from, left.to)
 
+  claim 0 <= result <= limit and @holds_both(left, result)
+  claim every further in result + 1..=limit { not @holds_both(left, further) }
+  claim never panics
+
+  proof are_all_in_order(@stretches)
   reached = @stretches.partition_point(stretch => stretch.from <= left.from + limit)
   last = @stretches[..reached].last_where(stretch => stretch.size() >= left.size())
     else panic("the left side's own stretch is long enough")
   min(last.to - left.to, limit)
+}
+
+// Whether the frames from `from` up to, but not including, `to` are all in one stretch.
+pub spec fn Places.holds(self, from: Int, to: Int) -> Bool {
+  @stretches.any(stretch => stretch.from <= from and to <= stretch.to)
+}
+
+pub spec fn Places.holds_both(self, left: Stretch, offset: Int) -> Bool {
+  @holds(left.from, left.to) and @holds(left.from + offset, left.to + offset)
 }
 
 spec fn Places.fits(self, place: Stretch, size: Int) -> Bool {

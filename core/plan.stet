@@ -97,10 +97,7 @@ pub fn Plan.changed(
   claim identical(result.settings, settings) and identical(result.recording, @recording)
   claim identical(result.places, @places) and identical(result.past, past)
   claim result.since == now and result.passed == @index_after(previous)
-  claim every grain in past {
-    result.is_clear(grain.first_read(), grain.last_read() + 1)
-      == @is_clear(grain.first_read(), grain.last_read() + 1)
-  }
+  claim every grain in past { result.reads_clear(grain) == @reads_clear(grain) }
 
   proof equal_limits_agree(
     @recording, @settings.avoid_silence_below, @settings.avoid_attacks_above,
@@ -163,14 +160,26 @@ pub fn Plan.onset_after(self, previous: Onset?) -> Onset? {
 pub fn Plan.grain_at(self, onset: Onset) -> Grain {
   claim result.start == onset.start
   claim @allows(result) and result.has_safe_levels()
-  claim @is_clear(result.first_read(), result.last_read() + 1)
+  claim @reads_clear(result)
 
-  // It's shortened only if no clear run of the recording has room for it.
+  // Its right side is a width ahead, unless no grain's could be. Then it's as far as it can be.
+  spec apart = @settings.width.at_frame(onset.start, @sample_rate) * F64(@recording.sample_rate)
+
+  claim apart.round().to_int() is some(full)
+    and result.offset <= full
+    and (result.offset == full) == (any run: Stretch { @is_clear_twice(run.from, run.to, full) })
+    and every further in result.offset + 1..=full {
+      not @is_clear_twice(result.first_read(), result.left_end(), further)
+    }
+
+  // It's shortened only if no clear run of the recording has room for it, with another for its
+  // right side.
   spec asked = @length_asked(onset)
 
   claim if result.is_shortened { result.length < asked } else { result.length == asked }
   claim result.is_shortened == not any run: Stretch {
-    run.size() >= frames_read(asked, result.step) and @is_clear(run.from, run.to)
+    run.size() >= frames_read(asked, result.step)
+      and @is_clear_twice(run.from, run.to, result.offset)
   }
 
   // Its fades are fractions of the length that it really has, even if it's shortened.
@@ -209,6 +218,16 @@ pub fn Plan.grain_at(self, onset: Onset) -> Grain {
   place = @places.value.choose_left(frames_read(wanted, step), width, target, reach, edit rng)
   length = min(wanted, longest_length(place.size(), step))
   left = Stretch { from: place.from, to: place.from + frames_read(length, step) }
+  offset = @places.value.furthest_ahead(left, width)
+  prove if length < wanted { place.size() < frames_read(wanted, step) }
+  prove if @places.value.holds_both(place, width) { offset == width }
+  prove every run: Stretch {
+    if length < wanted and run.size() >= frames_read(wanted, step) {
+      not @places.value.holds_both(run, offset)
+    }
+  }
+
+  proof places_are_clear_twice(self, offset)
 
   Grain {
     start,
@@ -216,7 +235,7 @@ pub fn Plan.grain_at(self, onset: Onset) -> Grain {
     fade_in: fade_frames(settings.fade_in.at_frame(start, rate), length),
     fade_out: fade_frames(settings.fade_out.at_frame(start, rate), length),
     source: left.from + 1,
-    offset: @places.value.furthest_ahead(left, width),
+    offset,
     step,
     gain,
     pan,
@@ -246,6 +265,22 @@ pub spec fn Plan.is_clear(self, from: Int, to: Int) -> Bool {
   is_clear_for(@recording, @settings, from, to)
 }
 
+// Whether they're clear, and so are those `offset` frames further on.
+spec fn Plan.is_clear_twice(self, from: Int, to: Int, offset: Int) -> Bool {
+  @is_clear(from, to) and @is_clear(from + offset, to + offset)
+}
+
+proof fn places_are_clear_twice(plan: Plan, offset: Offset) {
+  claim every run: Stretch {
+    plan.places.value.holds_both(run, offset) == plan.is_clear_twice(run.from, run.to, offset)
+  }
+}
+
+// Whether all that each side of a grain reads is clear. The frames between the two needn't be.
+pub spec fn Plan.reads_clear(self, grain: Grain) -> Bool {
+  @is_clear_twice(grain.first_read(), grain.left_end(), grain.offset)
+}
+
 spec fn is_clear_for(recording: Recording, settings: Settings, from: Int, to: Int) -> Bool {
   is_clear(recording, settings.avoid_silence_below, settings.avoid_attacks_above, from, to)
 }
@@ -254,11 +289,10 @@ pub spec fn has_something_to_play(recording: Recording, settings: Settings) -> B
   any run: Stretch { is_clear_for(recording, settings, run.from, run.to) }
 }
 
-// Whether all that a grain reads is in one of the stretches that grains may read.
+// Whether all that each side of a grain reads is in one of the stretches that grains may read.
 pub spec fn Plan.allows(self, grain: Grain) -> Bool {
-  @places.stretches.any(
-    stretch => stretch.from <= grain.first_read() and grain.last_read() < stretch.to
-  )
+  @places.value.holds(grain.first_read(), grain.left_end())
+    and @places.value.holds(grain.first_read() + grain.offset, grain.last_read() + 1)
 }
 
 fn Plan.step_for(self, semitones: F64) -> Step {

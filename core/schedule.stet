@@ -56,7 +56,7 @@ pub type Schedule {
       and @plan.allows(grain)
       and grain.has_safe_levels()
   }
-  claim every grain in @history { @plan.is_clear(grain.first_read(), grain.last_read() + 1) }
+  claim every grain in @history { @plan.reads_clear(grain) }
 
   // Going on from here comes to the same as going from the start.
   claim every frame: Frame {

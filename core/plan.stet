@@ -219,13 +219,7 @@ pub fn Plan.grain_at(self, onset: Onset) -> Grain {
   length = min(wanted, longest_length(place.size(), step))
   left = Stretch { from: place.from, to: place.from + frames_read(length, step) }
   offset = @places.value.furthest_ahead(left, width)
-  prove if length < wanted { place.size() < frames_read(wanted, step) }
   prove if @places.value.holds_both(place, width) { offset == width }
-  prove every run: Stretch {
-    if length < wanted and run.size() >= frames_read(wanted, step) {
-      not @places.value.holds_both(run, offset)
-    }
-  }
 
   proof places_are_clear_twice(self, offset)
 

@@ -50,6 +50,29 @@ test "any allowed settings give finite samples, and grains that keep the rules" 
   }
 }
 
+test "no width changes when a grain is due, or its pitch, gain or pan, even if it can't fit" (
+  seed: Int,
+) {
+  var rng = random.new(seed)
+  recording = Recording.mono(List.filled([4, 9, 104, 500][rng.below(4)], F32(0.5)), 1000)
+  settings = Settings {
+    seed,
+    density: Curve.constant(1000.0),
+    length: odd_curve(:length, edit rng),
+    position: odd_curve(:position, edit rng),
+    position_spread: odd_curve(:position_spread, edit rng),
+    pitch_spread: Curve.constant(48.0),
+    pan_spread: Curve.constant(1.0),
+    gain_spread: Curve.constant(1.0),
+    voice_limit: Int.max_value(),
+  }
+
+  var narrow = Cloud(recording, settings)
+  var wide = Cloud(recording, Settings { ..settings, width: odd_curve(:width, edit rng) })
+  expect wide.next_grains(30).map(grain => (grain.start, grain.step, grain.gain, grain.pan))
+    == narrow.next_grains(30).map(grain => (grain.start, grain.step, grain.gain, grain.pan))
+}
+
 test "odd curves can be listed to the end of time, and give the grains that they hold" (seed: Int) {
   var rng = random.new(seed), pairs: List<(F64, F64)> = [(0.0, 0.0)], area = 0.0
   late_times = times[..] + [3600.1, 1e9 - 0.3, 1e9 - 1e-6]

@@ -128,7 +128,7 @@ straight lines and is level outside them. A grain takes its values as it begins,
 | `density` | Grains per second | 0 to 1,000,000 | 20 |
 | `irregularity` | 0 is evenly spaced, and 1 is like rain | 0 to 1 | 1 |
 | `length` | Seconds | 0 to 600 | 0.1 |
-| `position` | Where a grain's middle is in the recording | 0 to 1 | 0.5 |
+| `position` | Where the middle of a grain's left side is in the recording | 0 to 1 | 0.5 |
 | `pitch` | Semitones | -48 to 48 | 0 |
 | `pan` | Left to right | -1 to 1 | 0 |
 | `gain` | What samples are multiplied by | 0 to 1,000 | 1 |
@@ -164,11 +164,23 @@ place, which is zero if it fits where it was aimed. The grain may come from ever
 is within that distance plus the spread of its position, on either side, and all are equally likely.
 If it fits nowhere, it's shortened before it begins, and its `is_shortened` is true.
 
+`width` makes a cloud surround the listener, even from a mono recording. Try 0.02. It's rounded to the
+recording's nearest frame, whatever the pitch and the output's sample rate, and a grain's `offset`
+gives it in those frames. The two sides share everything else, and in a stereo recording each still
+plays its own channel.
+- The left side reads from `first_read()`, and the right side up to `last_read()`.
+- A wide grain fits where both sides are in the recording and clear of what's avoided, which may lie
+  between them. So it may be moved or shortened where a narrow one wouldn't be. A width that's almost
+  as long as the recording leaves room only for very short grains.
+- If no four clear frames have four more a width further on, the grain is placed as with a width of 0.
+  Its `offset` is then the largest that fits from there, up to the width.
+
 On one server core, bench/main.stet mixes a minute of about 245 voices at 48 kHz in 1 second from a
-mono recording, and 1.6 from a stereo one. Steering an hour of 48 kHz stereo takes under 2 seconds
-when the cloud is made, as test/hour.stet shows. Placing each grain takes time in proportion to the
-clear stretches that steering left, about 0.3 ms with 115,000 of them, so a long steered recording
-may not play densely in real time.
+mono recording, and 1.6 from a stereo one. A wide grain costs as much to mix as a stereo one. Steering
+an hour of 48 kHz stereo takes under 2 seconds when the cloud is made, as test/hour.stet shows.
+Placing each grain takes time in proportion to the clear stretches that steering left, about 0.3 ms
+with 115,000 of them, so a long steered recording may not play densely in real time. Placing a wide
+grain takes about 1.5 ms there, and allocates memory.
 
 ## What's proved
 These hold for every call that returns.
@@ -181,19 +193,24 @@ These hold for every call that returns.
   leaves no run of four frames.
 
 **Grains**
-- No grain reads outside the recording, even to interpolate, and none begins after the `duration` in
-  force.
-- A grain's sound depends on no frame of the recording outside its `first_read()` to `last_read()`.
+- Neither side of a grain reads outside the recording, even to interpolate, and no grain begins after
+  the `duration` in force.
+- A grain's sound depends on no frame of the recording outside its `first_read()` to `last_read()`,
+  nor on any that lies between what its two sides read.
+- A grain's `offset` is its width in the recording's frames, rounded to the nearest, exactly when some
+  four clear frames have four more that far on. Otherwise it's the largest smaller one that's clear
+  from its place. Reading the width from its curve is only tested.
 - No more grains sound at once than the voice limit, or than were sounding at the last change if
   that's more. A grain is skipped and counted exactly when the limit's worth or more are sounding.
 - A grain is shortened exactly when no clear run of the recording has room for the length that was
-  drawn for it, and `shortened()` counts just those that began.
+  drawn for it, with another `offset` frames on for its right side. `shortened()` counts just those
+  that began.
 - A grain's `fade_in` and `fade_out` are their fractions of the length that it really has, even if
   it's shortened. They're measured from its first frame to its last, rounded to the nearest frame, and
   at least one. Reading those fractions from their curves is only tested.
-- Choosing a place for a grain always finds one. If the grain fits, that place is no more than the
-  spread further from its target than the nearest place that it fits. Working out the target and the
-  spread in frames, and that the grain then reads from just that place, are only tested.
+- Choosing a place for a grain always finds one. If the grain fits at its full width, that place is no
+  more than the spread further from its target than the nearest place that it fits. Working out the
+  target and the spread in frames, and that the grain then reads from just that place, are only tested.
 - The range that a grain's place is drawn from holds every such place, and a wider spread's range
   holds all of a narrower one's. That every place in the range comes up is only tested.
 
@@ -205,9 +222,9 @@ These hold for every call that returns.
 - A release changes just the duration, to the time now, and does nothing if that's no earlier.
 
 **Steering**
-- No grain reads a frame of the silence or the attacks that you asked to avoid, and every other run
-  of at least four frames is left for grains to read. core/levels.stet defines those from the samples
-  and your limits, by the rules above.
+- Neither side of a grain reads a frame of the silence or the attacks that you asked to avoid, and
+  every other run of at least four frames is left for grains to read. core/levels.stet defines those
+  from the samples and your limits, by the rules above.
 - That definition adds its floats in the same order as the code, and both turn decibels into a power
   by `pow`, which is only tested. Given that power, 10 ms whose samples are all 0.1% under the limit
   for silence is avoided, and a recording whose samples are all 0.1% over it has no silence.
@@ -235,15 +252,18 @@ These hold for every call that returns.
 - That values and places within a spread are equally likely and independent, and which stretch a
   shortened grain fills.
 - That changing the voice limit only changes which grains are skipped.
+- That width never changes when a grain is due, or its pitch, gain or pan, and where a grain is placed
+  if its width fits nowhere. That a width of 0 sounds as it did before there was one was compared by
+  hand, on the demos and the benchmark.
 - That a seed gives the same grains from one version to the next, for one seed.
 - How a grain is interpolated, faded and panned between its ends, so also that its fades are gradual.
-  That's compared with a plain version and a pure tone.
+  That's compared with a plain version, whose right side plays from `offset` frames on, and a pure tone.
 - Which point, sample or setting a refusal names, and how long steering and changes take. A cloud's
   memory over hours of changes was measured by hand.
 
 The frames that steered grains read are also compared with a slow model of the rules, which works in
-decibels, on drawn recordings. So are the places that a position and its spread give, with a model
-that lists every place.
+decibels, on drawn recordings. So are the places and offsets that a position, its spread and a width
+give, with a model that lists every place.
 
 ## What's checked at run time
 These panic if they fail: that the block given to `fill` has an even size, that a cloud hasn't passed

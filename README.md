@@ -183,7 +183,11 @@ with 115,000 of them, so a long steered recording may not play densely in real t
 grain takes about 1.5 ms there, and allocates memory.
 
 ## What's proved
-These hold for every call that returns.
+These hold for every call that returns. They leave out three jobs, which are only tested:
+- Deciding whether and when each grain is due. A cloud with no grains would pass every proof.
+- Reading a grain's values, such as its width and its fades, from your curves.
+- Shaping a grain's sound between its first and last frames. A fade that dropped to silence halfway
+  would pass too.
 
 **What goes in**
 - A recording holds just the samples that you gave it, and a curve just its points. A cloud keeps
@@ -193,64 +197,62 @@ These hold for every call that returns.
   leaves no run of four frames.
 
 **Grains**
-- Neither side of a grain reads outside the recording, even to interpolate, and no grain begins after
-  the `duration` in force.
-- A grain's sound depends on no frame of the recording outside its `first_read()` to `last_read()`,
-  nor on any that lies between what its two sides read.
-- A grain's `offset` is its width in the recording's frames, rounded to the nearest, exactly when some
-  four clear frames have four more that far on. Otherwise it's the largest smaller one that's clear
-  from its place. Reading the width from its curve is only tested.
+
+Frames are *clear* if they're in the recording, and aren't silence or an attack that you asked to avoid.
+- Both sides of a grain read only clear frames, even to interpolate. Its sound depends on no frame
+  outside `first_read()` to `last_read()`, nor on any in a gap between its two sides.
+- No grain begins after the `duration` in force.
 - No more grains sound at once than the voice limit, or than were sounding at the last change if
-  that's more. A grain is skipped and counted exactly when the limit's worth or more are sounding.
-- A grain is shortened exactly when no clear run of the recording has room for the length that was
-  drawn for it, with another `offset` frames on for its right side. `shortened()` counts just those
-  that began.
-- A grain's `fade_in` and `fade_out` are their fractions of the length that it really has, even if
-  it's shortened. They're measured from its first frame to its last, rounded to the nearest frame, and
-  at least one. Reading those fractions from their curves is only tested.
-- Choosing a place for a grain always finds one. If the grain fits at its full width, that place is no
-  more than the spread further from its target than the nearest place that it fits. Working out the
-  target and the spread in frames, and that the grain then reads from just that place, are only tested.
-- The range that a grain's place is drawn from holds every such place, and a wider spread's range
-  holds all of a narrower one's. That every place in the range comes up is only tested.
+  that's more. A grain is skipped and counted exactly when it's due and no voice is free.
+- A grain's `offset` is its width, to the recording's nearest frame, so long as some four clear frames
+  have four more that far on. Otherwise it's the largest smaller one that fits from the grain's place.
+- A grain is shortened exactly when there's no room anywhere for both its sides, at its length and
+  `offset`. `shortened()` counts just those that began. How much length it keeps is only tested.
+- A grain's `fade_in` and `fade_out` are the fractions that you asked for, of the length that it
+  really has, even if it's shortened. They're rounded to the nearest frame, and are at least one.
+- A place is always found for a grain. If it needn't be shortened or narrowed, that place is no more
+  than the spread further from its position than the nearest place where it fits. Turning the position
+  and the spread into frames, and that the grain then reads from that place, are only tested.
+- The range of places that's worked out for a spread holds every such place, and a wider spread's range
+  holds all of a narrower one's. That grains are drawn from the whole of that range is only tested.
 
 **Changes**
 - A change, a glide or a release keeps every grain that has begun just as it was, and the counts.
 - `change` is refused exactly when a setting is out of range, or the seed, the steering or the
   output's sample rate is different. Otherwise the settings in force are the ones that you gave.
 - A change or a glide that's refused leaves the cloud identical. So does handing it its own settings.
-- A release changes just the duration, to the time now, and does nothing if that's no earlier.
+- A release makes the duration end now, and changes no other setting. If the duration has ended
+  already, it does nothing.
 
 **Steering**
-- Neither side of a grain reads a frame of the silence or the attacks that you asked to avoid, and
-  every other run of at least four frames is left for grains to read. core/levels.stet defines those
-  from the samples and your limits, by the rules above.
-- That definition adds its floats in the same order as the code, and both turn decibels into a power
-  by `pow`, which is only tested. Given that power, 10 ms whose samples are all 0.1% under the limit
-  for silence is avoided, and a recording whose samples are all 0.1% over it has no silence.
+- Steering takes away exactly the silence and the attacks that you asked to avoid, by the rules under
+  Settings, and any run of under four frames that's left. core/levels.stet spells those rules out.
+- 10 ms whose samples all have 0.1% less power than the limit for silence is avoided, and a recording
+  whose samples all have 0.1% more has no silence.
+- For both of those, turning your decibels into a power is only tested.
 
 **The output**
 - With the same changes on the same frames, the samples, the grains and the counts are identical
   however you divide the rest into blocks, and whether you list or mix the earlier ones.
-- No grain is cut off: each sample is the sum of all the grains that have begun and not yet had their
-  whole `length`.
-- A grain adds nothing on its first and last frames. The sample has the same bits without it.
+- No grain is dropped from the mix early: each sample is the sum of all the grains that have begun and
+  not yet had their whole `length`.
+- A grain is exactly silent on its first and last frames.
 - No sample is infinite or NaN.
 - Once `is_finished()` is true, the counts are final and every later sample is zero, unless you change
-  the cloud. Until then some grain has yet to end, unless planning the next one would fail the last
-  check below.
+  the cloud. While it's false, a grain is sounding or still to come, unless a bug makes the cloud panic
+  first.
 
 ## What's only tested
 - That grains follow their curves, including at rests and jumps: whether and when each is due, its
   length, position, pitch, gain, pan and fades. That includes finding the rests, and that every even
-  burst begins with a grain. A cloud with no grains would pass every proof.
+  burst begins with a grain.
 - When grains are due after a change, including after the duration was over. Drawn performances are
   compared with curves that are drawn in advance.
 - That only the outcome of a frame's changes counts, that a change on frame 0 gives a new cloud's
   sound, and that no grain begins on the very frame of a release.
-- The line that a glide takes, and which glides are refused.
-- That values and places within a spread are equally likely and independent, and which stretch a
-  shortened grain fills.
+- That a glide moves just the curve that you name, the line that it takes, and which glides are refused.
+- That values and places within a spread are equally likely and independent, and that a shortened
+  grain fills a clear stretch, and which one.
 - That changing the voice limit only changes which grains are skipped.
 - That width never changes when a grain is due, or its pitch, gain or pan, and where a grain is placed
   if its width fits nowhere. That a width of 0 sounds as it did before there was one was compared by

@@ -58,3 +58,59 @@ All but the demo went through a caller that added the package as README.md says.
   2,560 grains a second, one second took 4.0 s at width 0.01, and 1.1 s at width 0.
 - **Raised grains alias at full level.** At 48 kHz, a 15 kHz tone with pitch 12 comes out as an 18 kHz
   tone that's just as loud.
+
+## 2027-01-09, at 24ea2cc
+One new bug, which leaves holes in an even cloud. It breaks no proved rule. The code is as it was for
+the review above, so its three bugs are still open. Settings that aren't named are the defaults, with
+seed 1.
+
+### What I tried
+I looked at what that review left out, through a caller that added the package.
+- 20,000 drawn performances of irregular clouds, at four output rates, with drawn curves, changes,
+  glides, releases and voice limits, against a model of every grain's time and values. They agreed,
+  but for the rounding of a length in seven, and the earlier bug 3 in two.
+- Even clouds with exactly as many voices as they need, at 22.05, 44.1 and 48 kHz. That found the bug.
+- 2,000 drawn clouds of width 0 against a3f5a13, from before there was a width. 1,000 drawn clouds in
+  plain, development, AVX2 and JavaScript builds. Eight tasks that mixed copies of one cloud at once.
+  Every comparison had the same grains, and the same checksums of the samples' bits.
+- 1,000 seeds, for repeated grains and for links between neighboring seeds or grains. There were none.
+- 150 repeating patterns of changes, for a cost that grows, and an hour of glides before every block,
+  for drift. There was neither. Also timings by block size, gain, pitch and the points in a curve.
+- Steering on low notes, pulse waves, uneven syllables, a DC offset and a hit on one side.
+
+### Bug
+**An even cloud with exactly enough voices skips grains, and its sound drops out.**
+- Input: one second of mono at 44.1 kHz whose samples are all 0.5, with irregularity 0, density 40,
+  length 0.05 and voice limit 2. That's the usual overlap of two. Play 10 s.
+- Right: 400 grains, none skipped, and a steady 0.353 on each side, as with a voice limit of 3. Grains
+  are due every 1,102.5 frames and last exactly 2,205, so each is due just as the one two before it
+  ends, and NOTES.md says that a voice is free by then. Rounding every half frame up, or every one
+  down, would skip none. At 48 kHz none is skipped.
+- Seen: 377 grains and 23 skipped, at uneven times. Each leaves a 50 ms dip to full silence, the first
+  at frame 8819. The grain that's due at 5512.5 begins on 5513, but the one due at 7717.5 falls on
+  7717, a frame before that voice is free.
+- The default voice limit and length do it too: density 640 at 44.1 kHz skips 23 grains in 10 s. At
+  48 kHz, density 1,280 with length 0.05 skips 93.
+
+### More on the earlier bugs
+- Bug 1 needs no odd recording. With its settings on plain noise, call
+  `glide(:gain, to: 0.0, seconds: 0.1)` before every 10 ms block, as a program that follows a fader
+  would. About 8 s later, the inaudible cloud mixes five times slower for two seconds.
+- In an irregular cloud, bug 3 changes the later rhythm. Take its input with irregularity 1, and change
+  the density to 10 on frame 400. Grains begin on 485, 540 and 594, but on 473, 528 and 582 if the
+  glide, which is never heard, takes 0.099 s.
+
+### Named gaps, for the owner to decide
+- **Rounding a length up can cost a quarter of the grains.** At 44.1 kHz, irregularity 0, density 16,
+  length 0.125 and voice limit 2 skip 39 of 160 grains, since 5,512.5 frames become 5,513. Mending the
+  bug above needn't mend this, and README.md doesn't say to allow a spare voice.
+- **One long stretch can take every grain, and no count shows it.** At 1,000 frames a second, take 19
+  runs of 200 frames of 0.5 and a last of 260, each followed by 100 of silence. Avoid silence below
+  -50, and sweep the position from 0 to 1. Lengths of 0.19 and 0.27 play all 20 runs, but 0.25 plays
+  only the last, wherever the position is. Speech could stick on its longest word like this.
+- **A small DC offset hides silence.** At 48 kHz, take 0.5 s of tone and 1.5 s of silence, with position
+  spread 1 and `avoid_silence_below` -50. No grain plays the silence. Add 0.004 to every sample, and
+  917 of 1,202 grains play only that.
+- **A steady left side hides a hit on the right.** With a tone of 0.3 on the left, and a hit of 0.6 out
+  of silence on the right, `avoid_attacks_above` 9 lets grains read the hit, even at pan 1, where it's
+  all that's heard. Steering judges the two channels together.

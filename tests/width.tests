@@ -187,3 +187,61 @@ test "width makes the two sides of a cloud of noise unrelated" {
 
   expect (shared / (lefts * rights).sqrt()).is_near(expected, 0.03)
 }
+
+fn grains_of(recording: Recording, settings: Settings, width: F64, frames: Size) -> List<Grain> {
+  var cloud = Cloud(recording, Settings { ..settings, width: Curve.constant(width) })
+  cloud.next_grains(frames)
+}
+
+fn without_offsets(grains: [Grain]) -> List<Grain> {
+  grains.map(grain => Grain { ..grain, offset: 0 })
+}
+
+test "a width that leaves too little room gives way, and the grain keeps its length" {
+  (width, source, offset) = each((0.047, 1, 47), (0.048, 25, 23), (0.07, 25, 23), (0.076, 25, 23))
+  brief = Settings { ..wide, density: Curve.constant(10.0), length: Curve.constant(0.03) }
+  grain = grains_of(level(80), brief, width, 1)[0]
+  expect (grain.length, grain.is_shortened, grain.source, grain.offset)
+    == (30, false, source, offset)
+}
+
+test "two runs that happen to be almost a width apart don't take every grain" {
+  var samples = List.filled(10_000, F32(0.0))
+  for from in List.filled_by(9, i => 1000 * i) + [8176] { samples[from..from + 80].fill(0.5) }
+  recording = Recording.mono(samples, 1000)
+  settings = Settings {
+    seed: 1,
+    length: Curve.constant(0.05),
+    position_spread: Curve.constant(1.0),
+    avoid_silence_below: -50.0,
+  }
+
+  listed = grains_of(recording, settings, 0.1, 10_000)
+  expect listed.size == 212 and listed.all(grain => grain.length == 50 and not grain.is_shortened)
+  expect without_offsets(listed) == grains_of(recording, settings, 0.0, 10_000)
+  expect Set.of(listed.map(grain => grain.source)).size == 152
+  distances = listed.map(grain => grain.offset)
+  expect distances.min() == 0 and distances.max() == 27
+}
+
+test "a width that gives way frees no voice sooner" {
+  var cloud = Cloud(level(100), Settings {
+    seed: 1,
+    density: Curve.constant(400.0),
+    length: Curve.constant(0.09),
+    voice_limit: 8,
+    width: Curve.constant(0.05),
+  })
+
+  expect cloud.next_grains(1000).map(grain => (Int(grain.length), grain.source, Int(grain.offset)))
+    == List.filled(88, (90, 5, 3))
+  expect cloud.skipped() == 317
+}
+
+test "a wide grain that's too long for the recording is shortened only as a narrow one is" {
+  listed = grains_of(level(42), Settings { seed: 1 }, 0.02, 1000)
+  expect not listed.is_empty()
+  for grain in listed {
+    expect (grain.length, grain.is_shortened, grain.source, grain.offset) == (39, true, 1, 0)
+  }
+}

@@ -162,25 +162,27 @@ pub fn Plan.grain_at(self, onset: Onset) -> Grain {
   claim @allows(result) and result.has_safe_levels()
   claim @reads_clear(result)
 
-  // Its right side is a width ahead, unless no grain's could be. Then it's as far as it can be.
+  // Whatever its width, it's shortened only if no clear run of the recording has room for it.
+  spec asked = @length_asked(onset)
+  spec needed = frames_read(asked, result.step)
+
+  claim if result.is_shortened { result.length < asked } else { result.length == asked }
+  claim result.is_shortened == not any run: Stretch {
+    run.size() >= needed and @is_clear(run.from, run.to)
+  }
+
+  // Its right side is a width ahead if there's room for that anywhere, at its whole length.
+  // Otherwise it's as far ahead as it can be.
   spec apart = @settings.width.at_frame(onset.start, @sample_rate) * F64(@recording.sample_rate)
 
   claim apart.round().to_int() is some(full)
     and result.offset <= full
-    and (result.offset == full) == (any run: Stretch { @is_clear_twice(run.from, run.to, full) })
+    and (every run: Stretch {
+      if run.size() >= needed and @is_clear_twice(run.from, run.to, full) { result.offset == full }
+    })
     and every further in result.offset + 1..=full {
       not @is_clear_twice(result.first_read(), result.left_end(), further)
     }
-
-  // It's shortened only if no clear run of the recording has room for it, with another for its
-  // right side.
-  spec asked = @length_asked(onset)
-
-  claim if result.is_shortened { result.length < asked } else { result.length == asked }
-  claim result.is_shortened == not any run: Stretch {
-    run.size() >= frames_read(asked, result.step)
-      and @is_clear_twice(run.from, run.to, result.offset)
-  }
 
   // Its fades are fractions of the length that it really has, even if it's shortened.
   claim @is_fade_of(result, @settings.fade_in, result.fade_in)

@@ -112,30 +112,20 @@ fn Scene.offset_from(self, place: (Int, Int)) -> Int {
   panic("the left side reads silence")
 }
 
-// Finds, a frame at a time, the runs of the left side along which both sides have sound.
-fn Scene.runs_for_both_sides(self) -> List<(Int, Int)> {
-  var runs = List<(Int, Int)>(), from = 0
-  for frame in 0..=@recording.frames {
-    if not (@is_sound(frame, 1) and @is_sound(frame + @width, 1)) {
-      if frame - from >= 4 { runs.push((from, frame)) }
-      from = frame + 1
-    }
-  }
-
-  if runs.is_empty() { @runs } else { runs }
+// Lists every place where the whole grain has sound, and has it `offset` frames further on too.
+fn Scene.whole_places(self, offset: Int) -> List<(Int, Int)> {
+  List
+    .filled_by(@recording.frames, first => (first, @size))
+    .filter(((first, size)) => @is_sound(first, size) and @is_sound(first + offset, size))
 }
 
 // A slow model of the README's rule, which lists every place and then keeps the near ones.
 fn Scene.places_within(self, spread: Int) -> List<(Int, Int)> {
-  runs = @runs_for_both_sides()
-  var places = List<(Int, Int)>()
-  for (from, to) in runs {
-    for first in from..=to - @size { places.push((first, @size)) }
-  }
-
+  var places = @whole_places(@width)
+  if places.is_empty() { places = @whole_places(0) }
   if places.is_empty() {
-    longest = runs.map(((from, to)) => to - from).max() else never
-    places = runs.map(((from, to)) => (from, to - from)).filter(((_, size)) => size >= longest / 2)
+    longest = @runs.map(((from, to)) => to - from).max() else never
+    places = @runs.map(((from, to)) => (from, to - from)).filter(((_, size)) => size >= longest / 2)
   }
 
   nearest = places.map(place => @distance_to(place)).min() else never
@@ -164,4 +154,24 @@ test "widening a spread never takes away a place" (seed: Int) {
     expect before.all(place => after.has(place))
     before = after.keys()
   }
+}
+
+test "width never changes how long a grain lasts, or which grains are skipped" (seed: Int) {
+  var rng = random.new(seed)
+  scene = draw_scene(is_wide: true, edit rng)
+  settings = Settings {
+    ..aimed(rng.float(), rng.float()),
+    seed,
+    length: Curve.constant(F64(scene.size) / 1000.0),
+    length_spread: Curve.constant(rng.float()),
+    pitch_spread: Curve.constant(24.0 * rng.float()),
+    voice_limit: 1 + rng.below(12),
+  }
+
+  width = Curve.through([(0.0, F64(scene.width) / 1000.0), (0.2, 0.0)])
+  var narrow = Cloud(scene.recording, settings)
+  var wide = Cloud(scene.recording, Settings { ..settings, width })
+  expect wide.next_grains(200).map(grain => (grain.start, grain.length, grain.is_shortened))
+    == narrow.next_grains(200).map(grain => (grain.start, grain.length, grain.is_shortened))
+  expect wide.skipped() == narrow.skipped()
 }

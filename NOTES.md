@@ -1,9 +1,7 @@
 # Notes
 
 ## Open questions
-- Should a wide grain with too little room give up its length or its width? The ticket fixes the
-  distance and not the length, so it's shortened. With a width almost as long as the recording, that
-  leaves clicks or silence. The width only gives way, to rules 2 and 6, where no grain could have it.
+None.
 
 ## Rules that must always hold
 1. With the same changes on the same frames, I get the same samples, the same grains and the same
@@ -31,6 +29,7 @@
 18. With a width of 0, a cloud sounds exactly as it did before there was a width, to the last bit,
     and mixes as fast.
 19. Width never changes when a grain is due, or its pitch, gain or pan.
+20. Width never changes how long a grain lasts, or which grains are skipped.
 
 ## Other rules
 - A grain begins on the frame nearest to when it's due.
@@ -43,11 +42,6 @@
 - A grain lasts at least 3 frames, unless it's shortened. One that's shortened to 1 or 2 is silent.
 - A grain that fits nowhere fills one of the clear stretches that are at least half as long as the
   longest, rounded down to a whole frame. Its position and spread choose among them by their middles.
-  For a wide grain, those are the stretches of its left side along which both sides are clear.
-- A wide grain fits where both of its sides do, whatever lies between them. So width can move a grain
-  or shorten it, and one that's shortened frees its voice sooner.
-- If no four clear frames have four more a width further on, a grain is placed as with a width of 0.
-  Its right side is then as far ahead as it can be from there, up to the width.
 - Levels within 0.000002 dB are equal, so one that misses a limit only by rounding isn't past it.
 - Preparing a steered recording of an hour takes only seconds.
 - Panning keeps the power constant, so a centered grain is 3 dB down on each side. A stereo

@@ -170,10 +170,10 @@ gives it in those frames. The two sides share everything else, and in a stereo r
 plays its own channel.
 - The left side reads from `first_read()`, and the right side up to `last_read()`.
 - A wide grain fits where both sides are in the recording and clear of what's avoided, which may lie
-  between them. So it may be moved or shortened where a narrow one wouldn't be. A width that's almost
-  as long as the recording leaves room only for very short grains.
-- If no four clear frames have four more a width further on, the grain is placed as with a width of 0.
-  Its `offset` is then the largest that fits from there, up to the width.
+  between them. So it may be moved where a narrow one wouldn't be.
+- If it fits nowhere at its whole length and whole width, the width gives way. The grain has just the
+  place and the length that it would have at a width of 0, and its `offset` is the largest that fits
+  from there, up to the width. So width never changes a grain's length, or which grains are skipped.
 
 On one server core, bench/main.stet mixes a minute of about 245 voices at 48 kHz in 1 second from a
 mono recording, and 1.6 from a stereo one. A wide grain costs as much to mix as a stereo one. Steering
@@ -204,14 +204,14 @@ Frames are *clear* if they're in the recording, and aren't silence or an attack 
 - No grain begins after the `duration` in force.
 - No more grains sound at once than the voice limit, or than were sounding at the last change if
   that's more. A grain is skipped and counted exactly when it's due and no voice is free.
-- A grain's `offset` is its width, to the recording's nearest frame, so long as some four clear frames
-  have four more that far on. Otherwise it's the largest smaller one that fits from the grain's place.
-- A grain is shortened exactly when there's no room anywhere for both its sides, at its length and
-  `offset`. `shortened()` counts just those that began. How much length it keeps is only tested.
+- A grain's `offset` is its width, to the recording's nearest frame, so long as both sides fit somewhere
+  at its whole length. Otherwise it's the largest that fits from the grain's place, up to the width.
+- Whatever its width, a grain is shortened exactly when no run of clear frames has room for one side.
+  `shortened()` counts just those that began. How much length it keeps is only tested.
 - A grain's `fade_in` and `fade_out` are the fractions that you asked for, of the length that it
   really has, even if it's shortened. They're rounded to the nearest frame, and are at least one.
-- A place is always found for a grain. If it needn't be shortened or narrowed, that place is no more
-  than the spread further from its position than the nearest place where it fits. Turning the position
+- A place is always found for a grain. If it fits somewhere at its whole length and width, its place is
+  no more than the spread further from its position than the nearest such place. Turning the position
   and the spread into frames, and that the grain then reads from that place, are only tested.
 - The range of places that's worked out for a spread holds every such place, and a wider spread's range
   holds all of a narrower one's. That grains are drawn from the whole of that range is only tested.
@@ -254,9 +254,8 @@ Frames are *clear* if they're in the recording, and aren't silence or an attack 
 - That values and places within a spread are equally likely and independent, and that a shortened
   grain fills a clear stretch, and which one.
 - That changing the voice limit only changes which grains are skipped.
-- That width never changes when a grain is due, or its pitch, gain or pan, and where a grain is placed
-  if its width fits nowhere. That a width of 0 sounds as it did before there was one was compared by
-  hand, on the demos and the benchmark.
+- That width never changes when a grain is due, its pitch, gain or pan, how long it lasts if it's
+  shortened, or which grains are skipped. So is where a grain is placed if its width gives way.
 - That a seed gives the same grains from one version to the next, for one seed.
 - How a grain is interpolated, faded and panned between its ends, so also that its fades are gradual.
   That's compared with a plain version, whose right side plays from `offset` frames on, and a pure tone.

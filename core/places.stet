@@ -97,7 +97,8 @@ pub fn Places.choose(self, size: Int, target: Int, reach: Int, edit rng: random.
 }
 
 // Chooses the frames for a grain's left side as `choose` does, among those that leave its right
-// side clear frames `offset` further on. If there are none, it chooses as if the offset were 0.
+// side `size` clear frames `offset` further on. If there are none, it chooses as if the offset were
+// 0, so an offset never costs a grain any of its length.
 pub fn Places.choose_left(
   self,
   size: Int,
@@ -110,14 +111,9 @@ pub fn Places.choose_left(
   require 0 <= target <= max_frames, 0 <= reach <= max_frames
 
   claim @holds(result.from, result.to) and result.size() <= size
-  claim if any place: Stretch { @holds_both(place, offset) } {
-    @holds_both(result, offset)
-  } else {
-    if @stretches.any(stretch => stretch.size() >= size) { result.size() == size }
-  }
-
+  claim if @stretches.any(stretch => stretch.size() >= size) { result.size() == size }
   claim every run: Stretch {
-    if run.size() >= size and @holds_both(run, offset) { result.size() == size }
+    if run.size() >= size and @holds_both(run, offset) { @holds_both(result, offset) }
   }
 
   // No place where both sides fit is nearer to the target by more than the reach.
@@ -129,7 +125,7 @@ pub fn Places.choose_left(
 
   claim never panics
 
-  if offset > 0 and @paired(offset) is some(paired) {
+  if offset > 0 and @paired(offset) is some(paired) and paired.longest >= size {
     paired.choose(size, target, reach, edit rng)
   } else {
     @choose(size, target, reach, edit rng)

@@ -75,8 +75,8 @@ test "the two sides may be in one stretch, or in different ones" {
   expect pairs_of(gaps, 97).is_empty()
 }
 
-test "a left side keeps room for the right, unless there's none anywhere" {
-  (offset, from, to) = each((0, 90, 100), (20, 70, 80), (93, 0, 7), (97, 90, 100))
+test "a left side keeps room for the right, unless there's too little everywhere" {
+  (offset, from, to) = each((0, 90, 100), (20, 70, 80), (90, 0, 10), (93, 90, 100), (97, 90, 100))
   var rng = random.new(1)
   expect places([(0, 100)]).choose_left(10, offset, target: 100, reach: 0, edit rng)
     == Stretch { from, to }

@@ -167,9 +167,8 @@ pub fn Plan.grain_at(self, onset: Onset) -> Grain {
   spec needed = frames_read(asked, result.step)
 
   claim if result.is_shortened { result.length < asked } else { result.length == asked }
-  claim result.is_shortened == not any run: Stretch {
-    run.size() >= needed and @is_clear(run.from, run.to)
-  }
+  claim result.is_shortened
+    == not any run: Stretch { run.size() >= needed and @is_clear(run.from, run.to) }
 
   // Its right side is a width ahead if there's room for that anywhere, at its whole length.
   // Otherwise it's as far ahead as it can be.

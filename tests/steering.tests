@@ -59,7 +59,8 @@ test "both sides of wide grains only play the ringing, with the same times, pitc
   var wide = Cloud(drum(), Settings { ..settings, width: Curve.constant(0.1) })
   listed = wide.next_grains(1000)
   for grain in listed {
-    expect grain.offset == 100
+    // A long grain fits nowhere, so its right side only goes as far as the end of the ringing.
+    expect if is_long { hits.has(grain.last_read() + 1 - ring) } else { grain.offset == 100 }
     expect hits.any(hit => hit + 20 <= grain.first_read() and grain.last_read() < hit + ring)
   }
 

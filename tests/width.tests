@@ -138,9 +138,10 @@ test "a grain at the end of the recording moves inward, and keeps its width" {
   expect first_fit(ramp(), Settings { ..wide, position: Curve.constant(0.0) }) == (0, 101, 20)
 }
 
-test "a grain with no room for both sides is shortened, and keeps its width" {
-  (frames, length) = each((124, 101), (123, 100), (24, 1))
-  expect first_fit(level(frames), wide) == (0, length, 20)
+test "a grain with no room for both sides is narrowed, and shortened only if one has no room" {
+  (frames, first, length, offset) =
+    each((124, 0, 101, 20), (123, 10, 101, 9), (104, 0, 101, 0), (103, 0, 100, 0), (24, 0, 21, 0))
+  expect first_fit(level(frames), wide) == (first, length, offset)
 
   var cloud = Cloud(level(frames), wide)
   expect cloud.next_grains(1)[0].is_shortened == (length < 101)
@@ -157,7 +158,7 @@ test "the right side keeps off silence, and may be on the far side of it" {
   recording = Recording.mono([F32(0.5); 60][..] + [0.0; 40] + [0.5; 60], 1000)
   steered = Settings { ..wide, length: Curve.constant(0.051), avoid_silence_below: -50.0 }
   expect first_fit(recording, Settings { ..steered, width: Curve.constant(0.1) }) == (6, 51, 100)
-  expect first_fit(recording, steered) == (100, 37, 20)
+  expect first_fit(recording, steered) == (100, 51, 6)
 }
 
 test "a width counts the recording's frames at the highest sample rate too" {

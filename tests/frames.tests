@@ -1,6 +1,7 @@
 // Tests how the starts and lengths of grains are rounded to whole frames.
 
 import grains { Cloud, Curve, Recording, Settings }
+import random
 
 fn level(rate: Size) -> Recording { Recording.mono(List.filled(rate, F32(0.5)), rate) }
 
@@ -39,4 +40,132 @@ test "a length is rounded down, unless it's whole apart from rounding, and is at
   (length, frames) = each((0.29, 13_920), (0.29 - 1e-12, 13_919), (0.00008, 3), (0.0, 3))
   var cloud = Cloud(level(48_000), even(1.0, length, voice_limit: 1))
   expect cloud.next_grains(1)[0].length == frames
+}
+
+fn draw_rate(edit rng: random.Rng) -> Int {
+  [1000, 22_050, 44_100, 48_000, 768_000, 1000 + rng.below(767_000)][rng.below(6)]
+}
+
+// Draws a frame that's at the start, or up to a second, an hour or a day in.
+fn draw_frame(rate: Int, edit rng: random.Rng) -> Int {
+  rng.below(1 + [0, 1, 3600, 86_400][rng.below(4)] * rate)
+}
+
+// Returns a cloud that rests until a time.
+fn beginning_at(time: F64, settings: Settings) -> Cloud {
+  points = settings.density.points.map(point => (time + point.time, point.value))
+  Cloud(level(1000), Settings { ..settings, density: Curve.through([(time, 0.0)][..] + points) })
+}
+
+// Finds the last time at which a burst can begin, and still have its first grain on this frame.
+fn tipping_point(frame: Int, rate: Int, settings: Settings) -> F64 {
+  var early = F64(frame) / F64(rate), late = F64(frame + 1) / F64(rate)
+  for _ in 0..56 {
+    middle = (early + late) / 2.0
+    var cloud = beginning_at(middle, settings)
+    if cloud.next_grains(frame + 1).is_empty() { late = middle } else { early = middle }
+  }
+
+  early
+}
+
+test "a steady even cloud skips no grain while density times length is within the voice limit" (
+  seed: Int,
+) {
+  var rng = random.new(seed)
+  (rate, limit) = (draw_rate(edit rng), [1, 2, 2, 4, 1 + rng.below(64)][rng.below(5)])
+  frames = F64(limit + 3 + rng.below(900)) + [0.0, 0.0, 0.5, rng.float()][rng.below(4)]
+  length =
+    frames / F64(rate) * (1.0 - [0.0, 0.0, 10.0.pow(-6.0 - 10.0 * rng.float())][rng.below(3)])
+  var density = F64(limit) / length
+  if density * length > F64(limit) { density = density.nextafter(0.0) }
+  settings = Settings { ..even(density, length, limit), sample_rate: rate }
+
+  // However a time is rounded, there's one at which the least error would tip it either way.
+  first = draw_frame(rate, edit rng)
+  var cloud = beginning_at(
+    each(
+      F64(first) / F64(rate),
+      (F64(first) + 0.5) / F64(rate),
+      tipping_point(first, rate, settings),
+    ),
+    settings,
+  )
+
+  // A fader that's held still keeps the density steady too.
+  has_fader = rng.chance(0.5)
+  _ = cloud.next_grains(first + 2)
+  while cloud.started() + cloud.skipped() < 300 {
+    if has_fader {
+      cloud.glide(:density, to: density, seconds: 0.01 * rng.float())
+    }
+
+    _ = cloud.next_grains(1 + rng.below(3000 / limit))
+  }
+
+  expect cloud.skipped() == 0
+}
+
+// A slow model in whole numbers. `area` is the number of grains that are due so far, times the
+// rate.
+test "grains begin on the nearest frame, and the later of two, however the density jumps" (
+  seed: Int,
+) {
+  var rng = random.new(seed)
+  rate = draw_rate(edit rng)
+  var cloud = Cloud(level(1000), Settings { ..even(0.0, 0.0, 1000), sample_rate: rate })
+  _ = cloud.next_grains(draw_frame(rate, edit rng))
+
+  var starts = List<Int>(), expected = List<Int>(), area = 0
+  for _ in 0..20 {
+    density = 2 * rate / [4, 5, 8, 25, 100, 2 + rng.below(200)][rng.below(6)]
+    size = 1 + rng.below(100)
+    while expected.size * rate < area + size * density {
+      expected.push(cloud.now + (2 * (expected.size * rate - area) + density) / (2 * density))
+    }
+
+    area += size * density
+    cloud.glide(:density, to: F64(density), seconds: 0.0)
+    starts.append(cloud.next_grains(size).map(grain => grain.start))
+  }
+
+  expect starts == expected.filter(start => start < cloud.now)
+}
+
+test "on a slope too, a grain begins on the later frame in a tie, and not if it's any earlier" (
+  seed: Int,
+) {
+  var rng = random.new(seed)
+  rate = draw_rate(edit rng)
+  (first, wait) = (draw_frame(rate, edit rng), 20 + rng.below(400))
+  (fraction, later) = each((0.5, 1), (0.499, 0))
+
+  // The density rises or falls, so that the fourth grain is due after `due` seconds.
+  due = (F64(wait) + fraction) / F64(rate)
+  initial = [0.0, 4.0 * rng.float() / due][rng.below(2)]
+  density = Curve.through([(0.0, initial), (2.0 * due, 12.0 / due - 3.0 * initial)])
+  var cloud = beginning_at(F64(first) / F64(rate), Settings {
+    ..even(0.0, 0.0, 1000),
+    density,
+    sample_rate: rate,
+  })
+
+  expect cloud.next_grains(first + wait + 2)[3].start == first + wait + later
+}
+
+test "a length that glides is rounded down, and keeps each whole number that it passes" (
+  seed: Int,
+) {
+  var rng = random.new(seed)
+  rate = draw_rate(edit rng)
+  (from, to, steps) = (3 + rng.below(900), 3 + rng.below(900), 1 + rng.below(12))
+  var cloud =
+    Cloud(level(1000), Settings { ..even(0.0, F64(from) / F64(rate), 1000), sample_rate: rate })
+  _ = cloud.next_grains(draw_frame(rate, edit rng))
+
+  // A grain is due every 50 frames.
+  cloud.glide(:density, to: F64(rate) / 50.0, seconds: 0.0)
+  cloud.glide(:length, to: F64(to) / F64(rate), seconds: F64(50 * steps) / F64(rate))
+  expect cloud.next_grains(50 * steps + 1).map(grain => Int(grain.length))
+    == List.filled_by(steps + 1, step => (from * (steps - step) + to * step) / steps)
 }

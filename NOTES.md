@@ -26,20 +26,24 @@ None.
 15. Handing a cloud the settings that it already has changes nothing, to the last bit.
 16. A change that's refused leaves the cloud just as it was.
 17. Neither a change's cost nor a cloud's memory grows with the changes made or the time played.
-18. With a width of 0, a cloud sounds exactly as it did before there was a width, to the last bit,
-    and mixes as fast.
+18. With a width of 0, a cloud sounds exactly as it would if there were no such setting, to the last
+    bit, and mixes as fast.
 19. Width never changes when a grain is due, or its pitch, gain or pan.
 20. Width never changes how long a grain lasts, or which grains are skipped.
+21. A perfectly even cloud with a steady density and a steady length of at least 3 frames skips no
+    grain, so long as density times length is no more than my voice limit.
 
 ## Other rules
-- A grain begins on the frame nearest to when it's due.
+- "Apart from rounding" means within about one part in 10^15 of a time or a length, or two for a
+  steady run of grains. Late in a cloud whose curves have varied, it can grow to a thousandth of a frame
+  and a thousandth of a gap.
 - A burst that holds a whole number of even grains, apart from rounding, has none as its rest begins.
 - A zero density of just a microsecond, apart from rounding, isn't a rest. A spike that takes no time
   isn't a burst, and doesn't end a rest.
 - Irregularity is read as a grain begins, and sets the gap after it.
 - Changing the voice limit only changes which grains are skipped. The others stay as they were.
 - A voice is free on the frame after its grain's last.
-- A grain lasts at least 3 frames, unless it's shortened. One that's shortened to 1 or 2 is silent.
+- A grain that's shortened to 1 or 2 frames is silent.
 - A grain that fits nowhere fills one of the clear stretches that are at least half as long as the
   longest, rounded down to a whole frame. Its position and spread choose among them by their middles.
 - Levels within 0.000002 dB are equal, so one that misses a limit only by rounding isn't past it.

@@ -145,6 +145,11 @@ straight lines and is level outside them. A grain takes its values as it begins,
 | `duration` | Seconds after which no grain begins. Those that are sounding play to their end. | none |
 | `sample_rate` | The output's, from 1,000 to 768,000, as a recording's is | the recording's |
 
+A grain begins on the frame nearest to when it's due, and on the later one if it's halfway, apart from
+rounding. Its length is rounded down to a whole frame, unless it's whole apart from rounding, and is
+at least 3 frames unless it's shortened. So an even cloud with a steady density and a steady length of
+at least 3 frames skips no grain, so long as density times length is no more than the voice limit.
+
 A rest is more than a microsecond in which the density is zero. The rhythm starts afresh after one,
 just as when a cloud begins. An even cloud has a grain as soon as its density rises above zero, and an
 irregular one waits a newly drawn gap, by its irregularity there. Grains that are sounding play on
@@ -246,6 +251,8 @@ Frames are *clear* if they're in the recording, and aren't silence or an attack 
 - That grains follow their curves, including at rests and jumps: whether and when each is due, its
   length, position, pitch, gain, pan and fades. That includes finding the rests, and that every even
   burst begins with a grain.
+- How starts and lengths are rounded to frames, and that an even cloud with just enough voices skips
+  no grain. Drawn clouds up to a day in are compared with exact answers.
 - When grains are due after a change, including after the duration was over. Drawn performances are
   compared with curves that are drawn in advance.
 - That only the outcome of a frame's changes counts, that a change on frame 0 gives a new cloud's

@@ -4,6 +4,12 @@
 // still tells neighboring frames apart.
 pub const max_time = 1e9
 
+// A few steps of arithmetic, ours or the user's, can change a number by this fraction of itself.
+pub const rounding = 4.0 * F64.epsilon()
+
+// The largest part of a frame that's put down to rounding which has built up or been magnified.
+pub const max_frame_slack = 0.001
+
 pub data Point { time: F64, value: F64 }
 
 // Straight lines between points. It's level before the first point and after the last.
@@ -84,14 +90,28 @@ pub fn Curve.at(self, time: F64) -> F64 {
 }
 
 // Returns the value for a grain that begins on a frame of the output.
+internal fn Curve.at_frame(self, frame: Size, rate: Int) -> F64 {
+  time = F64(frame) / F64(rate)
+  reached = @reached_by(frame, rate)
+  @at(if reached == 0 { time } else { max(time, @points[reached - 1].time) })
+}
+
+// Returns the most that rounding in the times can have moved that value. It's 0 where it's level.
+internal fn Curve.slack_at(self, frame: Size, rate: Int) -> F64 {
+  reached = @reached_by(frame, rate)
+  if reached == 0 or reached == @points.size { return 0.0 }
+  (before, after) = (@points[reached - 1], @points[reached])
+  slope = (after.value - before.value) / (after.time - before.time)
+  slope.abs() * rounding * F64(frame) / F64(rate)
+}
+
+// Returns how many points have been reached on a frame of the output.
 //
 // A grain that's due at a jump may begin just before it, on the nearest frame. So each point is
 // reached on its nearest frame too, and on the earlier one if rounding could go either way.
-internal fn Curve.at_frame(self, frame: Size, rate: Int) -> F64 {
-  time = F64(frame) / F64(rate)
+fn Curve.reached_by(self, frame: Size, rate: Int) -> Size {
   horizon = (F64(frame) + 0.501) / F64(rate)
-  reached = @points.partition_point(point => point.time <= horizon)
-  @at(if reached == 0 { time } else { max(time, @points[reached - 1].time) })
+  @points.partition_point(point => point.time <= horizon)
 }
 
 pub spec fn Curve.stays_in(self, low: F64, high: F64) -> Bool {

@@ -3,7 +3,7 @@
 // Each grain has random numbers of its own, so skipping one never changes another.
 
 import random
-import ./curve { Curve, max_time }
+import ./curve { Curve, max_frame_slack, max_time, rounding }
 import ./grain {
   Frame, Grain, Length, Offset, Step, frames_read, longest_length, max_length, max_step,
   whole_frame,
@@ -148,12 +148,11 @@ pub fn Plan.onset_after(self, previous: Onset?) -> Onset? {
 
   index = try Size.of(@index_after(previous))
   gap = @rhythm.gap_before(@closing, previous, @settings, @sample_rate)
-  time = try @rhythm.end_of(gap)
-  if time >= max_time { return none }
+  end = try @rhythm.end_of(gap, @sample_rate)
 
   // Rounding could otherwise swap two grains that are due at almost the same time, or put one
   // before the change that it follows.
-  start = max(frame_at(time, @sample_rate), previous?.start else @since)
+  start = max(end, previous?.start else @since)
   if start < @closing { Onset { index, burst: gap.burst, due: try gap.due, start } } else { none }
 }
 
@@ -249,10 +248,14 @@ fn Plan.stream_for(self, onset: Onset) -> random.Rng {
   random.stream(@settings.seed, 2 * onset.index + 1)
 }
 
+// A length is rounded down, or it could hold a voice for longer than was asked. One that's short of
+// a whole number only by rounding keeps that number.
 fn Plan.draw_length(self, start: Frame, edit rng: random.Rng) -> Length {
   usual = @settings.length.at_frame(start, @sample_rate)
   seconds = varied(usual, @settings.length_spread.at_frame(start, @sample_rate), edit rng)
-  max(nearest(seconds * F64(@sample_rate), max_length), min_length)
+  slack = min(@settings.length.slack_at(start, @sample_rate) * F64(@sample_rate), max_frame_slack)
+  frames = seconds * F64(@sample_rate) * (1.0 + rounding) + slack
+  max(frames.floor().to_int(0, max_length) else unchecked(), min_length)
 }
 
 // Whether these frames are in the recording, and free of what the settings ask to avoid.
@@ -304,7 +307,7 @@ fn Plan.part_of_recording(self, fraction: F64) -> Int {
   nearest(fraction * F64(@recording.frames), @recording.frames)
 }
 
-pub fn frame_at(seconds: F64, rate: SampleRate) -> Frame { nearest(seconds * F64(rate), 1 << 50) }
+fn frame_at(seconds: F64, rate: SampleRate) -> Frame { nearest(seconds * F64(rate), 1 << 50) }
 
 fn fade_frames(fraction: F64, length: Length) -> Length {
   max(nearest(fraction * F64(length - 1), length), 1)

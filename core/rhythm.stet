@@ -4,9 +4,8 @@
 // and a new one is drawn where the next burst begins.
 
 import random
-import ./curve { Curve, max_time }
+import ./curve { Curve }
 import ./grain { Frame }
-import ./plan { frame_at }
 import ./recording { SampleRate }
 import ./settings { Settings }
 import ./timetable { Timetable, bursts_of, with_jump }
@@ -76,9 +75,8 @@ pub fn Rhythm.gap_before(
   }
 
   for burst in gap.burst + Int(gap.due is not none)..@bursts.size {
-    if @end_of(gap) is not none { break }
-    time = @bursts.value[burst].time_of(0.0) else continue
-    start = frame_at(min(time, max_time), rate)
+    if @end_of(gap, rate) is not none { break }
+    start = @bursts.value[burst].frame_of(0.0, rate) else continue
     if start >= frame { break }
 
     // An even burst begins at once.
@@ -89,10 +87,10 @@ pub fn Rhythm.gap_before(
   gap
 }
 
-// Returns the time at which a gap ends in a grain, or none if it doesn't.
-pub fn Rhythm.end_of(self, gap: Gap) -> F64? {
+// Returns the frame on which a gap ends in a grain, or none if it doesn't.
+pub fn Rhythm.end_of(self, gap: Gap, rate: SampleRate) -> Frame? {
   timetable = @bursts.value.get(gap.burst) else lost_burst()
-  timetable.time_of(try gap.due)
+  timetable.frame_of(try gap.due, rate)
 }
 
 fn lost_burst() -> never { panic("a gap isn't in any of its rhythm's bursts") }

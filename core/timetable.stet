@@ -4,7 +4,9 @@
 // which it reaches a count costs nothing for the frames in between, and doesn't drift. Each burst
 // has a timetable of its own, so no part of a gap is carried over a rest.
 
-import ./curve { Curve, Point }
+import ./curve { Curve, Point, max_frame_slack, max_time, rounding }
+import ./grain { Frame }
+import ./recording { SampleRate }
 
 // The largest part of a grain that's ever put down to rounding, however late and dense a curve is.
 const max_slack = 0.001
@@ -45,11 +47,11 @@ pub fn with_jump(bursts: [Timetable], count: F64, time: F64, density: Curve) -> 
     List.filled_by(latest + 1, at => bursts[at].between(if at == 0 { count } else { 0.0 }, time))
   under_way = kept.remove(latest)
 
+  reached = bursts[latest].density_from(bursts[latest].last_before(time), time)
   var points: List<Point> = [
-    Point { time, value: bursts[latest].density_before(time) },
+    Point { time, value: reached },
     Point { time, value: density.at(time) },
   ]
-
   points.extend(density.points[density.points.partition_point(point => point.time <= time)..])
   kept.append(continued(under_way, points))
   kept
@@ -61,9 +63,8 @@ fn Timetable.between(self, count: F64, time: F64) -> Timetable {
   Timetable { marks: copy earlier[earlier[1..].partition_point(mark => mark.due <= count)..] }
 }
 
-// Returns the density as it reaches a time, before any jump there.
-fn Timetable.density_before(self, time: F64) -> F64 {
-  at = @last_before(time)
+// Returns the density at a time, on the line that leads from the mark at an index to the next.
+fn Timetable.density_from(self, at: Int, time: F64) -> F64 {
   from = @marks[at]
   to = @marks.get(at + 1) else return from.density
   from.density + (to.density - from.density) * ((time - from.time) / (to.time - from.time))
@@ -77,10 +78,10 @@ fn Timetable.last_before(self, time: F64) -> Int {
 // Adds points to a burst, and begins another in each rest.
 fn continued(take first: Timetable, points: [Point]) -> List<Timetable> {
   var bursts = List<Timetable>(), burst = first
-  for point in points {
+  for at, point in points {
     if burst.rests_before(point) {
       bursts.push(replace(edit burst, Timetable.new(point)))
-    } else {
+    } else if not burst.is_steady_through(point, points.get(at + 1) else point) {
       burst.add(point)
     }
   }
@@ -92,6 +93,12 @@ fn continued(take first: Timetable, points: [Point]) -> List<Timetable> {
 fn Timetable.rests_before(self, point: Point) -> Bool {
   last = @marks[@marks.size - 1]
   not is_above_zero(last, point) and last.stopped is some(time) and is_rest(time, point.time)
+}
+
+// A steady density is counted from one mark, however many points and changes repeat it. Each
+// further mark would round the area again, and could bring its grains a frame closer together.
+fn Timetable.is_steady_through(self, point: Point, next: Point) -> Bool {
+  point.value > 0.0 and @marks[@marks.size - 1].density == point.value == next.value
 }
 
 // Whether the density is above zero for any time between two neighboring points.
@@ -110,7 +117,7 @@ fn Timetable.add(edit self, point: Point) {
   last = @marks[@marks.size - 1]
   mean = (last.density + point.value) / 2.0
   var due = last.due + (point.time - last.time) * mean
-  var slack = last.slack + 4.0 * F64.epsilon() * (point.time * mean + due)
+  var slack = last.slack_at(point, due)
   var stopped = last.stopped
   if is_above_zero(last, point) {
     stopped = point.time
@@ -118,6 +125,9 @@ fn Timetable.add(edit self, point: Point) {
     // An area that underflowed to zero would hold no grain, not even a burst's first.
     due = max(due, 5e-324)
   }
+
+  // A spike in the rest before a burst has no area to round, and mustn't move the burst's grains.
+  if stopped is none and point.value == 0.0 { slack = 0.0 }
 
   // As floats, 0.4 - 0.1 is just over 0.3. A burst of three grains between those times would
   // otherwise play a fourth as its rest began.
@@ -129,10 +139,54 @@ fn Timetable.add(edit self, point: Point) {
   @marks.push(Mark { time: point.time, density: point.value, due, slack, stopped })
 }
 
+// Returns the slack of the area `due`, which is reached in a straight line from here to a point.
+fn Mark.slack_at(self, point: Point, due: F64) -> F64 {
+  @slack + rounding * (point.time * (@density + point.value) / 2.0 + due)
+}
+
+// Returns the frame that's nearest to `time_of(count)`, and the later one if they tie apart from
+// rounding. Returns none if that time never comes, or is too late for a grain.
+pub fn Timetable.frame_of(self, count: F64, rate: SampleRate) -> Frame? {
+  time = try @time_of(count)
+  if time >= max_time { return none }
+  passed = @last_within(count)
+  from = @marks[passed]
+
+  // A density that's any fainter never has a second grain, and its gap could overflow.
+  is_steady = from.density > 1.0 / max_time
+    and (@marks.get(passed + 1)?.density else from.density) == from.density
+  halfway_on = if is_steady {
+    // Grains that are due a whole number of frames apart mustn't begin any closer, or one could
+    // miss the voice that the other frees. So the gap errs further on the long side than a grain's
+    // length can, and all that differs from grain to grain is rounded once, by `mul_add`.
+    gap = F64(rate) / from.density * (1.0 + 2.0 * rounding)
+    whole = from.due.floor()
+    origin = latest_frames(from.time, from.slack, from.density, rate) - (from.due - whole) * gap
+    (count - whole).mul_add(gap, origin + 0.5)
+  } else {
+    density = @density_from(passed, time)
+    latest_frames(time, from.slack_at(Point { time, value: density }, count), density, rate) + 0.5
+  }
+
+  halfway_on.floor().to_int(0, 1 << 50) else panic("a time before `max_time` has a frame")
+}
+
+// Turns a time into frames, and adds the most that it can be early by. That's its own rounding, and
+// the time in which the density makes up the slack of the area.
+fn latest_frames(time: F64, slack: F64, density: F64, rate: SampleRate) -> F64 {
+  wait = if density > 0.0 { min(slack / density * F64(rate), max_frame_slack) } else { 0.0 }
+  time * F64(rate) * (1.0 + rounding / 2.0) + wait
+}
+
+// Returns the index of the last mark that has no more than `count` grains due before it.
+fn Timetable.last_within(self, count: F64) -> Int {
+  @marks[1..].partition_point(mark => mark.due <= count)
+}
+
 // Returns the time in seconds after which more than `count` grains are due, or none if that never
 // happens. So the time is never inside a rest, even if the count is reached just as one begins.
-pub fn Timetable.time_of(self, count: F64) -> F64? {
-  passed = @marks[1..].partition_point(mark => mark.due <= count)
+fn Timetable.time_of(self, count: F64) -> F64? {
+  passed = @last_within(count)
   from = @marks[passed]
   remaining = count - from.due
   to = @marks.get(passed + 1) else {

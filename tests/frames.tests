@@ -21,6 +21,11 @@ test "a grain that's due halfway between two frames begins on the later one" {
     == [0, 1103, 2205, 3308, 4410, 5513, 6615, 7718]
 }
 
+test "a grain that's due just before halfway begins on the earlier frame" {
+  var cloud = Cloud(level(1000), even(1000.0 / (100.5 - 1e-10), 0.05, voice_limit: 1))
+  expect cloud.next_grains(200).map(grain => grain.start) == [0, 100]
+}
+
 test "an even cloud with just enough voices plays every grain" {
   (rate, density, length, voice_limit, frames) = each(
     (44_100, 40, 0.05, 2, 2205),
@@ -116,12 +121,17 @@ test "grains begin on the nearest frame, and the later of two, however the densi
   var cloud = Cloud(level(1000), Settings { ..even(0.0, 0.0, 1000), sample_rate: rate })
   _ = cloud.next_grains(draw_frame(rate, edit rng))
 
-  var starts = List<Int>(), expected = List<Int>(), area = 0
+  var starts = List<Int>(), expected = List<(Int, Bool)>(), area = 0
   for _ in 0..20 {
     density = 2 * rate / [4, 5, 8, 25, 100, 2 + rng.below(200)][rng.below(6)]
     size = 1 + rng.below(100)
     while expected.size * rate < area + size * density {
-      expected.push(cloud.now + (2 * (expected.size * rate - area) + density) / (2 * density))
+      halves = 2 * (expected.size * rate - area) + density
+
+      // Late in a cloud, a thousandth of a frame and of a gap may be put down to rounding.
+      short = 1.0 - F64(halves % (2 * density)) / F64(2 * density)
+      may_tie = cloud.now > 60 * rate and short <= 0.001 * (1.0 + F64(rate) / F64(density))
+      expected.push((cloud.now + halves / (2 * density), may_tie))
     }
 
     area += size * density
@@ -129,7 +139,13 @@ test "grains begin on the nearest frame, and the later of two, however the densi
     starts.append(cloud.next_grains(size).map(grain => grain.start))
   }
 
-  expect starts == expected.filter(start => start < cloud.now)
+  // The last grain may begin just after the last block, and then so may the one that follows it.
+  starts.append(cloud.next_grains(1).map(grain => grain.start))
+  expect expected.size <= starts.size
+    and starts[expected.size..].all(start => start == cloud.now - 1)
+  for at, (start, may_tie) in expected {
+    expect starts[at] == start or (may_tie and starts[at] == start + 1)
+  }
 }
 
 test "on a slope too, a grain begins on the later frame in a tie, and not if it's any earlier" (

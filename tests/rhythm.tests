@@ -161,6 +161,12 @@ test "an even burst begins with a grain and plays as it would alone, whatever ca
   expect both == earlier + alone
 }
 
+test "a spike in a rest doesn't move the faint burst after it" {
+  spike = [(0.5, 0.0), (0.5, 30.0), (0.5, 0.0)]
+  burst = [(0.8384995, 0.0), (0.8384995, 1e-200)]
+  expect starts_of(even(Curve.through(spike[..] + burst[..]))) == [838]
+}
+
 test "a rest is more than a microsecond, whenever it comes" (seed: Int) {
   var rng = random.new(seed)
   from = [0, 3_600_000, 86_400_000][rng.below(3)] + rng.below(5000)

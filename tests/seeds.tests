@@ -68,9 +68,9 @@ test "a seed gives the cloud that it always has" {
   listed = scattered(7, 1).first_items(4)
   expect listed.map(grain => (grain.start, grain.length, grain.source, grain.step)) == [
     (965, 980, 3752, 18_568_711),
-    (1913, 1097, 5229, 19_432_546),
+    (1913, 1096, 5229, 19_432_546),
     (3385, 847, 3212, 17_869_200),
-    (3931, 865, 4778, 30_854_192),
+    (3931, 864, 4779, 30_854_192),
   ]
 
   expect listed.map(grain => (grain.gain, grain.pan)) == [

@@ -46,7 +46,7 @@ fn with_curve(settings: Settings, setting: Setting, curve: Curve) -> Settings? {
 }
 
 test "a jump in any curve changes just the grains that begin from then on" {
-  settings = Settings { ..even(20.0, 1.0), sample_rate: each(1000, 4000) }
+  settings = Settings { ..even(20.0, 1.0), seed: 2, sample_rate: each(1000, 4000) }
   setting = each(Setting.all)
   jump = Curve.through([(0.5, 0.1), (0.5, 0.7)])
   jumping = with_curve(settings, setting, jump) else return

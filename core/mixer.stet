@@ -58,6 +58,11 @@ pub simd fn add_grain(recording: Recording, grain: Grain, now: Frame, edit block
 fn side_gain(gain: F64, toward: F64) -> F32 {
   claim if 0.0 <= gain <= 2000.0 and -1.0 <= toward <= 1.0 { result.abs() <= 2002.0 }
 
+  // Multiplying a recording's faintest sample by it gives a normal float, and so isn't slow.
+  claim if 0.0 <= gain <= 2000.0 and -1.0 <= toward <= 1.0 {
+    result == 0.0 or result * 1e-15 >= F32.smallest_normal()
+  }
+
   F32(gain * ((1.0 + toward) / 2.0).sqrt())
 }
 

@@ -27,6 +27,11 @@ pub type Recording {
     and channels.all(channel => channel.value.size == frames)
   claim every channel in @channels { is_in_range(channel.value) }
 
+  // No sample is so faint that arithmetic on it would be slow.
+  claim every channel in @channels {
+    every sample in channel.value { sample == 0.0 or sample.abs() >= 1e-15 }
+  }
+
 // `bad_sample` has the index of the sample in the list that was given.
 pub type RecordingError = too_short | too_long | half_frame | bad_sample(Int) | bad_sample_rate(Int)
 

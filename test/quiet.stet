@@ -28,7 +28,7 @@ fn decaying() -> Recording {
 
 fn with_gain(gain: F64) -> Settings { Settings { ..dense, gain: Curve.constant(gain) } }
 
-// Mixes a tenth of a second or so. It takes the best of three tries, in case the machine is busy.
+// Mixes three runs of blocks, and returns the best time, in case the machine is busy.
 fn time_on(edit cloud: Cloud) -> Duration {
   var block = [F32(0.0); 256], best = 1h
   for _ in 0..3 {
@@ -49,18 +49,37 @@ fn keeps_up(name: Str, take quiet: Cloud, take loud: Cloud, seconds: Size) -> Bo
   }
 
   ratio = ours.float_seconds() / theirs.float_seconds()
-  Console.print("{name} took {ratio.to_fixed(1)} times as long")
+  if ratio > 2.0 {
+    Console.print("{name} took {ratio.to_fixed(1)} times as long")
+  }
+
   ratio <= 2.0
 }
 
 fn main() -> u8 {
   loud = Cloud(noise(1.0), dense)
-  results = [
+  var results: List<Bool> = [
     keeps_up("a decayed tail", Cloud(decaying(), dense), loud, 20),
     keeps_up("faint noise", Cloud(noise(1e-38), dense), loud, 20),
     keeps_up("a faint gain", Cloud(noise(1.0), with_gain(1e-38)), loud, 20),
     keeps_up("both", Cloud(noise(1e-19), with_gain(1e-19)), loud, 20),
   ]
+
+  // A level, a gain and a pan that are each harmless may still be too faint together.
+  for level in [1.0, 1e-8, 3e-15, 1e-19, 1e-25, 1e-33, 1e-42] {
+    recording = noise(level)
+    for gain in [1.0, 1e-8, 1e-15, 1e-18, 1e-25, 1e-33, 1e-42, 5e-324] {
+      for pan in [0.0, -1.0 + F64.epsilon()] {
+        quiet = Cloud(recording, Settings {
+          ..with_gain(gain),
+          pan: Curve.constant(pan),
+          pan_spread: Curve.constant(0.0),
+        })
+
+        results.push(keeps_up("level {level}, gain {gain} and pan {pan}", quiet, copy loud, 1))
+      }
+    }
+  }
 
   if results.has(false) { 1 } else { 0 }
 }

@@ -47,6 +47,7 @@ None.
 - A grain that fits nowhere fills one of the clear stretches that are at least half as long as the
   longest, rounded down to a whole frame. Its position and spread choose among them by their middles.
 - Levels within 0.000002 dB are equal, so one that misses a limit only by rounding isn't past it.
+- Steering takes a sample that's under 10^-15 as zero too. A grain's listed gain is never rounded to zero.
 - Preparing a steered recording of an hour takes only seconds.
 - Panning keeps the power constant, so a centered grain is 3 dB down on each side. A stereo
   recording's sides stay apart, and pan sets their balance.

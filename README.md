@@ -61,6 +61,9 @@ The output isn't clipped or normalized, so turn `gain` down for a dense cloud. P
 cubic interpolation with no filter, so a bright recording aliases if it's raised a long way, or if
 the output's sample rate is well below its own.
 
+Quiet sound mixes as fast as loud sound. For that, a recording's sample that's under 10^-15 in size
+counts as zero. So does a grain's gain on a side where, once it's panned, it's under 10^-18.
+
 ## Playing live
 Between any two blocks, you can change a cloud without cutting off the grains that are sounding.
 
@@ -195,8 +198,9 @@ These hold for every call that returns. They leave out three jobs, which are onl
   would pass too.
 
 **What goes in**
-- A recording holds just the samples that you gave it, and a curve just its points. A cloud keeps
-  the recording, the seed and every setting, and depends on nothing else but your changes.
+- A recording holds just the samples that you gave it, with zero for those under 10^-15 in size, and a
+  curve just its points. A cloud keeps the recording, the seed and every setting, and depends on nothing
+  else but your changes.
 - A recording, or a curve from `Curve.through`, is refused exactly when it's invalid. A cloud is
   refused exactly when a setting is out of range, as a `Curve.constant` of NaN is, or when steering
   leaves no run of four frames.
@@ -266,6 +270,7 @@ Frames are *clear* if they're in the recording, and aren't silence or an attack 
 - That a seed gives the same grains from one version to the next, for one seed.
 - How a grain is interpolated, faded and panned between its ends, so also that its fades are gradual.
   That's compared with a plain version, whose right side plays from `offset` frames on, and a pure tone.
+- That quiet samples and gains don't slow the mix, which test/quiet.stet times.
 - Which point, sample or setting a refusal names, and how long steering and changes take. A cloud's
   memory over hours of changes was measured by hand.
 

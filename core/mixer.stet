@@ -9,6 +9,10 @@ import ./recording { Recording, is_in_range, max_frames }
 // The number of frames that are worked out side by side.
 const lanes = 8
 
+// A lower gain than this counts as zero, or it would make floats that are slow to work with. It
+// leaves room for a gain of 10^-15 to be panned.
+const min_gain = 1e-18
+
 // Adds the part of a grain that falls in a block, whose first frame is `now`.
 pub simd fn add_grain(recording: Recording, grain: Grain, now: Frame, edit block: [F32]) {
   require block.size % 2 == 0
@@ -63,7 +67,10 @@ fn side_gain(gain: F64, toward: F64) -> F32 {
     result == 0.0 or result * 1e-15 >= F32.smallest_normal()
   }
 
-  F32(gain * ((1.0 + toward) / 2.0).sqrt())
+  // A gain that has glided toward zero for long enough is slow to multiply even once.
+  if gain < min_gain { return 0.0 }
+  panned = gain * ((1.0 + toward) / 2.0).sqrt()
+  if panned < min_gain { 0.0 } else { F32(panned) }
 }
 
 // Returns a grain's faded sample from one channel of the recording. The right side's is given from

@@ -10,6 +10,10 @@ pub const max_frames = 1 << 38
 // overflows.
 const max_magnitude: F32 = 1e10
 
+// A sample that's nearer to zero than this is kept as zero. Fades and gains could take it under
+// 10^-38, where processors are many times slower.
+const min_magnitude: F32 = 1e-15
+
 pub type SampleRate = Int where 1_000 <= it <= 768_000
 
 type Channel = List<F32> where min_frames <= it.size <= max_frames
@@ -83,7 +87,11 @@ fn from_interleaved(samples: [F32], width: Int, rate: Int) -> Recording fails Re
   }
 
   channels = List.filled_by(width, side => {
-    channel: Channel = List.filled_by(frames, frame => samples[frame * width + side])
+    channel: Channel = List.filled_by(frames, frame => {
+      sample = samples[frame * width + side]
+      if sample.abs() < min_magnitude { 0.0 } else { sample }
+    })
+
     Frozen<Channel>.of(channel)
   })
 
@@ -104,11 +112,12 @@ spec fn is_playable(samples: [F32], width: Int, rate: Int) -> Bool {
     and is_in_range(samples)
 }
 
-// Whether it has just these samples, with `width` of them in each frame.
+// Whether it has just these samples, with `width` of them in each frame and zero for the faintest.
 spec fn Recording.holds(self, samples: [F32], width: Int) -> Bool {
   @channels.size == width and @frames * width == samples.size and every side, channel in @channels {
     every frame, sample in channel.value {
-      identical(samples.get(frame * width + side), some(sample))
+      samples.get(frame * width + side) is some(given)
+        and identical(sample, if given.abs() < 1e-15 { F32(0.0) } else { given })
     }
   }
 }

@@ -12,6 +12,11 @@ test "a sample that would spoil the mix is refused" {
   ) fails :bad_sample(2)
 }
 
+test "a sample under 10^-15 in size is kept as zero, and no other is" {
+  recording = Recording.mono([1e-15, -1e-15, 0.99e-15, -1e-40], 8000)
+  expect recording.channels[0].value == [1e-15, -1e-15, 0.0, 0.0]
+}
+
 expect Recording.mono([0.0; 4], 8000).channels.size == 1
 expect Recording.mono([], 8000) fails :too_short
 expect Recording.mono([0.0; 3], 8000) fails :too_short

@@ -200,3 +200,16 @@ test "a grain adds nothing on its first and last frames, however loud it is and 
     expect if age == 0 or age == length - 1 { sample.bits() == 0 } else { sample > 7e12 }
   }
 }
+
+test "a sample and a gain of 10^-15 still sound, and a far fainter gain is silent" {
+  (gain, peak) = each((1e-15, 7.071e-31), (1e-19, 0.0))
+  var cloud = Cloud(recording_of([1e-15; 200], false), Settings {
+    seed: 0,
+    density: Curve.constant(1.0),
+    irregularity: Curve.constant(0.0),
+    length: Curve.constant(0.101),
+    gain: Curve.constant(gain),
+  })
+
+  expect F64(cloud.next_block(101).max() else never).is_near(peak, peak / 1000.0)
+}

@@ -65,6 +65,8 @@ fn Timetable.between(self, count: F64, time: F64) -> Timetable {
 
 // Returns the density at a time, on the line that leads from the mark at an index to the next.
 fn Timetable.density_from(self, at: Int, time: F64) -> F64 {
+  require 0 <= at < @marks.size
+
   from = @marks[at]
   to = @marks.get(at + 1) else return from.density
   from.density + (to.density - from.density) * ((time - from.time) / (to.time - from.time))

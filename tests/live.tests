@@ -195,6 +195,39 @@ test "a released cloud plays out its grains, and can be woken" {
   expect starts_until(edit cloud, 1400) == [1234, 1334]
 }
 
+// Releases a cloud at 0.1 s, glides its density to zero from 0.2 s, and lifts the duration at 0.3
+// s.
+fn lifted_after_glide(settings: Settings, seconds: F64) -> Cloud {
+  var cloud = cloud_of(settings)
+  tenth = cloud.sample_rate() / 10
+  _ = cloud.next_grains(tenth)
+  cloud.release()
+  _ = cloud.next_grains(tenth)
+  cloud.glide(:density, to: 0.0, seconds)
+  _ = cloud.next_grains(tenth)
+  cloud.change(Settings { ..cloud.settings(), duration: none })
+  cloud
+}
+
+test "a glide that ends just as the duration is lifted begins no burst" {
+  rate = each(1000, 48_000)
+  var cloud = lifted_after_glide(Settings { ..even, sample_rate: rate }, seconds: 0.1)
+  expect cloud.is_finished() and starts_until(edit cloud, rate).is_empty() and cloud.started() == 1
+}
+
+test "a glide that was never heard doesn't change an irregular cloud's later rhythm" {
+  var cloud =
+    lifted_after_glide(Settings { ..even, irregularity: Curve.constant(1.0) }, each(0.099, 0.1))
+  expect starts_until(edit cloud, 400).is_empty()
+  set_density(edit cloud, 10.0)
+  expect starts_until(edit cloud, 700) == [473, 528, 582]
+}
+
+test "a glide that's still under way as the duration is lifted does begin a burst" {
+  var cloud = lifted_after_glide(even, seconds: each(0.1001, 0.101))
+  expect starts_until(edit cloud, 1000) == [300]
+}
+
 test "a release that's taken back on the same frame makes no rest" {
   var cloud = cloud_of(even)
   _ = cloud.next_grains(250)

@@ -200,3 +200,56 @@ test "a change leaves the sound alone until the first grain that follows it" (se
     _ = cloud.next_grains(part.to - part.from)
   }
 }
+
+// Plays a part of a rest. Its end in seconds is a sum, and may be either side of its frame's own
+// time.
+fn rest_somehow(edit cloud: Cloud, edit rng: random.Rng) {
+  (rate, size) = (cloud.sample_rate(), 1 + rng.below(300))
+  seconds = F64(size) / F64(rate)
+  end = F64(cloud.now) / F64(rate) + seconds
+  top = draw_top_density(rate, edit rng)
+  if rng.chance(0.5) {
+    // The density is zero until the end, where it jumps or begins to swell.
+    density = Curve.through([(end, 0.0), (end + pick([0.0, 1.0], edit rng), top)])
+    cloud.change(Settings { ..cloud.settings(), density, duration: none })
+    expect cloud.next_grains(size).is_empty()
+    return
+  }
+
+  // The duration is over while the density jumps or glides to zero, and is then lifted.
+  density = Curve.through([(end, top), (end, 0.0)])
+  cloud.change(Settings { ..cloud.settings(), density, duration: 0.0 })
+  if rng.chance(0.5) { cloud.glide(:density, to: 0.0, seconds) }
+  expect cloud.next_grains(size).is_empty()
+  cloud.change(Settings { ..cloud.settings(), duration: none })
+  expect cloud.next_grains(rng.below(3)).is_empty()
+}
+
+test "a rest has no grain and leaves no trace, however durations and densities make it up" (
+  seed: Int,
+) {
+  var rng = random.new(seed)
+  rate = pick([1000, 44_100, 768_000], edit rng)
+  settings = Settings {
+    seed,
+    density: Curve.constant(0.1 * F64(rate)),
+    irregularity: Curve.constant(each(0.0, 1.0)),
+    length: Curve.constant(0.0),
+  }
+
+  var cloud =
+    Cloud(Recording.mono([0.5; 200], rate), Settings { ..settings, density: Curve.constant(0.0) })
+  _ = cloud.next_grains(rng.below(pick([1, 3600, 86_400], edit rng) * rate))
+  cloud.change(settings)
+  _ = cloud.next_grains(1 + rng.below(100))
+  cloud.release()
+  _ = cloud.next_grains(1)
+
+  var left_alone = copy cloud
+  for _ in 0..10 { rest_somehow(edit cloud, edit rng) }
+  _ = left_alone.next_grains(cloud.now - left_alone.now)
+  cloud.change(settings)
+  left_alone.change(settings)
+  expect cloud.next_grains(100) == left_alone.next_grains(100)
+  expect (cloud.started(), cloud.skipped()) == (left_alone.started(), left_alone.skipped())
+}

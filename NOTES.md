@@ -1,7 +1,11 @@
 # Notes
 
 ## Open questions
-None.
+- Is a grain that's due in the last half frame before the density stops part of the rest? It's due in
+  its burst, so it still plays, though the nearest frame may be the rest's first. The duration does
+  stop such a grain.
+- Should a glide to zero that ends a fraction of a frame after the duration is lifted count as over? It
+  does only if that's rounding. Otherwise what's left is a burst, and rule 12 gives it a grain.
 
 ## Rules that must always hold
 1. With the same changes on the same frames, I get the same samples, the same grains and the same
@@ -32,6 +36,8 @@ None.
 20. Width never changes how long a grain lasts, or which grains are skipped.
 21. A perfectly even cloud with a steady density and a steady length of at least 3 frames skips no
     grain, so long as density times length is no more than my voice limit.
+22. A rest has no grain, whether it comes from the duration, from a density of zero, or from one
+    straight after the other.
 
 ## Other rules
 - "Apart from rounding" means within about one part in 10^15 of a time or a length, or two for a
@@ -39,7 +45,7 @@ None.
   and a thousandth of a gap.
 - A burst that holds a whole number of even grains, apart from rounding, has none as its rest begins.
 - A zero density of just a microsecond, apart from rounding, isn't a rest. A spike that takes no time
-  isn't a burst, and doesn't end a rest.
+  isn't a burst, and doesn't end a rest. Nor is one that only rounding puts beside a change.
 - Irregularity is read as a grain begins, and sets the gap after it.
 - Changing the voice limit only changes which grains are skipped. The others stay as they were.
 - A voice is free on the frame after its grain's last.

@@ -112,6 +112,8 @@ fn main() {
 - If you lower the voice limit below the number sounding, they all play on. New grains are skipped
   until fewer than the limit are sounding.
 - If frames have gone by since the duration ended, a later one, or none, starts the rhythm afresh.
+  If the density is zero from that frame on, the rest goes on until it rises. A glide that ran its
+  course while the duration was over begins no burst.
 
 A change that's refused leaves the cloud as it was. A value that's out of range fails with a
 `CloudError`, as it does for a new cloud. A different seed, steering or output sample rate fails with
@@ -258,7 +260,7 @@ Frames are *clear* if they're in the recording, and aren't silence or an attack 
 - How starts and lengths are rounded to frames, and that an even cloud with just enough voices skips
   no grain. Drawn clouds up to a day in are compared with exact answers.
 - When grains are due after a change, including after the duration was over. Drawn performances are
-  compared with curves that are drawn in advance.
+  compared with curves that are drawn in advance, and drawn rests with a plain release.
 - That only the outcome of a frame's changes counts, that a change on frame 0 gives a new cloud's
   sound, and that no grain begins on the very frame of a release.
 - That a glide moves just the curve that you name, the line that it takes, and which glides are refused.

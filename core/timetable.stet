@@ -42,17 +42,27 @@ pub fn bursts_of(density: Curve) -> List<Timetable> {
 pub fn with_jump(bursts: [Timetable], count: F64, time: F64, density: Curve) -> List<Timetable> {
   require bursts.size >= 1
 
-  latest = bursts[1..].partition_point(burst => burst.marks[0].time < time)
-  var kept =
-    List.filled_by(latest + 1, at => bursts[at].between(if at == 0 { count } else { 0.0 }, time))
+  // A point of either curve that's at the jump, apart from rounding, is moved there. As floats, a
+  // glide from 0.2 for 0.1 ends just after 0.3, and that sliver would be a burst with a grain.
+  (just_before, just_after) = (time * (1.0 - rounding), time * (1.0 + rounding))
+
+  latest = bursts[1..].partition_point(burst => burst.marks[0].time < just_before)
+  var kept = List.filled_by(
+    latest + 1,
+    at => bursts[at].between(if at == 0 { count } else { 0.0 }, just_before),
+  )
   under_way = kept.remove(latest)
 
-  reached = bursts[latest].density_from(bursts[latest].last_before(time), time)
+  reached = bursts[latest].density_from(bursts[latest].last_before(just_before), time)
   var points: List<Point> = [
     Point { time, value: reached },
     Point { time, value: density.at(time) },
   ]
-  points.extend(density.points[density.points.partition_point(point => point.time <= time)..])
+
+  for point in density.points[density.points.partition_point(point => point.time <= time)..] {
+    points.push(if point.time <= just_after { Point { ..point, time } } else { point })
+  }
+
   kept.append(continued(under_way, points))
   kept
 }
@@ -63,13 +73,13 @@ fn Timetable.between(self, count: F64, time: F64) -> Timetable {
   Timetable { marks: copy earlier[earlier[1..].partition_point(mark => mark.due <= count)..] }
 }
 
-// Returns the density at a time, on the line that leads from the mark at an index to the next.
+// Returns the density at a time, on the line from the mark at an index as far as the next.
 fn Timetable.density_from(self, at: Int, time: F64) -> F64 {
   require 0 <= at < @marks.size
 
   from = @marks[at]
   to = @marks.get(at + 1) else return from.density
-  from.density + (to.density - from.density) * ((time - from.time) / (to.time - from.time))
+  from.density + (to.density - from.density) * min((time - from.time) / (to.time - from.time), 1.0)
 }
 
 // Returns the index of the last mark before a time that's after the first.

@@ -45,7 +45,8 @@
   and a thousandth of a gap.
 - A burst that holds a whole number of even grains, apart from rounding, has none as its rest begins.
 - A zero density of just a microsecond, apart from rounding, isn't a rest. A spike that takes no time
-  isn't a burst, and doesn't end a rest. Nor is one that only rounding puts beside a change.
+  isn't a burst, and doesn't end a rest. The same goes for density that lasts only a rounding error
+  before or after a change.
 - Irregularity is read as a grain begins, and sets the gap after it.
 - Changing the voice limit only changes which grains are skipped. The others stay as they were.
 - A voice is free on the frame after its grain's last.

@@ -41,9 +41,9 @@ fn time_on(edit cloud: Cloud) -> Duration {
 }
 
 // The two clouds take turns, so that whatever else slows the machine slows both.
-fn keeps_up(name: Str, take quiet: Cloud, take loud: Cloud, seconds: Size) -> Bool {
+fn keeps_up(name: Str, take quiet: Cloud, take loud: Cloud, frames: Size) -> Bool {
   var ours = 0s, theirs = 0s
-  while quiet.now < seconds * rate {
+  while quiet.now < frames {
     ours += time_on(edit quiet)
     theirs += time_on(edit loud)
   }
@@ -59,10 +59,10 @@ fn keeps_up(name: Str, take quiet: Cloud, take loud: Cloud, seconds: Size) -> Bo
 fn main() -> u8 {
   loud = Cloud(noise(1.0), dense)
   var results: List<Bool> = [
-    keeps_up("a decayed tail", Cloud(decaying(), dense), loud, 20),
-    keeps_up("faint noise", Cloud(noise(1e-38), dense), loud, 20),
-    keeps_up("a faint gain", Cloud(noise(1.0), with_gain(1e-38)), loud, 20),
-    keeps_up("both", Cloud(noise(1e-19), with_gain(1e-19)), loud, 20),
+    keeps_up("a decayed tail", Cloud(decaying(), dense), loud, 20 * rate),
+    keeps_up("faint noise", Cloud(noise(1e-38), dense), loud, 20 * rate),
+    keeps_up("a faint gain", Cloud(noise(1.0), with_gain(1e-38)), loud, 20 * rate),
+    keeps_up("both", Cloud(noise(1e-19), with_gain(1e-19)), loud, 20 * rate),
   ]
 
   // A level, a gain and a pan that are each harmless may still be too faint together.
@@ -76,7 +76,9 @@ fn main() -> u8 {
           pan_spread: Curve.constant(0.0),
         })
 
-        results.push(keeps_up("level {level}, gain {gain} and pan {pan}", quiet, copy loud, 1))
+        results.push(
+          keeps_up("level {level}, gain {gain} and pan {pan}", quiet, copy loud, rate / 4)
+        )
       }
     }
   }

@@ -1,43 +1,32 @@
 # Notes
 
-## Open questions
-- Is a grain that's due in the last half frame before the density stops part of the rest? It's due in
-  its burst, so it still plays, though the nearest frame may be the rest's first. The duration does
-  stop such a grain.
-- Should a glide to zero that ends a fraction of a frame after the duration is lifted count as over? It
-  does only if that's rounding. Otherwise what's left is a burst, and rule 12 gives it a grain.
-
 ## Rules that must always hold
-1. With the same changes on the same frames, I get the same samples, the same grains and the same
-   counts however I divide the rest into blocks.
+1. The same recording, settings and seed, with the same changes on the same frames, always give me the
+   same samples, grains and counts, however I divide the output into blocks.
 2. No grain reads outside my recording, on either side.
-3. No more grains sound at once than my voice limit, unless I lower it below the number sounding. Then
-   none begins until fewer than the limit are.
-4. A grain that has begun is never cut off. One that finds no free voice is skipped and counted, and
-   no other is.
-5. Every grain fades in from silence and out to silence.
-6. If I ask to avoid silence or attacks, neither side of a grain reads them, wherever in the
-   recording they fall.
-7. Steering takes away nothing else.
-8. The same recording, curves, seed and changes always give me the same cloud.
-9. Once a cloud is finished, nothing more sounds unless I change it.
-10. No sample is infinite or NaN.
-11. Widening my position spread never takes away a place that a grain could come from.
-12. Every burst of an even cloud begins with a grain, whatever came before its rest, unless there's no
+3. If I ask to avoid silence or attacks, neither side of a grain reads them, wherever in the
+   recording they fall. Steering takes away nothing else.
+4. A grain is skipped and counted exactly when my voice limit's worth of others are sounding, or more,
+   so one that has begun is never cut off. No more than the limit sound at once, unless I lower it
+   below the number sounding.
+5. A perfectly even cloud with a steady density and a steady length of at least 3 frames skips no
+   grain, so long as density times length is no more than my voice limit.
+6. Every grain fades in from silence and out to silence, over the fractions that I asked for, even
+   when it's shortened.
+7. No sample is infinite or NaN.
+8. Widening my position spread never takes away a place that a grain could come from.
+9. Width never changes when a grain is due, how long it lasts, its pitch, gain or pan, or which grains
+   are skipped.
+10. Every burst of an even cloud begins with a grain, whatever came before its rest, unless there's no
     free voice or the duration is over.
-13. A grain's fades are the fractions that I asked for, even when it's shortened.
-14. A change never alters a grain that has begun.
-15. Handing a cloud the settings that it already has changes nothing, to the last bit.
-16. A change that's refused leaves the cloud just as it was.
-17. Neither a change's cost nor a cloud's memory grows with the changes made or the time played.
-18. With a width of 0, a cloud sounds exactly as it would if there were no such setting, to the last
-    bit, and mixes as fast.
-19. Width never changes when a grain is due, or its pitch, gain or pan.
-20. Width never changes how long a grain lasts, or which grains are skipped.
-21. A perfectly even cloud with a steady density and a steady length of at least 3 frames skips no
-    grain, so long as density times length is no more than my voice limit.
-22. A rest has no grain, whether it comes from the duration, from a density of zero, or from one
-    straight after the other.
+11. No grain is due in a rest, whether that comes from the duration, from a density of zero, or from
+    one straight after the other. A grain that's due in the last half frame before the density stops
+    belongs to its burst, and plays on the rest's first frame, unless the duration ends there too. A
+    glide that outlasts the lifting of the duration by more than rounding begins a burst.
+12. Once a cloud is finished, nothing more sounds unless I change it.
+13. A change never alters a grain that has begun. One that's refused, or that hands a cloud the
+    settings that it already has, leaves the cloud just as it was, to the last bit.
+14. Neither a change's cost nor a cloud's memory grows with the changes made or the time played.
 
 ## Other rules
 - "Apart from rounding" means within about one part in 10^15 of a time or a length, or two for a
@@ -55,15 +44,14 @@
   longest, rounded down to a whole frame. Its position and spread choose among them by their middles.
 - Levels within 0.000002 dB are equal, so one that misses a limit only by rounding isn't past it.
 - Steering takes a sample that's under 10^-15 as zero too. A grain's listed gain is never rounded to zero.
-- Preparing a steered recording of an hour takes only seconds.
 - Panning keeps the power constant, so a centered grain is 3 dB down on each side. A stereo
   recording's sides stay apart, and pan sets their balance.
 - A recording needs at least 4 frames, and samples within 10^10 of zero.
 - A curve's times are from 0 to 10^9 seconds, and no grain begins after that. At a jump, the later
   value applies. A point is reached on the frame nearest to it, and on the earlier one in a tie, so a
   grain that's due at a jump takes the later value.
-- A grain that's due in the half frame before a change begins on that change's frame. So it takes the
-  new values, and still begins if the new density is zero, but not if the duration ends there.
+- A grain that's due in the half frame before a change begins on that change's frame, so it takes the
+  new values.
 - A glide starts from the value that a grain on that frame would take. Its curve has just its own two
   points, so whatever the old curve held, earlier or later, is gone from the settings.
 - A change may give the output's sample rate as a number or as none, so long as it's the same rate.

@@ -304,6 +304,25 @@ test "a refusal says what was wrong, and leaves the cloud as it was" {
   expect bits(cloud.next_block(1000)) == bits(left_alone.next_block(1000))
 }
 
+// Makes a change that has to be refused, and returns the text of its failure.
+fn refusal_of(change: fn() fails CloudError | ChangeError) -> Text {
+  change() catch e { return "{e}" }
+  panic("the change was accepted")
+}
+
+test "a refusal has a text for people, which names a value that's out of range first" {
+  var cloud = cloud_of(even)
+  _ = cloud.next_grains(250)
+  expect refusal_of(() => cloud.change(Settings { ..even, seed: 2, pitch: Curve.constant(49.0) }))
+    == "pitch has to be from -48 to 48, and can't be 49"
+  expect refusal_of(() => cloud.change(Settings { ..even, seed: 2 }))
+    == "a cloud's seed can't be changed"
+  expect refusal_of(() => cloud.glide(:duration, to: 1.0, seconds: 1.0))
+    == "duration isn't a curve, so it can't glide"
+  expect refusal_of(() => cloud.glide(:gain, to: 0.5, seconds: -1.0))
+    == "a glide can't take -1 seconds: it has to end from now to 1000000000 seconds"
+}
+
 test "changing a copy leaves the original alone" {
   var original = cloud_of(even)
   _ = original.next_grains(250)

@@ -213,3 +213,33 @@ test "a sample and a gain of 10^-15 still sound, and a far fainter gain is silen
 
   expect F64(cloud.next_block(101).max() else never).is_near(peak, peak / 1000.0)
 }
+
+test "a gain that's too faint to mix is still listed as it is" {
+  var cloud = Cloud(recording_of([0.5; 1000], false), Settings {
+    seed: 1,
+    density: Curve.constant(10.0),
+    irregularity: Curve.constant(0.0),
+    gain: Curve.constant(1e-19),
+  })
+
+  var lister = copy cloud
+  expect lister.next_grains(1)[0].gain == 1e-19
+  expect cloud.next_block(1000).all(sample => sample == 0.0)
+}
+
+test "a grain that's shortened to 1 or 2 frames is silent, and one of 3 sounds in its middle" {
+  (frames, length) = each((4, 1), (5, 2), (6, 3))
+  var cloud = Cloud(recording_of(List.filled(frames, F32(0.5)), false), Settings {
+    seed: 1,
+    density: Curve.constant(10.0),
+    irregularity: Curve.constant(0.0),
+  })
+
+  var lister = copy cloud
+  grain = lister.next_grains(1)[0]
+  expect grain.is_shortened and grain.length == length
+  for at, sample in cloud.next_block(4) {
+    is_middle = length == 3 and at / 2 == 1
+    expect if is_middle { F64(sample).is_near(0.3536, 0.00005) } else { sample == 0.0 }
+  }
+}

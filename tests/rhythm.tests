@@ -54,6 +54,12 @@ test "a burst that holds just over three grains has a fourth" {
   expect starts_of(even(Curve.through([(0.300001, 10.0), (0.300001, 0.0)]))) == [0, 100, 200, 300]
 }
 
+test "a grain that's due in the last half frame of a burst plays, and one just after it doesn't" {
+  density = 1000.0 / 99.7
+  expect starts_of(even(Curve.through([(0.1, density), (0.1, 0.0)]))) == [0, 100]
+  expect starts_of(even(Curve.through([(0.0996, density), (0.0996, 0.0)]))) == [0]
+}
+
 test "a scale with one grain for each step plays every note" {
   (beat, sample_rate) = each((0.1, 48_000), (60.0 / 110.0, 44_100))
   steps = List

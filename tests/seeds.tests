@@ -80,3 +80,37 @@ test "a seed gives the cloud that it always has" {
     (1.1825388719188654, 0.9810237166438976),
   ]
 }
+
+test "a seed gives the live, wide and steered cloud that it always has" {
+  recording = Recording.mono([F32(0.5); 300][..] + [0.0; 400] + [0.5; 300], 1000)
+  var cloud = Cloud(recording, Settings {
+    seed: 7,
+    irregularity: Curve.constant(1.0),
+    density: Curve.constant(20.0),
+    position_spread: Curve.constant(1.0),
+    pitch_spread: Curve.constant(12.0),
+    length_spread: Curve.constant(0.5),
+    width: Curve.constant(0.02),
+    voice_limit: 2,
+    avoid_silence_below: -50.0,
+  })
+
+  var listed = cloud.next_grains(200)
+  cloud.glide(:density, to: 40.0, seconds: 0.2)
+  listed.append(cloud.next_grains(100))
+  cloud.release()
+  listed.append(cloud.next_grains(100))
+  cloud.change(Settings { ..cloud.settings(), duration: none })
+  listed.append(cloud.next_grains(150))
+
+  expect (cloud.started(), cloud.skipped()) == (6, 5)
+  expect listed.all(grain => grain.offset == 20)
+  expect listed.map(grain => (grain.start, grain.length, grain.source)) == [
+    (60, 122, 722),
+    (120, 137, 812),
+    (211, 105, 139),
+    (289, 116, 60),
+    (472, 121, 69),
+    (497, 108, 29),
+  ]
+}

@@ -58,6 +58,22 @@ test "with no spread, two places that tie for nearest are both used" {
   expect first_reads(with_gap(), tied) == [196, 700]
 }
 
+test "a grain goes to wherever it fits whole, however far that is from its position" {
+  (length, source) = each((0.197, 1), (0.198, 301))
+  recording = Recording.mono([F32(0.5); 200][..] + [0.0; 100] + [0.5; 260], 1000)
+  var cloud = Cloud(recording, Settings {
+    seed: 1,
+    density: Curve.constant(10.0),
+    irregularity: Curve.constant(0.0),
+    length: Curve.constant(length),
+    position: Curve.constant(0.0),
+    avoid_silence_below: -50.0,
+  })
+
+  grain = cloud.next_grains(1)[0]
+  expect grain.source == source and not grain.is_shortened
+}
+
 // Runs of sound with silence between them, and a grain of `size` frames that's aimed at `target`.
 // Its width is in frames too.
 data Scene { recording: Recording, runs: List<(Int, Int)>, size: Int, target: Int, width: Int = 0 }

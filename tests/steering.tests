@@ -188,6 +188,22 @@ test "a recording that's shorter than 10 ms is judged whole" {
   expect readable(steps([(0.5, 6)]), silence: -50.0) == [(0, 5)]
 }
 
+test "a DC offset counts as sound" {
+  expect readable(steps([(0.5, 100), (0.003, 100)]), silence: -50.0) == [(0, 99)]
+  expect readable(steps([(0.5, 100), (0.004, 100)]), silence: -50.0) == [(0, 199)]
+}
+
+// The left side is steady, and the right is silent until a hit on frame 100.
+fn hit_on_the_right(left: F32) -> Recording {
+  frames = List.filled_by(200, frame => [left, if frame < 100 { 0.0 } else { 0.6 }])
+  Recording.stereo(frames.flat_map(frame => frame), 1000)
+}
+
+test "both channels are judged together, so a steady side can hide a hit on the other" {
+  expect readable(hit_on_the_right(left: 0.3), attack: 9.0) == [(20, 199)]
+  expect readable(hit_on_the_right(left: 0.0), attack: 9.0) == [(0, 90), (123, 199)]
+}
+
 // Returns the mean square of all the channels' samples in some frames, or 0 if there are none.
 fn mean_square(recording: Recording, from: Int, to: Int) -> F64 {
   var total = 0.0

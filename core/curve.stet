@@ -1,14 +1,10 @@
 // A value that changes over time.
 
+import ./allowances { point_lead, value_slack }
+
 // The latest time that can be named, in seconds. At about 31 years, it's early enough that an F64
 // still tells neighboring frames apart.
 pub const max_time = 1e9
-
-// A few steps of arithmetic, ours or the user's, can change a number by this fraction of itself.
-pub const rounding = 4.0 * F64.epsilon()
-
-// The largest part of a frame that's put down to rounding which has built up or been magnified.
-pub const max_frame_slack = 0.001
 
 pub data Point { time: F64, value: F64 }
 
@@ -97,20 +93,17 @@ internal fn Curve.at_frame(self, frame: Size, rate: Int) -> F64 {
 }
 
 // Returns the most that rounding in the times can have moved that value. It's 0 where it's level.
-internal fn Curve.slack_at(self, frame: Size, rate: Int) -> F64 {
+internal fn Curve.value_slack_at(self, frame: Size, rate: Int) -> F64 {
   reached = @reached_by(frame, rate)
   if reached == 0 or reached == @points.size { return 0.0 }
   (before, after) = (@points[reached - 1], @points[reached])
-  slope = (after.value - before.value) / (after.time - before.time)
-  slope.abs() * rounding * F64(frame) / F64(rate)
+  value_slack((after.value - before.value) / (after.time - before.time), frame, rate)
 }
 
-// Returns how many points have been reached on a frame of the output.
-//
-// A grain that's due at a jump may begin just before it, on the nearest frame. So each point is
-// reached on its nearest frame too, and on the earlier one if rounding could go either way.
+// Returns how many points have been reached on a frame of the output. Each is reached on its
+// nearest frame.
 fn Curve.reached_by(self, frame: Size, rate: Int) -> Size {
-  horizon = (F64(frame) + 0.501) / F64(rate)
+  horizon = (F64(frame) + point_lead) / F64(rate)
   @points.partition_point(point => point.time <= horizon)
 }
 

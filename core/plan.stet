@@ -3,7 +3,8 @@
 // Each grain has random numbers of its own, so skipping one never changes another.
 
 import random
-import ./curve { Curve, max_frame_slack, max_time, rounding }
+import ./allowances { length_margin, max_frame_slack }
+import ./curve { Curve, max_time }
 import ./grain {
   Frame, Grain, Length, Offset, Step, frames_read, longest_length, max_length, max_step,
   whole_frame,
@@ -249,12 +250,13 @@ fn Plan.stream_for(self, onset: Onset) -> random.Rng {
 }
 
 // A length is rounded down, or it could hold a voice for longer than was asked. One that's short of
-// a whole number only by rounding keeps that number.
+// a whole number only by rounding keeps that number. Steady gaps allow for just this much, so read
+// about `gap_margin` before you make a length any longer.
 fn Plan.draw_length(self, start: Frame, edit rng: random.Rng) -> Length {
   usual = @settings.length.at_frame(start, @sample_rate)
   seconds = varied(usual, @settings.length_spread.at_frame(start, @sample_rate), edit rng)
-  slack = min(@settings.length.slack_at(start, @sample_rate) * F64(@sample_rate), max_frame_slack)
-  frames = seconds * F64(@sample_rate) * (1.0 + rounding) + slack
+  slack = @settings.length.value_slack_at(start, @sample_rate) * F64(@sample_rate)
+  frames = seconds * F64(@sample_rate) * (1.0 + length_margin) + min(slack, max_frame_slack)
   max(frames.floor().to_int(0, max_length) else unchecked(), min_length)
 }
 

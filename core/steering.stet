@@ -1,5 +1,6 @@
 // Finds the stretches of a recording that are clear of silence and sharp attacks.
 
+import ./allowances { level_tie }
 import ./levels {
   energy_at, frame_energy, frames_avoided, is_clear, nothing_before, power_at, power_before,
   sum_backward, sum_forward, ten_ms,
@@ -16,10 +17,6 @@ const windows_compared = 3
 
 // A window that's quieter than this many decibels isn't an attack, however quiet it was before.
 const quietest_attack = -60.0
-
-// Levels within this many decibels are equal, since rounding samples to F32 can part them by half
-// as much. Otherwise samples of 0.01 would be below -40 dB, and a steady level could seem to rise.
-const tie = 2e-6
 
 // The number of frames in a window.
 type Width = Int where 1 <= it <= 1 << 20
@@ -43,9 +40,9 @@ pub fn clear_stretches(recording: Recording, silence: F64?, attack: F64?) -> Lis
 
   if silence is none and attack is none { return [Stretch { from: 0, to: recording.frames }] }
   width: Width = min(recording.sample_rate / windows_per_second, recording.frames)
-  silent_power = silence.map(level => power_of(level - tie))
-  sharp_ratio = attack.map(rise => power_of(rise + tie))
-  quietest_power = power_of(quietest_attack - tie)
+  silent_power = silence.map(level => power_of(level - level_tie))
+  sharp_ratio = attack.map(rise => power_of(rise + level_tie))
+  quietest_power = power_of(quietest_attack - level_tie)
 
   var stretches = List<Stretch>(), from: Size = 0
   spec var judged = 0

@@ -56,6 +56,6 @@ test "a steady low note or noise has no attack after its start, and no silence" 
 // The proofs take this on trust.
 test "ten decibels is ten times the power, over the whole range of the limits" {
   for tens in -20..=20 {
-    expect (power_of(F64(10 * tens) - tie) / 10.0.powi(tens)).is_near(1.0, 1e-6)
+    expect (power_of(F64(10 * tens) - level_tie) / 10.0.powi(tens)).is_near(1.0, 1e-6)
   }
 }

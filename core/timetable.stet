@@ -4,12 +4,12 @@
 // which it reaches a count costs nothing for the frames in between, and doesn't drift. Each burst
 // has a timetable of its own, so no part of a gap is carried over a rest.
 
-import ./curve { Curve, Point, max_frame_slack, max_time, rounding }
+import ./allowances {
+  added_area_slack, change_margin, gap_margin, latest_frames, max_area_slack, min_area, rest_margin,
+}
+import ./curve { Curve, Point, max_time }
 import ./grain { Frame }
 import ./recording { SampleRate }
-
-// The largest part of a grain that's ever put down to rounding, however late and dense a curve is.
-const max_slack = 0.001
 
 // The density has to be zero for more than this many seconds to make a rest.
 const max_touch = 1e-6
@@ -21,7 +21,7 @@ data Mark {
   due: F64 = 0.0,
 
   // The most that rounding, here or in the user's times, can have added to the area.
-  slack: F64 = 0.0,
+  area_slack: F64 = 0.0,
 
   // When the density was last above zero, if it has been in this burst.
   stopped: F64? = none,
@@ -42,9 +42,8 @@ pub fn bursts_of(density: Curve) -> List<Timetable> {
 pub fn with_jump(bursts: [Timetable], count: F64, time: F64, density: Curve) -> List<Timetable> {
   require bursts.size >= 1
 
-  // A point of either curve that's at the jump, apart from rounding, is moved there. As floats, a
-  // glide from 0.2 for 0.1 ends just after 0.3, and that sliver would be a burst with a grain.
-  (just_before, just_after) = (time * (1.0 - rounding), time * (1.0 + rounding))
+  // A point of either curve that's at the jump, apart from rounding, is moved there.
+  (just_before, just_after) = (time * (1.0 - change_margin), time * (1.0 + change_margin))
 
   latest = bursts[1..].partition_point(burst => burst.marks[0].time < just_before)
   var kept = List.filled_by(
@@ -118,8 +117,7 @@ fn is_above_zero(from: Mark, to: Point) -> Bool {
   from.time < to.time and (from.density > 0.0 or to.value > 0.0)
 }
 
-// This allows for rounding, since as floats, 2.000001 - 2 is just over a microsecond.
-fn is_rest(from: F64, to: F64) -> Bool { to - from > max_touch + F64.epsilon() * to }
+fn is_rest(from: F64, to: F64) -> Bool { to - from > max_touch + rest_margin * to }
 
 fn Timetable.new(first: Point) -> Timetable {
   Timetable { marks: [Mark { time: first.time, density: first.value }] }
@@ -129,31 +127,28 @@ fn Timetable.add(edit self, point: Point) {
   last = @marks[@marks.size - 1]
   mean = (last.density + point.value) / 2.0
   var due = last.due + (point.time - last.time) * mean
-  var slack = last.slack_at(point, due)
+  var slack = last.area_slack_at(point, due)
   var stopped = last.stopped
   if is_above_zero(last, point) {
     stopped = point.time
-
-    // An area that underflowed to zero would hold no grain, not even a burst's first.
-    due = max(due, 5e-324)
+    due = max(due, min_area)
   }
 
   // A spike in the rest before a burst has no area to round, and mustn't move the burst's grains.
   if stopped is none and point.value == 0.0 { slack = 0.0 }
 
-  // As floats, 0.4 - 0.1 is just over 0.3. A burst of three grains between those times would
-  // otherwise play a fourth as its rest began.
-  if last.due < due.floor() and due - due.floor() <= min(slack, max_slack) {
+  // An area that has passed a whole number only by rounding is that number.
+  if last.due < due.floor() and due - due.floor() <= min(slack, max_area_slack) {
     due = due.floor()
     slack = 0.0
   }
 
-  @marks.push(Mark { time: point.time, density: point.value, due, slack, stopped })
+  @marks.push(Mark { time: point.time, density: point.value, due, area_slack: slack, stopped })
 }
 
 // Returns the slack of the area `due`, which is reached in a straight line from here to a point.
-fn Mark.slack_at(self, point: Point, due: F64) -> F64 {
-  @slack + rounding * (point.time * (@density + point.value) / 2.0 + due)
+fn Mark.area_slack_at(self, point: Point, due: F64) -> F64 {
+  @area_slack + added_area_slack(@density, point.value, point.time, due)
 }
 
 // Returns the frame that's nearest to `time_of(count)`, and the later one if they tie apart from
@@ -171,23 +166,18 @@ pub fn Timetable.frame_of(self, count: F64, rate: SampleRate) -> Frame? {
     // Grains that are due a whole number of frames apart mustn't begin any closer, or one could
     // miss the voice that the other frees. So the gap errs further on the long side than a grain's
     // length can, and all that differs from grain to grain is rounded once, by `mul_add`.
-    gap = F64(rate) / from.density * (1.0 + 2.0 * rounding)
+    gap = F64(rate) / from.density * (1.0 + gap_margin)
     whole = from.due.floor()
-    origin = latest_frames(from.time, from.slack, from.density, rate) - (from.due - whole) * gap
+    origin =
+      latest_frames(from.time, from.area_slack, from.density, rate) - (from.due - whole) * gap
     (count - whole).mul_add(gap, origin + 0.5)
   } else {
     density = @density_from(passed, time)
-    latest_frames(time, from.slack_at(Point { time, value: density }, count), density, rate) + 0.5
+    latest_frames(time, from.area_slack_at(Point { time, value: density }, count), density, rate)
+      + 0.5
   }
 
   halfway_on.floor().to_int(0, 1 << 50) else panic("a time before `max_time` has a frame")
-}
-
-// Turns a time into frames, and adds the most that it can be early by. That's its own rounding, and
-// the time in which the density makes up the slack of the area.
-fn latest_frames(time: F64, slack: F64, density: F64, rate: SampleRate) -> F64 {
-  wait = if density > 0.0 { min(slack / density * F64(rate), max_frame_slack) } else { 0.0 }
-  time * F64(rate) * (1.0 + rounding / 2.0) + wait
 }
 
 // Returns the index of the last mark that has no more than `count` grains due before it.

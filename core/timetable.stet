@@ -125,25 +125,38 @@ fn Timetable.new(first: Point) -> Timetable {
 
 fn Timetable.add(edit self, point: Point) {
   last = @marks[@marks.size - 1]
-  mean = (last.density + point.value) / 2.0
-  var due = last.due + (point.time - last.time) * mean
-  var slack = last.area_slack_at(point, due)
-  var stopped = last.stopped
-  if is_above_zero(last, point) {
-    stopped = point.time
-    due = max(due, min_area)
+  @marks.push(
+    if is_above_zero(last, point) { last.with_area_to(point) } else { last.moved_to(point) }
+  )
+}
+
+// Returns the mark for the next point, if the density is above zero on the way there.
+fn Mark.with_area_to(self, point: Point) -> Mark {
+  mean = (@density + point.value) / 2.0
+  sum = @due + (point.time - @time) * mean
+  next = Mark {
+    time: point.time,
+    density: point.value,
+    due: max(sum, min_area),
+    area_slack: @area_slack_at(point, sum),
+    stopped: point.time,
   }
 
+  // An area that has passed a whole number only by rounding is exactly that number.
+  whole = next.due.floor()
+  if @due < whole and next.due - whole <= min(next.area_slack, max_area_slack) {
+    return Mark { ..next, due: whole, area_slack: 0.0 }
+  }
+
+  next
+}
+
+// Returns the mark for the next point, if a jump or a zero density adds no area on the way there.
+fn Mark.moved_to(self, point: Point) -> Mark {
   // A spike in the rest before a burst has no area to round, and mustn't move the burst's grains.
-  if stopped is none and point.value == 0.0 { slack = 0.0 }
-
-  // An area that has passed a whole number only by rounding is that number.
-  if last.due < due.floor() and due - due.floor() <= min(slack, max_area_slack) {
-    due = due.floor()
-    slack = 0.0
-  }
-
-  @marks.push(Mark { time: point.time, density: point.value, due, area_slack: slack, stopped })
+  is_before_burst = @stopped is none and point.value == 0.0
+  area_slack = if is_before_burst { 0.0 } else { @area_slack_at(point, @due) }
+  Mark { ..self, time: point.time, density: point.value, area_slack }
 }
 
 // Returns the slack of the area `due`, which is reached in a straight line from here to a point.
@@ -158,26 +171,35 @@ pub fn Timetable.frame_of(self, count: F64, rate: SampleRate) -> Frame? {
   if time >= max_time { return none }
   passed = @last_within(count)
   from = @marks[passed]
-
-  // A density that's any fainter never has a second grain, and its gap could overflow.
-  is_steady = from.density > 1.0 / max_time
-    and (@marks.get(passed + 1)?.density else from.density) == from.density
-  halfway_on = if is_steady {
-    // Grains that are due a whole number of frames apart mustn't begin any closer, or one could
-    // miss the voice that the other frees. So the gap errs further on the long side than a grain's
-    // length can, and all that differs from grain to grain is rounded once, by `mul_add`.
-    gap = F64(rate) / from.density * (1.0 + gap_margin)
-    whole = from.due.floor()
-    origin =
-      latest_frames(from.time, from.area_slack, from.density, rate) - (from.due - whole) * gap
-    (count - whole).mul_add(gap, origin + 0.5)
+  halfway_on = if from.is_steady_until(@marks.get(passed + 1) else from) {
+    from.steady_halfway_on(count, rate)
   } else {
-    density = @density_from(passed, time)
-    latest_frames(time, from.area_slack_at(Point { time, value: density }, count), density, rate)
-      + 0.5
+    from.sloping_halfway_on(count, Point { time, value: @density_from(passed, time) }, rate)
   }
 
   halfway_on.floor().to_int(0, 1 << 50) else panic("a time before `max_time` has a frame")
+}
+
+// A density that's any fainter never has a second grain, and its gap could overflow.
+fn Mark.is_steady_until(self, next: Mark) -> Bool {
+  @density > 1.0 / max_time and next.density == @density
+}
+
+// Returns when a grain is due, in frames, plus half a frame, if the density is steady from here.
+//
+// Grains that are due a whole number of frames apart mustn't begin any closer, or one could miss
+// the voice that the other frees. So the gap errs long, and all that differs from grain to grain is
+// rounded once, by `mul_add`. That's why the half frame isn't left for the caller to add.
+fn Mark.steady_halfway_on(self, count: F64, rate: SampleRate) -> F64 {
+  gap = F64(rate) / @density * (1.0 + gap_margin)
+  whole = @due.floor()
+  origin = latest_frames(@time, @area_slack, @density, rate) - (@due - whole) * gap
+  (count - whole).mul_add(gap, origin + 0.5)
+}
+
+// Returns the same for any other density, given the point of the curve at which the grain is due.
+fn Mark.sloping_halfway_on(self, count: F64, point: Point, rate: SampleRate) -> F64 {
+  latest_frames(point.time, @area_slack_at(point, count), point.value, rate) + 0.5
 }
 
 // Returns the index of the last mark that has no more than `count` grains due before it.

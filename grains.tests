@@ -1,20 +1,9 @@
-// A second of sound, at a rate that makes each frame a millisecond.
-fn level() -> Recording { Recording.mono([0.5; 1000], 1000) }
+// Tests voices, the counts and when a cloud is finished. Each frame is a millisecond.
 
-// A grain is due every 100 frames, for a second.
-fn even(length: F64, voice_limit: Int) -> Settings {
-  Settings {
-    seed: 1,
-    density: Curve.constant(10.0),
-    irregularity: Curve.constant(0.0),
-    length: Curve.constant(length),
-    voice_limit,
-    duration: 1.0,
-  }
-}
+import ./tests/helpers { even, level, unlimited }
 
 test "at the voice limit, new grains are skipped and counted" {
-  var cloud = Cloud(level(), even(0.35, voice_limit: 2))
+  var cloud = Cloud(level(), even(length: 0.35, voice_limit: 2, duration: 1.0))
   listed = cloud.next_grains(1000)
   expect listed.map(grain => grain.start) == [0, 100, 400, 500, 800, 900]
   expect listed.all(grain => grain.length == 350)
@@ -23,19 +12,19 @@ test "at the voice limit, new grains are skipped and counted" {
 
 test "a voice is free on the frame after its grain ends, and no sooner" {
   (length, skipped) = each((0.1, 0), (0.101, 5))
-  var cloud = Cloud(level(), even(length, voice_limit: 1))
+  var cloud = Cloud(level(), even(length: length, voice_limit: 1, duration: 1.0))
   _ = cloud.next_grains(1000)
   expect cloud.skipped() == skipped
 }
 
 test "a grain is listed in the block that it begins in" {
-  var cloud = Cloud(level(), even(0.05, voice_limit: 1))
+  var cloud = Cloud(level(), even(length: 0.05, voice_limit: 1, duration: 1.0))
   expect [0, 100, 1, 99, 101].map(frames => cloud.next_grains(frames).size) == [0, 1, 1, 0, 2]
   expect cloud.now == 301
 }
 
 test "a cloud is finished once its last grain has ended" {
-  var cloud = Cloud(level(), even(2.0, voice_limit: Int.max_value()))
+  var cloud = Cloud(level(), even(length: 2.0, voice_limit: unlimited, duration: 1.0))
   _ = cloud.next_grains(900 + 996)
   expect not cloud.is_finished()
   _ = cloud.next_grains(1)
@@ -54,7 +43,7 @@ test "the limit only removes grains, and just those that find every voice in use
     duration: 1.0,
   }
 
-  var free = Cloud(level(), Settings { ..busy, voice_limit: Int.max_value() })
+  var free = Cloud(level(), Settings { ..busy, voice_limit: unlimited })
   var limited = Cloud(level(), Settings { ..busy, voice_limit: limit })
   due = free.next_grains(1000)
 
@@ -69,11 +58,12 @@ test "the limit only removes grains, and just those that find every voice in use
   expect limited.skipped() == due.size - kept.size and free.skipped() == 0
 }
 
-expect Cloud(level(), even(0.1, voice_limit: 0)) fails :out_of_range(:voice_limit, _)
+expect Cloud(level(), even(voice_limit: 0, duration: 1.0)) fails :out_of_range(:voice_limit, _)
 
 test "a cloud isn't finished during a rest, or while an earlier grain outlasts the last" {
   length = Curve.through([(0.0, 0.01), (0.5, 0.01), (0.5, 0.8), (0.6, 0.01)])
-  var cloud = Cloud(level(), Settings { ..even(0.01, voice_limit: 8), length })
+  var cloud =
+    Cloud(level(), Settings { ..even(length: 0.01, voice_limit: 8, duration: 1.0), length })
   while cloud.now < 1300 {
     expect not cloud.is_finished()
     _ = cloud.next_block(1)
@@ -83,7 +73,7 @@ test "a cloud isn't finished during a rest, or while an earlier grain outlasts t
 }
 
 test "a grain that's skipped isn't counted as shortened" {
-  var cloud = Cloud(level(), even(2.0, voice_limit: 3))
+  var cloud = Cloud(level(), even(length: 2.0, voice_limit: 3, duration: 1.0))
   _ = cloud.next_grains(1000)
   expect (cloud.started(), cloud.skipped(), cloud.shortened()) == (3, 7, 3)
 }

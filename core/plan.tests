@@ -1,12 +1,9 @@
 import ./curve { Curve }
+import ../tests/helpers { even, level }
 
-// A second of sound, at a rate that makes each frame a millisecond.
-fn plan_of(take settings: Settings) -> Plan {
-  Plan.new(Recording.mono([0.5; 1000], 1000), settings)
-}
-
-fn grains_of(take settings: Settings) -> List<Grain> {
-  plan = plan_of(settings)
+// Lists every grain that's due, with no cloud and so no voice limit. Each frame is a millisecond.
+fn planned(take settings: Settings) -> List<Grain> {
+  plan = Plan.new(level(), settings)
   var grains = List<Grain>(), next = plan.onset_after(none)
   while next is some(onset) {
     grains.push(plan.grain_at(onset))
@@ -16,24 +13,15 @@ fn grains_of(take settings: Settings) -> List<Grain> {
   grains
 }
 
-fn even(density: F64) -> Settings {
-  Settings {
-    seed: 1,
-    density: Curve.constant(density),
-    irregularity: Curve.constant(0.0),
-    duration: 1.0,
-  }
-}
-
 test "an even cloud begins at once, and begins no grain at or after its duration" {
-  expect grains_of(even(4.0)).map(grain => grain.start) == [0, 250, 500, 750]
-  expect grains_of(even(3.0)).map(grain => grain.start) == [0, 333, 667]
-  expect grains_of(Settings { ..even(3.0), duration: 0.0 }).is_empty()
-  expect grains_of(even(each(0.0, 1e-300))).size <= 1
+  expect planned(even(4.0, duration: 1.0)).map(grain => grain.start) == [0, 250, 500, 750]
+  expect planned(even(3.0, duration: 1.0)).map(grain => grain.start) == [0, 333, 667]
+  expect planned(even(3.0, duration: 0.0)).is_empty()
+  expect planned(even(each(0.0, 1e-300), duration: 1.0)).size <= 1
 }
 
 test "an irregular cloud keeps its density, and falls like rain" {
-  grains = grains_of(Settings { seed: 2, density: Curve.constant(10.0), duration: 300.0 })
+  grains = planned(Settings { seed: 2, density: Curve.constant(10.0), duration: 300.0 })
   expect 2850 < grains.size < 3150
 
   // Among independent events, 1/e of the gaps are longer than the mean.
@@ -44,8 +32,8 @@ test "an irregular cloud keeps its density, and falls like rain" {
 }
 
 test "each grain takes its values from the curves as it begins" {
-  grains = grains_of(Settings {
-    ..even(2.0),
+  grains = planned(Settings {
+    ..even(2.0, duration: 1.0),
     length: Curve.through([(0.0, 0.101), (1.0, 0.301)]),
     pitch: Curve.through([(0.0, 0.0), (1.0, -24.0)]),
     position: Curve.through([(0.0, 0.2), (1.0, 1.0)]),
@@ -86,8 +74,8 @@ fn covers(values: [F64], low: F64, high: F64) -> Bool {
 }
 
 test "grains fill their spreads, and stay within them" {
-  grains = grains_of(Settings {
-    ..even(500.0),
+  grains = planned(Settings {
+    ..even(500.0, duration: 1.0),
     length_spread: Curve.constant(0.5),
     pitch_spread: Curve.constant(12.0),
     position_spread: Curve.constant(0.2),
@@ -109,19 +97,19 @@ test "grains fill their spreads, and stay within them" {
 
 test "a grain that's too long for the recording is shortened, and so are its fades" {
   grain =
-    grains_of(Settings { ..even(1.0), length: Curve.constant(0.9), pitch: Curve.constant(12.0) })[0]
+    planned(Settings { ..even(1.0, length: 0.9, duration: 1.0), pitch: Curve.constant(12.0) })[0]
   expect grain.is_shortened and grain.length == 499 and grain.fade_out == 249
   expect grain.first_read() == 0 and grain.last_read() == 999
 }
 
 test "another output rate keeps the times and the pitch" {
-  grains = grains_of(Settings { ..even(2.0), sample_rate: 4000 })
+  grains = planned(Settings { ..even(2.0, duration: 1.0), sample_rate: 4000 })
   expect grains.map(grain => (grain.start, grain.length, grain.speed()))
     == [(0, 400, 0.25), (2000, 400, 0.25)]
 }
 
 test "the seed decides the cloud" {
   settings = Settings { seed: -7, duration: 1.0, pitch_spread: Curve.constant(3.0) }
-  expect grains_of(settings) == grains_of(settings)
-  expect grains_of(settings) != grains_of(Settings { ..settings, seed: 8 })
+  expect planned(settings) == planned(settings)
+  expect planned(settings) != planned(Settings { ..settings, seed: 8 })
 }

@@ -1,11 +1,8 @@
 import math { tau }
 import random
+import ../tests/helpers { steps }
 
-// Takes the level and the number of frames of each part. A window is 10 frames.
-fn steps(parts: [(F32, Size)]) -> Recording {
-  Recording.mono(parts.flat_map(((level, frames)) => List.filled(frames, level)), 1000)
-}
-
+// At the sample rate that `steps` gives, a window is 10 frames.
 fn ranges(recording: Recording, silence: F64? = none, attack: F64? = none) -> List<(Int, Int)> {
   clear_stretches(recording, silence, attack).map(stretch => (stretch.from, stretch.to))
 }

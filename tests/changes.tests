@@ -2,6 +2,7 @@
 
 import grains { Cloud, Curve, Grain, Recording, Setting, Settings }
 import random
+import ./helpers { bits, level, unlimited }
 
 // Performances last this many frames.
 const frames = 600
@@ -105,7 +106,7 @@ fn joined(before: Curve, time: F64, after: Curve) -> Curve {
 // Draws a performance's curves in advance, with no voice limit. Where its duration was over, the
 // density is zero, from the first moment at which a grain would have begun too late.
 fn in_advance(parts: [Part], rate: Int) -> Settings {
-  var whole = Settings { ..parts[0].settings, voice_limit: Int.max_value(), duration: none }
+  var whole = Settings { ..parts[0].settings, voice_limit: unlimited, duration: none }
   for Part { from, to, settings } in parts {
     time = F64(from) / F64(rate)
     whole.density = joined(whole.density, time, settings.density)
@@ -155,8 +156,6 @@ test "only the outcome of a frame's changes counts, and on frame 0 it makes the 
 
   expect listed == grains and cloud.skipped() == skipped
 }
-
-fn bits(samples: [F32]) -> List<u32> { samples.map(sample => sample.bits()) }
 
 test "neither the blocks between changes nor changes that are taken back alter a bit" (seed: Int) {
   Performance { recording, parts, grains, skipped } = perform(seed)
@@ -238,7 +237,7 @@ test "a rest has no grain and leaves no trace, however durations and densities m
   }
 
   var cloud =
-    Cloud(Recording.mono([0.5; 200], rate), Settings { ..settings, density: Curve.constant(0.0) })
+    Cloud(level(frames: 200, rate: rate), Settings { ..settings, density: Curve.constant(0.0) })
   _ = cloud.next_grains(rng.below(pick([1, 3600, 86_400], edit rng) * rate))
   cloud.change(settings)
   _ = cloud.next_grains(1 + rng.below(100))

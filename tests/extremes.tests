@@ -2,6 +2,7 @@
 
 import grains { Cloud, Curve, Recording, Setting, Settings }
 import random
+import ./helpers { all_time, level, unlimited }
 
 const times = [0.0, 5e-324, 1e-9, 0.004, 0.01, 1e9]
 
@@ -54,7 +55,7 @@ test "no width changes when a grain is due, or its pitch, gain or pan, even if i
   seed: Int,
 ) {
   var rng = random.new(seed)
-  recording = Recording.mono(List.filled([4, 9, 104, 500][rng.below(4)], F32(0.5)), 1000)
+  recording = level(frames: [4, 9, 104, 500][rng.below(4)])
   settings = Settings {
     seed,
     density: Curve.constant(1000.0),
@@ -64,7 +65,7 @@ test "no width changes when a grain is due, or its pitch, gain or pan, even if i
     pitch_spread: Curve.constant(48.0),
     pan_spread: Curve.constant(1.0),
     gain_spread: Curve.constant(1.0),
-    voice_limit: Int.max_value(),
+    voice_limit: unlimited,
   }
 
   var narrow = Cloud(recording, settings)
@@ -85,7 +86,7 @@ test "odd curves can be listed to the end of time, and give the grains that they
   }
 
   rates = [1000, 44_100, 768_000]
-  var cloud = Cloud(Recording.mono([0.5; 500], rates[rng.below(3)]), Settings {
+  var cloud = Cloud(level(frames: 500, rate: rates[rng.below(3)]), Settings {
     seed,
     density: Curve.through(pairs),
     irregularity: Curve.constant(0.0),
@@ -96,20 +97,20 @@ test "odd curves can be listed to the end of time, and give the grains that they
     sample_rate: rates[rng.below(3)],
   })
 
-  count = F64(cloud.next_grains(1 << 55).size)
+  count = F64(cloud.next_grains(all_time).size)
   expect cloud.is_finished() and count.is_near(area, 1.001)
 }
 
 test "a sparse cloud is listed years ahead, without going through the frames between" {
   settings = Settings { seed: 0, density: Curve.constant(1e-8), irregularity: Curve.constant(0.0) }
-  var cloud = Cloud(Recording.mono([0.5; 100], 48_000), settings)
-  starts = cloud.next_grains(1 << 55).map(grain => grain.start)
+  var cloud = Cloud(level(frames: 100, rate: 48_000), settings)
+  starts = cloud.next_grains(all_time).map(grain => grain.start)
   expect starts == List.filled_by(10, n => n * 100_000_000 * 48_000)
   expect cloud.is_finished()
 }
 
 test "a density that begins very faintly doesn't end the cloud" {
-  var cloud = Cloud(Recording.mono([0.5; 100], 1000), Settings {
+  var cloud = Cloud(level(frames: 100), Settings {
     seed: 0,
     density: Curve.through([(0.0, 0.0), (1.0, 1e-200), (1.0, 10.0)]),
     irregularity: Curve.constant(1e-250),
@@ -122,18 +123,18 @@ test "a spike of density decades into a cloud takes no grain from the burst afte
   late = 1e9 - 1.0
   spike = [(late, 0.0), (late, 1e6), (late, 0.0)]
   burst = [(late, 10.0), (late + 0.25, 10.0), (late + 0.25, 0.0)]
-  var cloud = Cloud(Recording.mono([0.5; 100], 1000), Settings {
+  var cloud = Cloud(level(frames: 100), Settings {
     seed: 0,
     density: Curve.through(spike[..] + burst[..]),
     irregularity: Curve.constant(0.0),
   })
 
-  expect cloud.next_grains(1 << 55).size == 3
+  expect cloud.next_grains(all_time).size == 3
 }
 
 test "an even burst begins with a grain, even if it's too faint for a float to hold its area" {
   after = each([(2.0, 5e-324), (2.0, 0.0)], [(2.0, 5e-324), (2.05, 10.0)])
-  var cloud = Cloud(Recording.mono([0.5; 100], 1000), Settings {
+  var cloud = Cloud(level(frames: 100), Settings {
     seed: 0,
     density: Curve.through([(0.25, 10.0), (0.25, 0.0), (1.0, 0.0)][..] + after[..]),
     irregularity: Curve.constant(0.0),
@@ -145,8 +146,7 @@ test "an even burst begins with a grain, even if it's too faint for a float to h
 test "odd changes, however late, give finite samples and grains in their own blocks" (seed: Int) {
   var rng = random.new(seed)
   rate = [1000, 44_100, 768_000][rng.below(3)]
-  var cloud =
-    Cloud(Recording.mono([0.5; 500], rate), Settings { seed, density: Curve.constant(0.0) })
+  var cloud = Cloud(level(frames: 500, rate: rate), Settings { seed, density: Curve.constant(0.0) })
   _ = cloud.next_grains([0, 3600 * rate, 1_000_000_000 * rate - 20][rng.below(3)])
   for _ in 0..8 {
     cloud.change(Settings {
@@ -166,7 +166,7 @@ test "odd changes, however late, give finite samples and grains in their own blo
 }
 
 test "an even burst that a change begins has its first grain, however faint it is" {
-  var cloud = Cloud(Recording.mono([0.5; 100], 1000), Settings {
+  var cloud = Cloud(level(frames: 100), Settings {
     seed: 0,
     density: Curve.constant(0.0),
     irregularity: Curve.constant(0.0),

@@ -2,27 +2,18 @@
 
 import grains { Cloud, Curve, Recording, Settings }
 import random
+import ./helpers { even, level }
 
-fn level(rate: Size) -> Recording { Recording.mono(List.filled(rate, F32(0.5)), rate) }
-
-fn even(density: F64, length: F64, voice_limit: Int) -> Settings {
-  Settings {
-    seed: 1,
-    density: Curve.constant(density),
-    irregularity: Curve.constant(0.0),
-    length: Curve.constant(length),
-    voice_limit,
-  }
-}
+fn one_second(rate: Size) -> Recording { level(frames: rate, rate: rate) }
 
 test "a grain that's due halfway between two frames begins on the later one" {
-  var cloud = Cloud(level(44_100), even(40.0, 0.05, voice_limit: 2))
+  var cloud = Cloud(one_second(44_100), even(40.0, length: 0.05, voice_limit: 2))
   expect cloud.next_grains(8000).map(grain => grain.start)
     == [0, 1103, 2205, 3308, 4410, 5513, 6615, 7718]
 }
 
 test "a grain that's due just before halfway begins on the earlier frame" {
-  var cloud = Cloud(level(1000), even(1000.0 / (100.5 - 1e-10), 0.05, voice_limit: 1))
+  var cloud = Cloud(level(), even(1000.0 / (100.5 - 1e-10), length: 0.05, voice_limit: 1))
   expect cloud.next_grains(200).map(grain => grain.start) == [0, 100]
 }
 
@@ -35,7 +26,7 @@ test "an even cloud with just enough voices plays every grain" {
     (48_000, 13, 2.0 / 13.0, 2, 7384),
   )
 
-  var cloud = Cloud(level(rate), even(F64(density), length, voice_limit))
+  var cloud = Cloud(one_second(rate), even(F64(density), length, voice_limit))
   expect cloud.next_grains(10 * rate).map(grain => Int(grain.length))
     == List.filled(10 * density, frames)
   expect cloud.skipped() == 0
@@ -43,7 +34,7 @@ test "an even cloud with just enough voices plays every grain" {
 
 test "a length is rounded down, unless it's whole apart from rounding, and is at least 3 frames" {
   (length, frames) = each((0.29, 13_920), (0.29 - 1e-12, 13_919), (0.00008, 3), (0.0, 3))
-  var cloud = Cloud(level(48_000), even(1.0, length, voice_limit: 1))
+  var cloud = Cloud(one_second(48_000), even(1.0, length, voice_limit: 1))
   expect cloud.next_grains(1)[0].length == frames
 }
 
@@ -59,7 +50,7 @@ fn draw_frame(rate: Int, edit rng: random.Rng) -> Int {
 // Returns a cloud that rests until a time.
 fn beginning_at(time: F64, settings: Settings) -> Cloud {
   points = settings.density.points.map(point => (time + point.time, point.value))
-  Cloud(level(1000), Settings { ..settings, density: Curve.through([(time, 0.0)][..] + points) })
+  Cloud(level(), Settings { ..settings, density: Curve.through([(time, 0.0)][..] + points) })
 }
 
 // Finds the last time at which a burst can begin, and still have its first grain on this frame.
@@ -118,7 +109,8 @@ test "grains begin on the nearest frame, and the later of two, however the densi
 ) {
   var rng = random.new(seed)
   rate = draw_rate(edit rng)
-  var cloud = Cloud(level(1000), Settings { ..even(0.0, 0.0, 1000), sample_rate: rate })
+  var cloud =
+    Cloud(level(), Settings { ..even(0.0, length: 0.0, voice_limit: 1000), sample_rate: rate })
   _ = cloud.next_grains(draw_frame(rate, edit rng))
 
   var starts = List<Int>(), expected = List<(Int, Bool)>(), area = 0
@@ -161,7 +153,7 @@ test "on a slope too, a grain begins on the later frame in a tie, and not if it'
   initial = [0.0, 4.0 * rng.float() / due][rng.below(2)]
   density = Curve.through([(0.0, initial), (2.0 * due, 12.0 / due - 3.0 * initial)])
   var cloud = beginning_at(F64(first) / F64(rate), Settings {
-    ..even(0.0, 0.0, 1000),
+    ..even(0.0, length: 0.0, voice_limit: 1000),
     density,
     sample_rate: rate,
   })
@@ -175,8 +167,11 @@ test "a length that glides is rounded down, and keeps each whole number that it 
   var rng = random.new(seed)
   rate = draw_rate(edit rng)
   (from, to, steps) = (3 + rng.below(900), 3 + rng.below(900), 1 + rng.below(12))
-  var cloud =
-    Cloud(level(1000), Settings { ..even(0.0, F64(from) / F64(rate), 1000), sample_rate: rate })
+  var cloud = Cloud(level(), Settings {
+    ..even(0.0, length: F64(from) / F64(rate), voice_limit: 1000),
+    sample_rate: rate,
+  })
+
   _ = cloud.next_grains(draw_frame(rate, edit rng))
 
   // A grain is due every 50 frames.

@@ -3,6 +3,7 @@
 import grains { Cloud, Curve, Grain, Recording, Settings }
 import math { pi, tau }
 import random
+import ./helpers { bits, even, level }
 
 fn noise(size: Size) -> List<F32> {
   var rng = random.new(5)
@@ -35,8 +36,6 @@ fn restless(seed: Int) -> Settings {
 fn widening(seed: Int) -> Settings {
   Settings { ..restless(seed), width: Curve.through([(0.1, 0.0), (0.4, 0.1)]) }
 }
-
-fn bits(samples: [F32]) -> List<u32> { samples.map(sample => sample.bits()) }
 
 test "the output is identical however it's divided into blocks" (
   seed: Int,
@@ -132,14 +131,10 @@ test "a tone that's raised a fifth and panned left is just that" {
 }
 
 test "a grain that's shortened fades in and out by fractions of the length that it's left with" {
-  var cloud = Cloud(Recording.mono([0.5; 104], 1000), Settings {
-    seed: 1,
-    density: Curve.constant(1.0),
-    irregularity: Curve.constant(0.0),
-    length: Curve.constant(2.0),
+  var cloud = Cloud(level(frames: 104), Settings {
+    ..even(1.0, length: 2.0, duration: 0.5),
     fade_in: Curve.constant(0.25),
     fade_out: Curve.constant(0.5),
-    duration: 0.5,
   })
 
   var lister = copy cloud
@@ -215,12 +210,7 @@ test "a sample and a gain of 10^-15 still sound, and a far fainter gain is silen
 }
 
 test "a gain that's too faint to mix is still listed as it is" {
-  var cloud = Cloud(recording_of([0.5; 1000], false), Settings {
-    seed: 1,
-    density: Curve.constant(10.0),
-    irregularity: Curve.constant(0.0),
-    gain: Curve.constant(1e-19),
-  })
+  var cloud = Cloud(level(), Settings { ..even(), gain: Curve.constant(1e-19) })
 
   var lister = copy cloud
   expect lister.next_grains(1)[0].gain == 1e-19
@@ -229,12 +219,7 @@ test "a gain that's too faint to mix is still listed as it is" {
 
 test "a grain that's shortened to 1 or 2 frames is silent, and one of 3 sounds in its middle" {
   (frames, length) = each((4, 1), (5, 2), (6, 3))
-  var cloud = Cloud(recording_of(List.filled(frames, F32(0.5)), false), Settings {
-    seed: 1,
-    density: Curve.constant(10.0),
-    irregularity: Curve.constant(0.0),
-  })
-
+  var cloud = Cloud(level(frames: frames), even())
   var lister = copy cloud
   grain = lister.next_grains(1)[0]
   expect grain.is_shortened and grain.length == length

@@ -1,23 +1,16 @@
 // Tests clouds whose curves have rests and jumps, at times that a float can't hold exactly.
 
-import grains { Cloud, Curve, Grain, Recording, Settings }
+import grains { Cloud, Curve, Settings }
 import random
-
-fn grains_of(settings: Settings) -> List<Grain> {
-  var cloud = Cloud(Recording.mono([0.5; 1000], 1000), settings)
-  cloud.next_grains(1 << 55)
-}
+import ./helpers { even_along, grains_of, level }
 
 fn starts_of(settings: Settings) -> List<Int> { grains_of(settings).map(grain => grain.start) }
-
-fn even(density: Curve) -> Settings {
-  Settings { seed: 1, density, irregularity: Curve.constant(0.0), voice_limit: Int.max_value() }
-}
 
 test "two bursts of three grains each begin on time, and leave their rests empty" {
   first = [(0.1, 0.0), (0.1, 10.0), (0.4, 10.0), (0.4, 0.0)]
   second = [(1.0, 0.0), (1.0, 10.0), (1.3, 10.0), (1.3, 0.0)]
-  expect starts_of(even(Curve.through(first[..] + second[..]))) == [100, 200, 300, 1000, 1100, 1200]
+  expect starts_of(even_along(Curve.through(first[..] + second[..])))
+    == [100, 200, 300, 1000, 1100, 1200]
 }
 
 // Its times are in milliseconds, which are frames. It holds `halves` halves of a grain.
@@ -41,7 +34,7 @@ test "every burst has its own grains and no more, however late it comes" (seed: 
     bursts.push(Burst { from, to: now, halves, dies_away: rng.chance(0.3) })
   }
 
-  starts = starts_of(even(density_of(bursts)))
+  starts = starts_of(even_along(density_of(bursts)))
   for burst in bursts {
     within = starts.filter(start => burst.from <= start < burst.to)
     expect within.size == burst.halves.ceil_div(2) and within[0] == burst.from
@@ -51,13 +44,14 @@ test "every burst has its own grains and no more, however late it comes" (seed: 
 }
 
 test "a burst that holds just over three grains has a fourth" {
-  expect starts_of(even(Curve.through([(0.300001, 10.0), (0.300001, 0.0)]))) == [0, 100, 200, 300]
+  expect starts_of(even_along(Curve.through([(0.300001, 10.0), (0.300001, 0.0)])))
+    == [0, 100, 200, 300]
 }
 
 test "a grain that's due in the last half frame of a burst plays, and one just after it doesn't" {
   density = 1000.0 / 99.7
-  expect starts_of(even(Curve.through([(0.1, density), (0.1, 0.0)]))) == [0, 100]
-  expect starts_of(even(Curve.through([(0.0996, density), (0.0996, 0.0)]))) == [0]
+  expect starts_of(even_along(Curve.through([(0.1, density), (0.1, 0.0)]))) == [0, 100]
+  expect starts_of(even_along(Curve.through([(0.0996, density), (0.0996, 0.0)]))) == [0]
 }
 
 test "a scale with one grain for each step plays every note" {
@@ -66,7 +60,7 @@ test "a scale with one grain for each step plays every note" {
     .filled_by(8, i => F64(i))
     .flat_map(note => [(note * beat, note), ((note + 1.0) * beat, note)])
   listed = grains_of(Settings {
-    ..even(Curve.constant(1.0 / beat)),
+    ..even_along(Curve.constant(1.0 / beat)),
     pitch: Curve.through(steps),
     duration: 7.5 * beat,
     sample_rate,
@@ -93,11 +87,11 @@ fn gated(seconds: Int, open: F64) -> Curve {
 }
 
 test "an even cloud that's gated once a second comes in on every beat" {
-  expect starts_of(even(gated(3, 0.25))) == [0, 100, 200, 1000, 1100, 1200, 2000, 2100, 2200]
+  expect starts_of(even_along(gated(3, 0.25))) == [0, 100, 200, 1000, 1100, 1200, 2000, 2100, 2200]
 }
 
 test "a gate that's shorter than a gap has a grain every time" {
-  expect starts_of(even(gated(6, 0.05))) == [0, 1000, 2000, 3000, 4000, 5000]
+  expect starts_of(even_along(gated(6, 0.05))) == [0, 1000, 2000, 3000, 4000, 5000]
 }
 
 test "rain through a short gate keeps its density" {
@@ -117,12 +111,13 @@ test "an even burst that follows rain begins on time" {
 
 test "a density that only touches zero leaves the gap under way to go on" {
   density = Curve.through([(0.0, 5.0), (1.0, 0.0), (2.0, 5.0)])
-  expect starts_of(Settings { ..even(density), duration: 1.9 }) == [0, 225, 553, 1447, 1775]
+  expect starts_of(Settings { ..even_along(density), duration: 1.9 }) == [0, 225, 553, 1447, 1775]
 }
 
 test "a burst that swells from a rest has a grain as soon as it begins to" {
   density = Curve.through([(0.0, 5.0), (1.0, 0.0), (1.5, 0.0), (2.5, 5.0)])
-  expect starts_of(Settings { ..even(density), duration: 2.45 }) == [0, 225, 553, 1500, 2132, 2394]
+  expect starts_of(Settings { ..even_along(density), duration: 2.45 })
+    == [0, 225, 553, 1500, 2132, 2394]
 }
 
 // Draws jumps and slopes that begin and end at zero, and are above it from the start.
@@ -160,7 +155,7 @@ test "an even burst begins with a grain and plays as it would alone, whatever ca
   burst = draw_burst(now, edit rng)
   irregularity = Curve.through([(now, [0.0, 1.0, rng.float()][rng.below(3)]), (now, 0.0)])
   [earlier, alone, both] = [before[..], burst[..], before + burst].map(pairs => {
-    starts_of(Settings { ..even(Curve.through(pairs)), seed, irregularity })
+    starts_of(Settings { ..even_along(Curve.through(pairs)), seed, irregularity })
   }) else never
 
   expect F64(alone[0]) == (1000.0 * now).round()
@@ -170,7 +165,7 @@ test "an even burst begins with a grain and plays as it would alone, whatever ca
 test "a spike in a rest doesn't move the faint burst after it" {
   spike = [(0.5, 0.0), (0.5, 30.0), (0.5, 0.0)]
   burst = [(0.8384995, 0.0), (0.8384995, 1e-200)]
-  expect starts_of(even(Curve.through(spike[..] + burst[..]))) == [838]
+  expect starts_of(even_along(Curve.through(spike[..] + burst[..]))) == [838]
 }
 
 test "a rest is more than a microsecond, whenever it comes" (seed: Int) {
@@ -181,7 +176,7 @@ test "a rest is more than a microsecond, whenever it comes" (seed: Int) {
   (resumes, ends) = (F64(1_000_000 * (from + 250) + nanoseconds) / 1e9, F64(from + 440) / 1000.0)
   first = [(begins, 0.0), (begins, 10.0), (stops, 10.0), (stops, 0.0)]
   second = [(resumes, 0.0), (resumes, 10.0), (ends, 10.0), (ends, 0.0)]
-  expect starts_of(even(Curve.through(first[..] + second[..]))).map(start => start - from)
+  expect starts_of(even_along(Curve.through(first[..] + second[..]))).map(start => start - from)
     == if is_rest { [0, 100, 200, 250, 350] } else { [0, 100, 200, 300, 400] }
 }
 
@@ -190,7 +185,7 @@ test "after a rest, an irregular cloud waits a new gap, by the irregularity wher
   density = Curve.through([(0.25, 10.0), (0.25, 0.0), (1.0, 0.0), (1.0, 10.0)])
   irregularity = Curve.through([(1.0, 0.0), (1.0, rough)])
   waits = List.filled_by(400, seed => {
-    starts_of(Settings { ..even(density), seed, irregularity, duration: 3.0 })[3] - 1000
+    starts_of(Settings { ..even_along(density), seed, irregularity, duration: 3.0 })[3] - 1000
   })
 
   // Among independent events, 1/e of the gaps are longer than the mean.
@@ -199,8 +194,8 @@ test "after a rest, an irregular cloud waits a new gap, by the irregularity wher
 }
 
 test "grains play on through a rest, and a burst still needs a voice and time to begin" {
-  var cloud = Cloud(Recording.mono([0.5; 2000], 1000), Settings {
-    ..even(gated(6, 0.05)),
+  var cloud = Cloud(level(frames: 2000), Settings {
+    ..even_along(gated(6, 0.05)),
     length: Curve.constant(1.5),
     voice_limit: 1,
     duration: 4.0,

@@ -1,12 +1,13 @@
 // Tests what's random about a cloud, and what the seed fixes.
 
-import grains { Cloud, Curve, Grain, Recording, Settings }
+import grains { Cloud, Curve, Grain, Settings }
+import ./helpers { level, steps }
 
 const rate = 8000
 
 // Everything that can vary does. The pan's spread reaches past the right speaker.
 fn scattered(seed: Int, seconds: Size) -> List<Grain> {
-  var cloud = Cloud(Recording.mono(List.filled(rate, F32(0.5)), rate), Settings {
+  var cloud = Cloud(level(frames: rate, rate: rate), Settings {
     seed,
     density: Curve.constant(10.0),
     length_spread: Curve.constant(0.5),
@@ -82,7 +83,7 @@ test "a seed gives the cloud that it always has" {
 }
 
 test "a seed gives the live, wide and steered cloud that it always has" {
-  recording = Recording.mono([F32(0.5); 300][..] + [0.0; 400] + [0.5; 300], 1000)
+  recording = steps([(0.5, 300), (0.0, 400), (0.5, 300)])
   var cloud = Cloud(recording, Settings {
     seed: 7,
     irregularity: Curve.constant(1.0),

@@ -1,23 +1,8 @@
 // Tests that the grains follow the user's curves and spreads.
 
-import grains { Cloud, Curve, Grain, Recording, Setting, Settings }
+import grains { Curve, Setting, Settings }
 import random
-
-// Each of the recording's frames is a millisecond.
-fn grains_of(settings: Settings) -> List<Grain> {
-  var cloud = Cloud(Recording.mono([0.5; 1000], 1000), settings)
-  cloud.next_grains(1 << 55)
-}
-
-fn even(density: F64, duration: F64) -> Settings {
-  Settings {
-    seed: 1,
-    density: Curve.constant(density),
-    irregularity: Curve.constant(0.0),
-    voice_limit: Int.max_value(),
-    duration,
-  }
-}
+import ./helpers { even_along, even_until, grains_of }
 
 // Takes values up to 1. A width only goes up to 0.1, so it gets a tenth of each.
 fn with_curve(settings: Settings, setting: Setting, curve: Curve) -> Settings? {
@@ -46,7 +31,7 @@ fn with_curve(settings: Settings, setting: Setting, curve: Curve) -> Settings? {
 }
 
 test "a jump in any curve changes just the grains that begin from then on" {
-  settings = Settings { ..even(20.0, 1.0), seed: 2, sample_rate: each(1000, 4000) }
+  settings = Settings { ..even_until(1.0, density: 20.0), seed: 2, sample_rate: each(1000, 4000) }
   setting = each(Setting.all)
   jump = Curve.through([(0.5, 0.1), (0.5, 0.7)])
   jumping = with_curve(settings, setting, jump) else return
@@ -67,7 +52,7 @@ fn draw_pulse(seed: Int) -> (F64, Int) {
 
 test "a grain that's due at a jump in any curve takes the later value, at any rate" (seed: Int) {
   (beat, sample_rate) = draw_pulse(seed)
-  settings = Settings { ..even(1.0 / beat, 11.5 * beat), sample_rate }
+  settings = Settings { ..even_until(11.5 * beat, density: 1.0 / beat), sample_rate }
   values = [0.1, 0.7]
   alternating = Curve.through(List.filled_by(24, i => (F64((i + 1) / 2) * beat, values[i / 2 % 2])))
   for setting in Setting.all {
@@ -82,7 +67,7 @@ test "a grain that's due at a jump in any curve takes the later value, at any ra
 
 test "a grain that's due at a jump in irregularity sets its gap by the later value" (seed: Int) {
   (beat, sample_rate) = draw_pulse(seed)
-  settings = Settings { ..even(1.0 / beat, 30.0 * beat), sample_rate }
+  settings = Settings { ..even_until(30.0 * beat, density: 1.0 / beat), sample_rate }
   jump_at = [7.0, 6.5].map(beats => Curve.through([(beats * beat, 0.0), (beats * beat, 1.0)]))
   expect grains_of(Settings { ..settings, irregularity: jump_at[0] })
     == grains_of(Settings { ..settings, irregularity: jump_at[1] })
@@ -91,7 +76,7 @@ test "a grain that's due at a jump in irregularity sets its gap by the later val
 test "a jump is made on the nearest frame, and on the earlier one in a tie" {
   (time, frame) = each((0.0096, 10), (0.01, 10), (0.0104, 10), (0.0105, 10), (0.01051, 11))
   gain = Curve.through([(time, 0.0), (time, 1.0)])
-  expect grains_of(Settings { ..even(1000.0, 0.02), gain }).map(grain => grain.gain)
+  expect grains_of(Settings { ..even_until(0.02, density: 1000.0), gain }).map(grain => grain.gain)
     == List.filled(frame, 0.0) + List.filled(20 - frame, 1.0)
 }
 
@@ -101,8 +86,11 @@ fn gaps_of(settings: Settings) -> List<Int> {
 }
 
 test "irregularity is read as a grain begins, and sets the gap after it" {
-  gaps =
-    gaps_of(Settings { ..even(10.0, 2.0), irregularity: Curve.through([(0.5, 0.0), (0.5, 1.0)]) })
+  gaps = gaps_of(Settings {
+    ..even_until(2.0, density: 10.0),
+    irregularity: Curve.through([(0.5, 0.0), (0.5, 1.0)]),
+  })
+
   expect gaps[..5] == [100; 5] and gaps[5] != 100
 }
 
@@ -110,7 +98,7 @@ test "what a curve does before the density begins makes no difference" (seed: In
   var rng = random.new(seed)
   begins = 0.01 + 10.0 * rng.float()
   density = Curve.through([(begins, 0.0), (begins + each(0.0, 0.5), 20.0)])
-  settings = Settings { ..even(0.0, begins + 1.0), seed, density }
+  settings = Settings { ..even_until(begins + 1.0, density: 0.0), seed, density }
   (before, after) = (0.001 + 0.999 * rng.float(), 0.001 + 0.999 * rng.float())
   curves = [Curve.constant(after), Curve.through([(begins, before), (begins, after)])]
   for setting in Setting.all {
@@ -124,7 +112,8 @@ test "what a curve does before the density begins makes no difference" (seed: In
 }
 
 test "a partly irregular cloud keeps its density, and that much of each gap is random" {
-  gaps = gaps_of(Settings { ..even(10.0, 300.0), irregularity: Curve.constant(0.25) })
+  gaps =
+    gaps_of(Settings { ..even_until(300.0, density: 10.0), irregularity: Curve.constant(0.25) })
   expect 2950 < gaps.size < 3050 and gaps.min() == 75
 }
 
@@ -135,19 +124,23 @@ test "an irregular cloud begins after a random gap" {
 
 test "no grain begins after 10^9 seconds, and one may just before" {
   density = Curve.through([(1e9 - 1.0, 0.0), (1e9 - 1.0, 2.0)])
-  expect grains_of(Settings { ..even(0.0, 0.0), density, duration: none }).map(grain => grain.start)
+  expect grains_of(even_along(density)).map(grain => grain.start)
     == [999_999_999_000, 999_999_999_500]
 }
 
 test "a grain lasts at least 3 frames" {
   (seconds, frames) = each((0.0, 3), (0.002, 3), (0.004, 4))
-  listed = grains_of(Settings { ..even(1.0, 1.0), length: Curve.constant(seconds) })
+  listed = grains_of(Settings { ..even_until(1.0, density: 1.0), length: Curve.constant(seconds) })
   expect listed[0].length == frames and not listed[0].is_shortened
 }
 
 test "a grain that's shortened begins where its stretch does, at any pitch" {
   pitch = Curve.through([(0.0, 0.0), (1.0, 48.0)])
-  for grain in grains_of(Settings { ..even(50.0, 1.0), length: Curve.constant(2.0), pitch }) {
+  for grain in grains_of(Settings {
+    ..even_until(1.0, density: 50.0),
+    length: Curve.constant(2.0),
+    pitch,
+  }) {
     expect grain.is_shortened and grain.first_read() == 0
 
     // It has no room for another step.

@@ -2,12 +2,9 @@
 
 import grains { Cloud, Curve, Recording, Settings }
 import random
+import ./helpers { even, grains_of, level, steps }
 
-fn level() -> Recording { Recording.mono([0.5; 1000], 1000) }
-
-fn with_gap() -> Recording {
-  Recording.mono([F32(0.5); 300][..] + [0.0; 400] + [0.5; 300], 1000)
-}
+fn with_gap() -> Recording { steps([(0.5, 300), (0.0, 400), (0.5, 300)]) }
 
 fn aimed(position: F64, spread: F64) -> Settings {
   Settings {
@@ -23,8 +20,7 @@ fn aimed(position: F64, spread: F64) -> Settings {
 
 // Returns each frame that some grain reads first, in order.
 fn first_reads(recording: Recording, settings: Settings) -> List<Int> {
-  var cloud = Cloud(recording, settings)
-  Set.of(cloud.next_grains(1 << 55).map(grain => grain.first_read())).keys().sorted()
+  Set.of(grains_of(settings, recording).map(grain => grain.first_read())).keys().sorted()
 }
 
 fn frames(first: Int, last: Int) -> List<Int> { List.filled_by(last - first + 1, i => first + i) }
@@ -60,17 +56,14 @@ test "with no spread, two places that tie for nearest are both used" {
 
 test "a grain goes to wherever it fits whole, however far that is from its position" {
   (length, source) = each((0.197, 1), (0.198, 301))
-  recording = Recording.mono([F32(0.5); 200][..] + [0.0; 100] + [0.5; 260], 1000)
-  var cloud = Cloud(recording, Settings {
-    seed: 1,
-    density: Curve.constant(10.0),
-    irregularity: Curve.constant(0.0),
-    length: Curve.constant(length),
+  recording = steps([(0.5, 200), (0.0, 100), (0.5, 260)])
+  settings = Settings {
+    ..even(length: length),
     position: Curve.constant(0.0),
     avoid_silence_below: -50.0,
-  })
+  }
 
-  grain = cloud.next_grains(1)[0]
+  grain = grains_of(settings, recording, frames: 1)[0]
   expect grain.source == source and not grain.is_shortened
 }
 

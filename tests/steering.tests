@@ -3,6 +3,7 @@
 import grains { Cloud, Curve, Recording, Settings }
 import math { tau }
 import random
+import ./helpers { even, steps }
 
 const hits = [203, 917, 1500]
 const ring = 300
@@ -79,11 +80,6 @@ test "a cloud is refused if steering leaves nothing to play" {
   expect Cloud(drum(), Settings { seed: 0, avoid_silence_below: 0.0 }) fails :nothing_to_play
 }
 
-// Takes the level and the number of frames of each part. 10 ms is 10 frames.
-fn steps(parts: [(F32, Size)]) -> Recording {
-  Recording.mono(parts.flat_map(((level, frames)) => List.filled(frames, level)), 1000)
-}
-
 // A second of a sine wave.
 fn tone(hertz: F64, rate: Size, amplitude_at: fn(Int) -> F64) -> Recording {
   samples = List.filled_by(rate, frame => {
@@ -111,10 +107,7 @@ fn runs(marks: [Bool]) -> List<(Int, Int)> {
 fn readable(recording: Recording, silence: F64? = none, attack: F64? = none) -> List<(Int, Int)> {
   rate = F64(recording.sample_rate)
   var cloud = Cloud(recording, Settings {
-    seed: 1,
-    density: Curve.constant(rate),
-    irregularity: Curve.constant(0.0),
-    length: Curve.constant(0.0),
+    ..even(density: rate, length: 0.0),
     position: Curve.through([(0.0, 0.0), (F64(recording.frames) / rate, 1.0)]),
     pitch: Curve.constant(-24.0),
     avoid_silence_below: silence,
@@ -131,14 +124,7 @@ fn readable(recording: Recording, silence: F64? = none, attack: F64? = none) -> 
 
 // A thousand grains from around the middle of the recording.
 fn drone() -> Settings {
-  Settings {
-    seed: 1,
-    density: Curve.constant(100.0),
-    irregularity: Curve.constant(0.0),
-    length: Curve.constant(0.05),
-    position_spread: Curve.constant(0.1),
-    duration: 10.0,
-  }
+  Settings { ..even(100.0, length: 0.05, duration: 10.0), position_spread: Curve.constant(0.1) }
 }
 
 test "a drone doesn't play a jump of 12 dB" {

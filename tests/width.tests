@@ -2,6 +2,7 @@
 
 import grains { Cloud, CloudError, Curve, Grain, Recording, Settings }
 import random
+import ./helpers { bits, even, grains_of, level, steps }
 
 // Each frame is a millisecond, and a sample says which frame it is.
 fn ramp() -> Recording {
@@ -9,20 +10,15 @@ fn ramp() -> Recording {
 }
 
 // A grain is due every 200 frames.
-const wide = Settings {
-  seed: 1,
-  irregularity: Curve.constant(0.0),
-  density: Curve.constant(5.0),
-  length: Curve.constant(0.101),
-  width: Curve.constant(0.02),
-}
+const wide = Settings { ..even(5.0, length: 0.101), width: Curve.constant(0.02) }
 
-fn with_width(width: F64) -> Settings { Settings { ..wide, width: Curve.constant(width) } }
+fn with_width(width: F64, settings: Settings = wide) -> Settings {
+  Settings { ..settings, width: Curve.constant(width) }
+}
 
 // Returns the frame that the first grain plays from, and its offset.
 fn first_place(settings: Settings) -> (Int, Int) {
-  var cloud = Cloud(ramp(), settings)
-  grain = cloud.next_grains(1)[0]
+  grain = grains_of(settings, ramp(), frames: 1)[0]
   (grain.source, grain.offset)
 }
 
@@ -39,8 +35,6 @@ fn sounds_like(
 }
 
 fn offsets(grains: [Grain]) -> List<(Int, Int)> { grains.map(grain => (grain.start, grain.offset)) }
-
-fn bits(samples: [F32]) -> List<u32> { samples.map(sample => sample.bits()) }
 
 test "the right side plays from further on, and begins and ends with the left" {
   expect first_place(wide) == (449, 20)
@@ -126,12 +120,9 @@ test "where there's room, width changes nothing but the right side" {
 
 // Returns the first frame that the first grain reads, its length and its offset.
 fn first_fit(recording: Recording, settings: Settings) -> (Int, Int, Int) {
-  var cloud = Cloud(recording, settings)
-  grain = cloud.next_grains(1)[0]
+  grain = grains_of(settings, recording, frames: 1)[0]
   (grain.first_read(), grain.length, grain.offset)
 }
-
-fn level(frames: Size) -> Recording { Recording.mono(List.filled(frames, F32(0.5)), 1000) }
 
 test "a grain at the end of the recording moves inward, and keeps its width" {
   expect first_fit(ramp(), Settings { ..wide, position: Curve.constant(1.0) }) == (876, 101, 20)
@@ -141,28 +132,29 @@ test "a grain at the end of the recording moves inward, and keeps its width" {
 test "a grain with no room for both sides is narrowed, and shortened only if one has no room" {
   (frames, first, length, offset) =
     each((124, 0, 101, 20), (123, 10, 101, 9), (104, 0, 101, 0), (103, 0, 100, 0), (24, 0, 21, 0))
-  expect first_fit(level(frames), wide) == (first, length, offset)
+  expect first_fit(level(frames: frames), wide) == (first, length, offset)
 
-  var cloud = Cloud(level(frames), wide)
+  var cloud = Cloud(level(frames: frames), wide)
   expect cloud.next_grains(1)[0].is_shortened == (length < 101)
 }
 
 test "a width that fits nowhere gives way, and the grain is placed as it would be with none" {
   brief = Settings { ..with_width(0.1), length: Curve.constant(0.021) }
-  expect first_fit(level(103), brief) == (40, 21, 39)
-  expect first_fit(level(103), Settings { ..brief, position: Curve.constant(0.0) }) == (0, 21, 79)
-  expect first_fit(level(4), brief) == (0, 1, 0)
+  expect first_fit(level(frames: 103), brief) == (40, 21, 39)
+  expect first_fit(level(frames: 103), Settings { ..brief, position: Curve.constant(0.0) })
+    == (0, 21, 79)
+  expect first_fit(level(frames: 4), brief) == (0, 1, 0)
 }
 
 test "the right side keeps off silence, and may be on the far side of it" {
-  recording = Recording.mono([F32(0.5); 60][..] + [0.0; 40] + [0.5; 60], 1000)
+  recording = steps([(0.5, 60), (0.0, 40), (0.5, 60)])
   steered = Settings { ..wide, length: Curve.constant(0.051), avoid_silence_below: -50.0 }
   expect first_fit(recording, Settings { ..steered, width: Curve.constant(0.1) }) == (6, 51, 100)
   expect first_fit(recording, steered) == (100, 51, 6)
 }
 
 test "a width counts the recording's frames at the highest sample rate too" {
-  recording = Recording.mono(List.filled(200_000, F32(0.5)), 768_000)
+  recording = level(frames: 200_000, rate: 768_000)
   expect first_fit(recording, Settings { ..with_width(0.1), sample_rate: 1000 }).2 == 76_800
 }
 
@@ -189,11 +181,6 @@ test "width makes the two sides of a cloud of noise unrelated" {
   expect (shared / (lefts * rights).sqrt()).is_near(expected, 0.03)
 }
 
-fn grains_of(recording: Recording, settings: Settings, width: F64, frames: Size) -> List<Grain> {
-  var cloud = Cloud(recording, Settings { ..settings, width: Curve.constant(width) })
-  cloud.next_grains(frames)
-}
-
 fn without_offsets(grains: [Grain]) -> List<Grain> {
   grains.map(grain => Grain { ..grain, offset: 0 })
 }
@@ -201,7 +188,7 @@ fn without_offsets(grains: [Grain]) -> List<Grain> {
 test "a width that leaves too little room gives way, and the grain keeps its length" {
   (width, source, offset) = each((0.047, 1, 47), (0.048, 25, 23), (0.07, 25, 23), (0.076, 25, 23))
   brief = Settings { ..wide, density: Curve.constant(10.0), length: Curve.constant(0.03) }
-  grain = grains_of(level(80), brief, width, 1)[0]
+  grain = grains_of(with_width(width, brief), level(frames: 80), frames: 1)[0]
   expect (grain.length, grain.is_shortened, grain.source, grain.offset)
     == (30, false, source, offset)
 }
@@ -217,16 +204,16 @@ test "two runs that happen to be almost a width apart don't take every grain" {
     avoid_silence_below: -50.0,
   }
 
-  listed = grains_of(recording, settings, 0.1, 10_000)
+  listed = grains_of(with_width(0.1, settings), recording, frames: 10_000)
   expect listed.size == 212 and listed.all(grain => grain.length == 50 and not grain.is_shortened)
-  expect without_offsets(listed) == grains_of(recording, settings, 0.0, 10_000)
+  expect without_offsets(listed) == grains_of(with_width(0.0, settings), recording, frames: 10_000)
   expect Set.of(listed.map(grain => grain.source)).size == 152
   distances = listed.map(grain => grain.offset)
   expect distances.min() == 0 and distances.max() == 27
 }
 
 test "a width that gives way frees no voice sooner" {
-  var cloud = Cloud(level(100), Settings {
+  var cloud = Cloud(level(frames: 100), Settings {
     seed: 1,
     density: Curve.constant(400.0),
     length: Curve.constant(0.09),
@@ -240,7 +227,7 @@ test "a width that gives way frees no voice sooner" {
 }
 
 test "a wide grain that's too long for the recording is shortened only as a narrow one is" {
-  listed = grains_of(level(42), Settings { seed: 1 }, 0.02, 1000)
+  listed = grains_of(with_width(0.02, Settings { seed: 1 }), level(frames: 42), frames: 1000)
   expect not listed.is_empty()
   for grain in listed {
     expect (grain.length, grain.is_shortened, grain.source, grain.offset) == (39, true, 1, 0)

@@ -1,0 +1,60 @@
+// What several files of tests need. Unless a test asks for another sample rate, a recording has
+// 1,000 frames a second, so each frame is a millisecond.
+
+import grains { Cloud, Curve, Grain, Recording, Settings }
+
+// A number of frames that's past the last on which a grain can begin.
+pub const all_time = 1 << 55
+
+// A voice limit at which no grain is skipped.
+pub const unlimited = Int.max_value()
+
+// A recording whose samples are all 0.5.
+pub fn level(frames: Size = 1000, rate: Int = 1000) -> Recording {
+  Recording.mono(List.filled(frames, F32(0.5)), rate)
+}
+
+// Takes the level and the number of frames of each part.
+pub fn steps(parts: [(F32, Size)]) -> Recording {
+  Recording.mono(parts.flat_map(((sample, frames)) => List.filled(frames, sample)), 1000)
+}
+
+// Evenly spaced grains, by default one every 100 frames. The other defaults are the package's.
+pub fn even(
+  density: F64 = 10.0,
+  length: F64 = 0.1,
+  voice_limit: Int = 64,
+  duration: F64? = none,
+) -> Settings {
+  Settings {
+    seed: 1,
+    density: Curve.constant(density),
+    irregularity: Curve.constant(0.0),
+    length: Curve.constant(length),
+    voice_limit,
+    duration,
+  }
+}
+
+// The same until a time in seconds, with no voice limit.
+pub fn even_until(duration: F64, density: F64) -> Settings {
+  even(density, voice_limit: unlimited, duration: duration)
+}
+
+// The same along a curve of density, with no voice limit.
+pub fn even_along(density: Curve) -> Settings {
+  Settings { ..even(voice_limit: unlimited), density }
+}
+
+// Lists the grains that begin in a new cloud's first frames.
+pub fn grains_of(
+  settings: Settings,
+  recording: Recording = level(),
+  frames: Size = all_time,
+) -> List<Grain> {
+  var cloud = Cloud(recording, settings)
+  cloud.next_grains(frames)
+}
+
+// Samples are compared by their bits, since `==` can't tell 0.0 from -0.0.
+pub fn bits(samples: [F32]) -> List<u32> { samples.map(sample => sample.bits()) }

@@ -2,12 +2,10 @@
 
 import grains { Cloud, Curve, Grain, Recording, Setting, Settings }
 import random
-import ./helpers { bits, level, unlimited }
+import ./helpers { bits, level, pick, unlimited }
 
 // Performances last this many frames.
 const frames = 600
-
-fn pick<T: Copy>(choices: [T], edit rng: random.Rng) -> T { rng.choice(choices) else never }
 
 // Draws slopes, jumps and rests, with points on frames and between them, from just before `now`.
 fn draw_curve(low: F64, high: F64, now: Int, rate: Int, edit rng: random.Rng) -> Curve {

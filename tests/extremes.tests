@@ -2,24 +2,24 @@
 
 import grains { Cloud, Curve, Recording, Setting, Settings }
 import random
-import ./helpers { all_time, level, unlimited }
+import ./helpers { all_time, level, pick, unlimited }
 
 const times = [0.0, 5e-324, 1e-9, 0.004, 0.01, 1e9]
 
 // Favors the ends of the setting's range, and values that are almost at them.
 fn odd_curve(setting: Setting, edit rng: random.Rng) -> Curve {
   fractions = [0.0, 1e-300, 1e-9, 0.001, rng.float(), 1.0]
-  chosen = List.filled_by(1 + rng.below(4), _ => times[rng.below(times.size)]).sorted()
+  chosen = List.filled_by(1 + rng.below(4), _ => pick(times, edit rng)).sorted()
   Curve.through(chosen.map(time => {
-    (time, setting.low + (setting.high - setting.low) * fractions[rng.below(fractions.size)])
+    (time, setting.low + (setting.high - setting.low) * pick(fractions, edit rng))
   }))
 }
 
 test "any allowed settings give finite samples, and grains that keep the rules" (seed: Int) {
   var rng = random.new(seed)
   rates = [1000, 44_100, 768_000]
-  frames = [4, 5, 9, 500][rng.below(4)]
-  recording = Recording.mono(List.filled_by(frames, _ => F32(rng.float())), rates[rng.below(3)])
+  frames = pick([4, 5, 9, 500], edit rng)
+  recording = Recording.mono(List.filled_by(frames, _ => F32(rng.float())), pick(rates, edit rng))
   voice_limit = 1 + rng.below(5)
   var cloud = Cloud(recording, Settings {
     seed,
@@ -39,7 +39,7 @@ test "any allowed settings give finite samples, and grains that keep the rules" 
     fade_out: odd_curve(:fade_out, edit rng),
     width: odd_curve(:width, edit rng),
     voice_limit,
-    sample_rate: rates[rng.below(3)],
+    sample_rate: pick(rates, edit rng),
   })
 
   var lister = copy cloud
@@ -55,7 +55,7 @@ test "no width changes when a grain is due, or its pitch, gain or pan, even if i
   seed: Int,
 ) {
   var rng = random.new(seed)
-  recording = level(frames: [4, 9, 104, 500][rng.below(4)])
+  recording = level(frames: pick([4, 9, 104, 500], edit rng))
   settings = Settings {
     seed,
     density: Curve.constant(1000.0),
@@ -77,16 +77,16 @@ test "no width changes when a grain is due, or its pitch, gain or pan, even if i
 test "odd curves can be listed to the end of time, and give the grains that they hold" (seed: Int) {
   var rng = random.new(seed), pairs: List<(F64, F64)> = [(0.0, 0.0)], area = 0.0
   late_times = times[..] + [3600.1, 1e9 - 0.3, 1e9 - 1e-6]
-  for time in List.filled_by(6, _ => late_times[rng.below(late_times.size)]).sorted() {
+  for time in List.filled_by(6, _ => pick(late_times, edit rng)).sorted() {
     // A rise and a fall hold a few grains between them, if the density's range allows that many.
     (from, _) = pairs.last() else never
-    peak = min([1e-300, 3.0, 9.0 * rng.float()][rng.below(3)] / (time - from), 1e6)
+    peak = min(pick([1e-300, 3.0, 9.0 * rng.float()], edit rng) / (time - from), 1e6)
     pairs.extend([(from + rng.float() * (time - from), peak), (time, 0.0)])
     area += peak * (time - from) / 2.0
   }
 
   rates = [1000, 44_100, 768_000]
-  var cloud = Cloud(level(frames: 500, rate: rates[rng.below(3)]), Settings {
+  var cloud = Cloud(level(frames: 500, rate: pick(rates, edit rng)), Settings {
     seed,
     density: Curve.through(pairs),
     irregularity: Curve.constant(0.0),
@@ -94,7 +94,7 @@ test "odd curves can be listed to the end of time, and give the grains that they
     length_spread: odd_curve(:length_spread, edit rng),
     pitch: odd_curve(:pitch, edit rng),
     pitch_spread: odd_curve(:pitch_spread, edit rng),
-    sample_rate: rates[rng.below(3)],
+    sample_rate: pick(rates, edit rng),
   })
 
   count = F64(cloud.next_grains(all_time).size)
@@ -145,9 +145,9 @@ test "an even burst begins with a grain, even if it's too faint for a float to h
 
 test "odd changes, however late, give finite samples and grains in their own blocks" (seed: Int) {
   var rng = random.new(seed)
-  rate = [1000, 44_100, 768_000][rng.below(3)]
+  rate = pick([1000, 44_100, 768_000], edit rng)
   var cloud = Cloud(level(frames: 500, rate: rate), Settings { seed, density: Curve.constant(0.0) })
-  _ = cloud.next_grains([0, 3600 * rate, 1_000_000_000 * rate - 20][rng.below(3)])
+  _ = cloud.next_grains(pick([0, 3600 * rate, 1_000_000_000 * rate - 20], edit rng))
   for _ in 0..8 {
     cloud.change(Settings {
       seed,
@@ -155,7 +155,7 @@ test "odd changes, however late, give finite samples and grains in their own blo
       irregularity: odd_curve(:irregularity, edit rng),
       length: odd_curve(:length, edit rng),
       gain: odd_curve(:gain, edit rng),
-      duration: if rng.chance(0.7) { none } else { times[rng.below(times.size)] },
+      duration: if rng.chance(0.7) { none } else { pick(times, edit rng) },
     })
 
     var lister = copy cloud

@@ -2,7 +2,7 @@
 
 import grains { Cloud, Curve, Recording, Settings }
 import random
-import ./helpers { even, level }
+import ./helpers { even, level, pick }
 
 fn one_second(rate: Size) -> Recording { level(frames: rate, rate: rate) }
 
@@ -39,12 +39,12 @@ test "a length is rounded down, unless it's whole apart from rounding, and is at
 }
 
 fn draw_rate(edit rng: random.Rng) -> Int {
-  [1000, 22_050, 44_100, 48_000, 768_000, 1000 + rng.below(767_000)][rng.below(6)]
+  pick([1000, 22_050, 44_100, 48_000, 768_000, 1000 + rng.below(767_000)], edit rng)
 }
 
 // Draws a frame that's at the start, or up to a second, an hour or a day in.
 fn draw_frame(rate: Int, edit rng: random.Rng) -> Int {
-  rng.below(1 + [0, 1, 3600, 86_400][rng.below(4)] * rate)
+  rng.below(1 + pick([0, 1, 3600, 86_400], edit rng) * rate)
 }
 
 // Returns a cloud that rests until a time.
@@ -69,10 +69,10 @@ test "a steady even cloud skips no grain while density times length is within th
   seed: Int,
 ) {
   var rng = random.new(seed)
-  (rate, limit) = (draw_rate(edit rng), [1, 2, 2, 4, 1 + rng.below(64)][rng.below(5)])
-  frames = F64(limit + 3 + rng.below(900)) + [0.0, 0.0, 0.5, rng.float()][rng.below(4)]
+  (rate, limit) = (draw_rate(edit rng), pick([1, 2, 2, 4, 1 + rng.below(64)], edit rng))
+  frames = F64(limit + 3 + rng.below(900)) + pick([0.0, 0.0, 0.5, rng.float()], edit rng)
   length =
-    frames / F64(rate) * (1.0 - [0.0, 0.0, 10.0.pow(-6.0 - 10.0 * rng.float())][rng.below(3)])
+    frames / F64(rate) * (1.0 - pick([0.0, 0.0, 10.0.pow(-6.0 - 10.0 * rng.float())], edit rng))
   var density = F64(limit) / length
   if density * length > F64(limit) { density = density.nextafter(0.0) }
   settings = Settings { ..even(density, length, limit), sample_rate: rate }
@@ -115,7 +115,7 @@ test "grains begin on the nearest frame, and the later of two, however the densi
 
   var starts = List<Int>(), expected = List<(Int, Bool)>(), area = 0
   for _ in 0..20 {
-    density = 2 * rate / [4, 5, 8, 25, 100, 2 + rng.below(200)][rng.below(6)]
+    density = 2 * rate / pick([4, 5, 8, 25, 100, 2 + rng.below(200)], edit rng)
     size = 1 + rng.below(100)
     while expected.size * rate < area + size * density {
       halves = 2 * (expected.size * rate - area) + density
@@ -150,7 +150,7 @@ test "on a slope too, a grain begins on the later frame in a tie, and not if it'
 
   // The density rises or falls, so that the fourth grain is due after `due` seconds.
   due = (F64(wait) + fraction) / F64(rate)
-  initial = [0.0, 4.0 * rng.float() / due][rng.below(2)]
+  initial = pick([0.0, 4.0 * rng.float() / due], edit rng)
   density = Curve.through([(0.0, initial), (2.0 * due, 12.0 / due - 3.0 * initial)])
   var cloud = beginning_at(F64(first) / F64(rate), Settings {
     ..even(0.0, length: 0.0, voice_limit: 1000),

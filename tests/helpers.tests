@@ -2,6 +2,7 @@
 // 1,000 frames a second, so each frame is a millisecond.
 
 import grains { Cloud, Curve, Grain, Recording, Settings }
+import random
 
 // A number of frames that's past the last on which a grain can begin.
 pub const all_time = 1 << 55
@@ -58,3 +59,5 @@ pub fn grains_of(
 
 // Samples are compared by their bits, since `==` can't tell 0.0 from -0.0.
 pub fn bits(samples: [F32]) -> List<u32> { samples.map(sample => sample.bits()) }
+
+pub fn pick<T: Copy>(choices: [T], edit rng: random.Rng) -> T { rng.choice(choices) else never }

@@ -2,7 +2,7 @@
 
 import grains { ChangeError, Cloud, CloudError, Curve, Grain, Settings }
 import random
-import ./helpers { bits, even, level }
+import ./helpers { bits, even, level, pick }
 
 fn cloud_of(settings: Settings) -> Cloud { Cloud(level(), settings) }
 
@@ -244,8 +244,8 @@ test "a duration that's already past ends the cloud at the change, and not befor
 
 test "a release leaves no grain on its frame, at any rate and however late" (seed: Int) {
   var rng = random.new(seed)
-  rate = [44_100, 768_000, 1000 + rng.below(767_000)][rng.below(3)]
-  frame = 5 + rng.below([1, 86_400, 999_999_999][rng.below(3)] * rate)
+  rate = pick([44_100, 768_000, 1000 + rng.below(767_000)], edit rng)
+  frame = 5 + rng.below(pick([1, 86_400, 999_999_999], edit rng) * rate)
 
   // A grain is due on every frame, from just before the release.
   begins = F64(frame - 5) / F64(rate)

@@ -2,7 +2,7 @@
 
 import grains { Cloud, Curve, Settings }
 import random
-import ./helpers { even_along, grains_of, level }
+import ./helpers { even_along, grains_of, level, pick }
 
 fn starts_of(settings: Settings) -> List<Int> { grains_of(settings).map(grain => grain.start) }
 
@@ -27,7 +27,7 @@ fn density_of(bursts: [Burst]) -> Curve {
 
 test "every burst has its own grains and no more, however late it comes" (seed: Int) {
   var rng = random.new(seed), bursts = List<Burst>()
-  var now = [0, 3_600_000, 86_400_000][rng.below(3)]
+  var now = pick([0, 3_600_000, 86_400_000], edit rng)
   for _ in 0..40 {
     (from, halves) = (now + 1 + rng.below(1000), 1 + rng.below(12))
     now = from + halves * (2 + rng.below(100))
@@ -124,26 +124,26 @@ test "a burst that swells from a rest has a grain as soon as it begins to" {
 fn draw_burst(from: F64, edit rng: random.Rng) -> List<(F64, F64)> {
   var pairs: List<(F64, F64)> = [(from, 0.0)], now = from
   for _ in 0..=rng.below(3) {
-    density = [5e-324, 1e-200, 10.0, 0.1 + 50.0 * rng.float()][rng.below(4)]
+    density = pick([5e-324, 1e-200, 10.0, 0.1 + 50.0 * rng.float()], edit rng)
     if rng.chance(0.5) { pairs.push((now, density)) }
-    now += [1e-5, 0.25, 0.001 + rng.float()][rng.below(3)]
+    now += pick([1e-5, 0.25, 0.001 + rng.float()], edit rng)
     pairs.push((now, density))
   }
 
-  pairs + [(now + [0.0, rng.float()][rng.below(2)], 0.0)]
+  pairs + [(now + pick([0.0, rng.float()], edit rng), 0.0)]
 }
 
 test "an even burst begins with a grain and plays as it would alone, whatever came before" (
   seed: Int,
 ) {
   var rng = random.new(seed), before = List<(F64, F64)>()
-  var now = [0.0, 3600.1, 1e7][rng.below(3)]
+  var now = pick([0.0, 3600.1, 1e7], edit rng)
   for _ in 0..=rng.below(4) {
     before.append(draw_burst(now, edit rng))
     now = (before.last() else never).0
 
     // Neither a point in a rest nor a spike that takes no time ends it.
-    half = [0.6e-6, 0.0002, 0.001 + rng.float()][rng.below(3)]
+    half = pick([0.6e-6, 0.0002, 0.001 + rng.float()], edit rng)
     if rng.chance(0.5) { before.push((now + half, 0.0)) }
     if rng.chance(0.3) {
       before.extend([0.0, 30.0, 0.0].map(density => (now + half, density)))
@@ -153,7 +153,7 @@ test "an even burst begins with a grain and plays as it would alone, whatever ca
   }
 
   burst = draw_burst(now, edit rng)
-  irregularity = Curve.through([(now, [0.0, 1.0, rng.float()][rng.below(3)]), (now, 0.0)])
+  irregularity = Curve.through([(now, pick([0.0, 1.0, rng.float()], edit rng)), (now, 0.0)])
   [earlier, alone, both] = [before[..], burst[..], before + burst].map(pairs => {
     starts_of(Settings { ..even_along(Curve.through(pairs)), seed, irregularity })
   }) else never
@@ -170,7 +170,7 @@ test "a spike in a rest doesn't move the faint burst after it" {
 
 test "a rest is more than a microsecond, whenever it comes" (seed: Int) {
   var rng = random.new(seed)
-  from = [0, 3_600_000, 86_400_000][rng.below(3)] + rng.below(5000)
+  from = pick([0, 3_600_000, 86_400_000], edit rng) + rng.below(5000)
   (nanoseconds, is_rest) = each((0, false), (900, false), (1000, false), (1100, true))
   (begins, stops) = (F64(from) / 1000.0, F64(from + 250) / 1000.0)
   (resumes, ends) = (F64(1_000_000 * (from + 250) + nanoseconds) / 1e9, F64(from + 440) / 1000.0)

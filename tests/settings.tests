@@ -2,7 +2,7 @@
 
 import grains { Curve, Setting, Settings }
 import random
-import ./helpers { even_along, even_until, grains_of }
+import ./helpers { even_along, even_until, grains_of, pick }
 
 // Takes values up to 1. A width only goes up to 0.1, so it gets a tenth of each.
 fn with_curve(settings: Settings, setting: Setting, curve: Curve) -> Settings? {
@@ -47,7 +47,7 @@ fn draw_pulse(seed: Int) -> (F64, Int) {
   var rng = random.new(seed)
   beats = [0.005 * F64(1 + rng.below(100)), 60.0 / F64(40 + rng.below(200)), 0.01 + rng.float()]
   rates = [44_100, 48_000, 1000 + rng.below(100_000)]
-  (beats[rng.below(3)], rates[rng.below(3)])
+  (pick(beats, edit rng), pick(rates, edit rng))
 }
 
 test "a grain that's due at a jump in any curve takes the later value, at any rate" (seed: Int) {

@@ -2,7 +2,7 @@
 
 import grains { Cloud, Curve, Recording, Settings }
 import random
-import ./helpers { even, grains_of, level, steps }
+import ./helpers { even, grains_of, level, pick, steps }
 
 fn with_gap() -> Recording { steps([(0.5, 300), (0.0, 400), (0.5, 300)]) }
 
@@ -72,7 +72,7 @@ test "a grain goes to wherever it fits whole, however far that is from its posit
 data Scene { recording: Recording, runs: List<(Int, Int)>, size: Int, target: Int, width: Int = 0 }
 
 fn draw_scene(is_wide: Bool, edit rng: random.Rng) -> Scene {
-  var samples = List.filled([0, 10][rng.below(2)], F32(0.0)), runs = List<(Int, Int)>()
+  var samples = List.filled(pick([0, 10], edit rng), F32(0.0)), runs = List<(Int, Int)>()
   for run in 0..=rng.below(4) {
     if run > 0 { samples.grow_by(10 + rng.below(10), 0.0) }
     from = samples.size
@@ -82,7 +82,7 @@ fn draw_scene(is_wide: Bool, edit rng: random.Rng) -> Scene {
 
   recording = Recording.mono(samples, 1000)
   (size, target) = (6 + rng.below(12), rng.below(samples.size + 1))
-  width = if is_wide { 1 + rng.below([8, 40, 100][rng.below(3)]) } else { 0 }
+  width = if is_wide { 1 + rng.below(pick([8, 40, 100], edit rng)) } else { 0 }
   Scene { recording, runs, size, target, width }
 }
 
@@ -146,7 +146,7 @@ fn Scene.distance_to(self, place: (Int, Int)) -> Int { (place.0 + place.1 / 2 - 
 test "grains come equally from every place within the spread of the nearest" (seed: Int) {
   var rng = random.new(seed)
   scene = draw_scene(is_wide: each(false, true), edit rng)
-  spread = rng.below(1 + scene.recording.frames / [1, 4, 16][rng.below(3)])
+  spread = rng.below(1 + scene.recording.frames / pick([1, 4, 16], edit rng))
   expected = scene.places_within(spread)
   counts = scene.tally(spread, grains: 100 * expected.size, seed)
   expect counts.keys().sorted() == expected

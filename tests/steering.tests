@@ -3,7 +3,7 @@
 import grains { Cloud, Curve, Recording, Settings }
 import math { tau }
 import random
-import ./helpers { even, steps }
+import ./helpers { even, pick, steps }
 
 const hits = [203, 917, 1500]
 const ring = 300
@@ -225,7 +225,7 @@ fn bursts(count: Int, rate: Int, edit rng: random.Rng) -> List<F32> {
   amplitudes = [0.0, 1e-12, 0.001, 0.002, 0.01, 0.1, 0.2, 0.4, 1.0, 1e10]
   var samples = List<F32>()
   while samples.size < count {
-    amplitude = amplitudes[rng.below(amplitudes.size)]
+    amplitude = pick(amplitudes, edit rng)
     for _ in 0..=rng.below(rate / 20) { samples.push(F32(amplitude * (2.0 * rng.float() - 1.0))) }
   }
 
@@ -237,7 +237,7 @@ test "grains read every frame that the rules allow, and no other" (seed: Int) {
   var rng = random.new(seed)
   for (avoids_silence, avoids_attacks) in [(true, false), (false, true), (true, true)] {
     rate = 1000 + rng.below(1500)
-    frames = 4 + rng.below([10, 60, 300, 300][rng.below(4)])
+    frames = 4 + rng.below(pick([10, 60, 300, 300], edit rng))
     recording = if rng.below(2) == 0 {
       Recording.mono(bursts(frames, rate, edit rng), rate)
     } else {

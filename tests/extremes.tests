@@ -1,19 +1,8 @@
 // Tests settings that are allowed but unlikely.
 
-import grains { Cloud, Curve, Recording, Setting, Settings }
+import grains { Cloud, Curve, Recording, Settings }
 import random
-import ./helpers { all_time, level, pick, unlimited }
-
-const times = [0.0, 5e-324, 1e-9, 0.004, 0.01, 1e9]
-
-// Favors the ends of the setting's range, and values that are almost at them.
-fn odd_curve(setting: Setting, edit rng: random.Rng) -> Curve {
-  fractions = [0.0, 1e-300, 1e-9, 0.001, rng.float(), 1.0]
-  chosen = List.filled_by(1 + rng.below(4), _ => pick(times, edit rng)).sorted()
-  Curve.through(chosen.map(time => {
-    (time, setting.low + (setting.high - setting.low) * pick(fractions, edit rng))
-  }))
-}
+import ./helpers { all_time, level, odd_curve, odd_times, pick }
 
 test "any allowed settings give finite samples, and grains that keep the rules" (seed: Int) {
   var rng = random.new(seed)
@@ -51,32 +40,9 @@ test "any allowed settings give finite samples, and grains that keep the rules" 
   }
 }
 
-test "no width changes when a grain is due, or its pitch, gain or pan, even if it can't fit" (
-  seed: Int,
-) {
-  var rng = random.new(seed)
-  recording = level(frames: pick([4, 9, 104, 500], edit rng))
-  settings = Settings {
-    seed,
-    density: Curve.constant(1000.0),
-    length: odd_curve(:length, edit rng),
-    position: odd_curve(:position, edit rng),
-    position_spread: odd_curve(:position_spread, edit rng),
-    pitch_spread: Curve.constant(48.0),
-    pan_spread: Curve.constant(1.0),
-    gain_spread: Curve.constant(1.0),
-    voice_limit: unlimited,
-  }
-
-  var narrow = Cloud(recording, settings)
-  var wide = Cloud(recording, Settings { ..settings, width: odd_curve(:width, edit rng) })
-  expect wide.next_grains(30).map(grain => (grain.start, grain.step, grain.gain, grain.pan))
-    == narrow.next_grains(30).map(grain => (grain.start, grain.step, grain.gain, grain.pan))
-}
-
 test "odd curves can be listed to the end of time, and give the grains that they hold" (seed: Int) {
   var rng = random.new(seed), pairs: List<(F64, F64)> = [(0.0, 0.0)], area = 0.0
-  late_times = times[..] + [3600.1, 1e9 - 0.3, 1e9 - 1e-6]
+  late_times = odd_times[..] + [3600.1, 1e9 - 0.3, 1e9 - 1e-6]
   for time in List.filled_by(6, _ => pick(late_times, edit rng)).sorted() {
     // A rise and a fall hold a few grains between them, if the density's range allows that many.
     (from, _) = pairs.last() else never
@@ -155,7 +121,7 @@ test "odd changes, however late, give finite samples and grains in their own blo
       irregularity: odd_curve(:irregularity, edit rng),
       length: odd_curve(:length, edit rng),
       gain: odd_curve(:gain, edit rng),
-      duration: if rng.chance(0.7) { none } else { pick(times, edit rng) },
+      duration: if rng.chance(0.7) { none } else { pick(odd_times, edit rng) },
     })
 
     var lister = copy cloud

@@ -1,7 +1,7 @@
 // What several files of tests need. Unless a test asks for another sample rate, a recording has
 // 1,000 frames a second, so each frame is a millisecond.
 
-import grains { Cloud, Curve, Grain, Recording, Settings }
+import grains { Cloud, Curve, Grain, Recording, Setting, Settings }
 import random
 
 // A number of frames that's past the last on which a grain can begin.
@@ -61,3 +61,15 @@ pub fn grains_of(
 pub fn bits(samples: [F32]) -> List<u32> { samples.map(sample => sample.bits()) }
 
 pub fn pick<T: Copy>(choices: [T], edit rng: random.Rng) -> T { rng.choice(choices) else never }
+
+// Times in seconds that are allowed but unlikely.
+pub const odd_times = [0.0, 5e-324, 1e-9, 0.004, 0.01, 1e9]
+
+// Favors the ends of the setting's range, and values that are almost at them.
+pub fn odd_curve(setting: Setting, edit rng: random.Rng) -> Curve {
+  fractions = [0.0, 1e-300, 1e-9, 0.001, rng.float(), 1.0]
+  chosen = List.filled_by(1 + rng.below(4), _ => pick(odd_times, edit rng)).sorted()
+  Curve.through(chosen.map(time => {
+    (time, setting.low + (setting.high - setting.low) * pick(fractions, edit rng))
+  }))
+}

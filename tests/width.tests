@@ -1,8 +1,9 @@
-// Tests examples of clouds whose grains' right sides play from further on in the recording.
+// Tests clouds whose grains' right sides play from further on in the recording.
 
 import grains { Cloud, CloudError, Curve, Grain, Recording, Settings }
 import random
-import ./helpers { bits, even, grains_of, level, steps }
+import ./helpers { bits, even, grains_of, level, odd_curve, pick, steps, unlimited }
+import ./scenes { aimed, draw_scene }
 
 // Each frame is a millisecond, and a sample says which frame it is.
 fn ramp() -> Recording {
@@ -232,4 +233,47 @@ test "a wide grain that's too long for the recording is shortened only as a narr
   for grain in listed {
     expect (grain.length, grain.is_shortened, grain.source, grain.offset) == (39, true, 1, 0)
   }
+}
+
+test "width never changes how long a grain lasts, or which grains are skipped" (seed: Int) {
+  var rng = random.new(seed)
+  scene = draw_scene(is_wide: true, edit rng)
+  settings = Settings {
+    ..aimed(rng.float(), rng.float()),
+    seed,
+    length: Curve.constant(F64(scene.size) / 1000.0),
+    length_spread: Curve.constant(rng.float()),
+    pitch_spread: Curve.constant(24.0 * rng.float()),
+    voice_limit: 1 + rng.below(12),
+  }
+
+  width = Curve.through([(0.0, F64(scene.width) / 1000.0), (0.2, 0.0)])
+  var narrow = Cloud(scene.recording, settings)
+  var widened = Cloud(scene.recording, Settings { ..settings, width })
+  expect widened.next_grains(200).map(grain => (grain.start, grain.length, grain.is_shortened))
+    == narrow.next_grains(200).map(grain => (grain.start, grain.length, grain.is_shortened))
+  expect widened.skipped() == narrow.skipped()
+}
+
+test "no width changes when a grain is due, or its pitch, gain or pan, even if it can't fit" (
+  seed: Int,
+) {
+  var rng = random.new(seed)
+  recording = level(frames: pick([4, 9, 104, 500], edit rng))
+  settings = Settings {
+    seed,
+    density: Curve.constant(1000.0),
+    length: odd_curve(:length, edit rng),
+    position: odd_curve(:position, edit rng),
+    position_spread: odd_curve(:position_spread, edit rng),
+    pitch_spread: Curve.constant(48.0),
+    pan_spread: Curve.constant(1.0),
+    gain_spread: Curve.constant(1.0),
+    voice_limit: unlimited,
+  }
+
+  var narrow = Cloud(recording, settings)
+  var widened = Cloud(recording, Settings { ..settings, width: odd_curve(:width, edit rng) })
+  expect widened.next_grains(30).map(grain => (grain.start, grain.step, grain.gain, grain.pan))
+    == narrow.next_grains(30).map(grain => (grain.start, grain.step, grain.gain, grain.pan))
 }

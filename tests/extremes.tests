@@ -1,4 +1,4 @@
-// Tests settings that are allowed but unlikely.
+// Tests that the rules still hold at the ends of the settings' ranges, and at the end of time.
 
 import grains { Cloud, Curve, Recording, Settings }
 import random
@@ -40,6 +40,27 @@ test "any allowed settings give finite samples, and grains that keep the rules" 
   }
 }
 
+test "the ends of every range give finite samples" {
+  loudest = List.filled_by(each(4, 5, 300), i => if i % 2 == 0 { F32(1e10) } else { -1e10 })
+  (from_rate, to_rate) = each((1000, 768_000), (768_000, 1000))
+  var cloud = Cloud(Recording.mono(loudest, from_rate), Settings {
+    seed: Int.min_value(),
+    density: Curve.constant(1e6),
+    length: Curve.constant(each(0.0, 600.0)),
+    length_spread: Curve.constant(1.0),
+    position: Curve.constant(each(0.0, 1.0)),
+    pitch: Curve.constant(each(-48.0, 48.0)),
+    pitch_spread: Curve.constant(48.0),
+    pan: Curve.constant(1.0),
+    pan_spread: Curve.constant(2.0),
+    gain: Curve.constant(1000.0),
+    gain_spread: Curve.constant(1.0),
+    sample_rate: to_rate,
+  })
+
+  expect cloud.next_block(8).all(sample => sample.is_finite()) and cloud.started() > 0
+}
+
 test "odd curves can be listed to the end of time, and give the grains that they hold" (seed: Int) {
   var rng = random.new(seed), pairs: List<(F64, F64)> = [(0.0, 0.0)], area = 0.0
   late_times = odd_times[..] + [3600.1, 1e9 - 0.3, 1e9 - 1e-6]
@@ -67,48 +88,6 @@ test "odd curves can be listed to the end of time, and give the grains that they
   expect cloud.is_finished() and count.is_near(area, 1.001)
 }
 
-test "a sparse cloud is listed years ahead, without going through the frames between" {
-  settings = Settings { seed: 0, density: Curve.constant(1e-8), irregularity: Curve.constant(0.0) }
-  var cloud = Cloud(level(frames: 100, rate: 48_000), settings)
-  starts = cloud.next_grains(all_time).map(grain => grain.start)
-  expect starts == List.filled_by(10, n => n * 100_000_000 * 48_000)
-  expect cloud.is_finished()
-}
-
-test "a density that begins very faintly doesn't end the cloud" {
-  var cloud = Cloud(level(frames: 100), Settings {
-    seed: 0,
-    density: Curve.through([(0.0, 0.0), (1.0, 1e-200), (1.0, 10.0)]),
-    irregularity: Curve.constant(1e-250),
-  })
-
-  expect cloud.next_grains(2000).size == 10
-}
-
-test "a spike of density decades into a cloud takes no grain from the burst after it" {
-  late = 1e9 - 1.0
-  spike = [(late, 0.0), (late, 1e6), (late, 0.0)]
-  burst = [(late, 10.0), (late + 0.25, 10.0), (late + 0.25, 0.0)]
-  var cloud = Cloud(level(frames: 100), Settings {
-    seed: 0,
-    density: Curve.through(spike[..] + burst[..]),
-    irregularity: Curve.constant(0.0),
-  })
-
-  expect cloud.next_grains(all_time).size == 3
-}
-
-test "an even burst begins with a grain, even if it's too faint for a float to hold its area" {
-  after = each([(2.0, 5e-324), (2.0, 0.0)], [(2.0, 5e-324), (2.05, 10.0)])
-  var cloud = Cloud(level(frames: 100), Settings {
-    seed: 0,
-    density: Curve.through([(0.25, 10.0), (0.25, 0.0), (1.0, 0.0)][..] + after[..]),
-    irregularity: Curve.constant(0.0),
-  })
-
-  expect cloud.next_grains(2100).map(grain => grain.start) == [0, 100, 200, 1000]
-}
-
 test "odd changes, however late, give finite samples and grains in their own blocks" (seed: Int) {
   var rng = random.new(seed)
   rate = pick([1000, 44_100, 768_000], edit rng)
@@ -129,16 +108,4 @@ test "odd changes, however late, give finite samples and grains in their own blo
     expect lister.next_grains(size).all(grain => from <= grain.start < from + size)
     expect cloud.next_block(size).all(sample => sample.is_finite())
   }
-}
-
-test "an even burst that a change begins has its first grain, however faint it is" {
-  var cloud = Cloud(level(frames: 100), Settings {
-    seed: 0,
-    density: Curve.constant(0.0),
-    irregularity: Curve.constant(0.0),
-  })
-
-  _ = cloud.next_grains(130)
-  cloud.glide(:density, to: each(5e-324, 1e-200, 1e-3), seconds: each(0.0, 5e-324, 1.0, 1e8))
-  expect cloud.next_grains(100).map(grain => grain.start) == [130]
 }

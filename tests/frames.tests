@@ -2,7 +2,7 @@
 
 import grains { Cloud, Curve, Recording, Settings }
 import random
-import ./helpers { even, level, pick }
+import ./helpers { even, even_until, grains_of, level, pick }
 
 fn one_second(rate: Size) -> Recording { level(frames: rate, rate: rate) }
 
@@ -36,6 +36,12 @@ test "a length is rounded down, unless it's whole apart from rounding, and is at
   (length, frames) = each((0.29, 13_920), (0.29 - 1e-12, 13_919), (0.00008, 3), (0.0, 3))
   var cloud = Cloud(one_second(48_000), even(1.0, length, voice_limit: 1))
   expect cloud.next_grains(1)[0].length == frames
+}
+
+test "a grain lasts at least 3 frames" {
+  (seconds, frames) = each((0.0, 3), (0.002, 3), (0.004, 4))
+  listed = grains_of(Settings { ..even_until(1.0, density: 1.0), length: Curve.constant(seconds) })
+  expect listed[0].length == frames and not listed[0].is_shortened
 }
 
 fn draw_rate(edit rng: random.Rng) -> Int {

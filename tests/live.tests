@@ -70,6 +70,18 @@ test "a change wakes a finished cloud, and a rest starts its rhythm afresh" {
   expect not cloud.is_finished() and starts_until(edit cloud, 1200) == [1005, 1105]
 }
 
+test "an even burst that a change begins has its first grain, however faint it is" {
+  var cloud = Cloud(level(frames: 100), Settings {
+    seed: 0,
+    density: Curve.constant(0.0),
+    irregularity: Curve.constant(0.0),
+  })
+
+  _ = cloud.next_grains(130)
+  cloud.glide(:density, to: each(5e-324, 1e-200, 1e-3), seconds: each(0.0, 5e-324, 1.0, 1e8))
+  expect cloud.next_grains(100).map(grain => grain.start) == [130]
+}
+
 test "grains play on over a lowered voice limit, and new ones are skipped until there's room" {
   var cloud = cloud_of(even(length: 0.45))
   var grains = cloud.next_grains(350)

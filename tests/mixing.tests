@@ -156,27 +156,6 @@ test "a block's old contents are overwritten" {
   expect block == [0.0; 4] and cloud.now == 2 and cloud.is_finished()
 }
 
-test "the ends of every range give finite samples" {
-  loudest = List.filled_by(each(4, 5, 300), i => if i % 2 == 0 { F32(1e10) } else { -1e10 })
-  (from_rate, to_rate) = each((1000, 768_000), (768_000, 1000))
-  var cloud = Cloud(Recording.mono(loudest, from_rate), Settings {
-    seed: Int.min_value(),
-    density: Curve.constant(1e6),
-    length: Curve.constant(each(0.0, 600.0)),
-    length_spread: Curve.constant(1.0),
-    position: Curve.constant(each(0.0, 1.0)),
-    pitch: Curve.constant(each(-48.0, 48.0)),
-    pitch_spread: Curve.constant(48.0),
-    pan: Curve.constant(1.0),
-    pan_spread: Curve.constant(2.0),
-    gain: Curve.constant(1000.0),
-    gain_spread: Curve.constant(1.0),
-    sample_rate: to_rate,
-  })
-
-  expect cloud.next_block(8).all(sample => sample.is_finite()) and cloud.started() > 0
-}
-
 test "a grain adds nothing on its first and last frames, however loud it is and short its fades" {
   length = each(3, 8, 9, 17)
   var cloud = Cloud(recording_of([1e10; 200], each(false, true)), Settings {

@@ -1,8 +1,9 @@
-// Tests clouds whose curves have rests and jumps, at times that a float can't hold exactly.
+// Tests when grains are due: bursts, rests and irregular gaps, often at times that a float can't
+// hold exactly.
 
 import grains { Cloud, Curve, Settings }
 import random
-import ./helpers { even_along, grains_of, level, pick }
+import ./helpers { all_time, even_along, even_until, grains_of, level, pick }
 
 fn starts_of(settings: Settings) -> List<Int> { grains_of(settings).map(grain => grain.start) }
 
@@ -52,22 +53,6 @@ test "a grain that's due in the last half frame of a burst plays, and one just a
   density = 1000.0 / 99.7
   expect starts_of(even_along(Curve.through([(0.1, density), (0.1, 0.0)]))) == [0, 100]
   expect starts_of(even_along(Curve.through([(0.0996, density), (0.0996, 0.0)]))) == [0]
-}
-
-test "a scale with one grain for each step plays every note" {
-  (beat, sample_rate) = each((0.1, 48_000), (60.0 / 110.0, 44_100))
-  steps = List
-    .filled_by(8, i => F64(i))
-    .flat_map(note => [(note * beat, note), ((note + 1.0) * beat, note)])
-  listed = grains_of(Settings {
-    ..even_along(Curve.constant(1.0 / beat)),
-    pitch: Curve.through(steps),
-    duration: 7.5 * beat,
-    sample_rate,
-  })
-
-  notes = listed.map(grain => (12.0 * (grain.speed() * F64(sample_rate) / 1000.0).log2()).round())
-  expect notes == [0.0, 1.0, 2.0, 3.0, 4.0, 5.0, 6.0, 7.0]
 }
 
 test "a cloud that's even by the time that its density begins has a grain right then" {
@@ -205,4 +190,77 @@ test "grains play on through a rest, and a burst still needs a voice and time to
   expect lister.next_grains(6000).map(grain => grain.start) == [0, 2000]
   expect lister.skipped() == 2 and lister.is_finished()
   expect cloud.next_block(1499)[2..].all(sample => sample > 0.0)
+}
+
+test "a sparse cloud is listed years ahead, without going through the frames between" {
+  settings = Settings { seed: 0, density: Curve.constant(1e-8), irregularity: Curve.constant(0.0) }
+  var cloud = Cloud(level(frames: 100, rate: 48_000), settings)
+  starts = cloud.next_grains(all_time).map(grain => grain.start)
+  expect starts == List.filled_by(10, n => n * 100_000_000 * 48_000)
+  expect cloud.is_finished()
+}
+
+test "a density that begins very faintly doesn't end the cloud" {
+  var cloud = Cloud(level(frames: 100), Settings {
+    seed: 0,
+    density: Curve.through([(0.0, 0.0), (1.0, 1e-200), (1.0, 10.0)]),
+    irregularity: Curve.constant(1e-250),
+  })
+
+  expect cloud.next_grains(2000).size == 10
+}
+
+test "a spike of density decades into a cloud takes no grain from the burst after it" {
+  late = 1e9 - 1.0
+  spike = [(late, 0.0), (late, 1e6), (late, 0.0)]
+  burst = [(late, 10.0), (late + 0.25, 10.0), (late + 0.25, 0.0)]
+  var cloud = Cloud(level(frames: 100), Settings {
+    seed: 0,
+    density: Curve.through(spike[..] + burst[..]),
+    irregularity: Curve.constant(0.0),
+  })
+
+  expect cloud.next_grains(all_time).size == 3
+}
+
+test "an even burst begins with a grain, even if it's too faint for a float to hold its area" {
+  after = each([(2.0, 5e-324), (2.0, 0.0)], [(2.0, 5e-324), (2.05, 10.0)])
+  var cloud = Cloud(level(frames: 100), Settings {
+    seed: 0,
+    density: Curve.through([(0.25, 10.0), (0.25, 0.0), (1.0, 0.0)][..] + after[..]),
+    irregularity: Curve.constant(0.0),
+  })
+
+  expect cloud.next_grains(2100).map(grain => grain.start) == [0, 100, 200, 1000]
+}
+
+test "no grain begins after 10^9 seconds, and one may just before" {
+  density = Curve.through([(1e9 - 1.0, 0.0), (1e9 - 1.0, 2.0)])
+  expect grains_of(even_along(density)).map(grain => grain.start)
+    == [999_999_999_000, 999_999_999_500]
+}
+
+fn gaps_of(settings: Settings) -> List<Int> {
+  listed = grains_of(settings)
+  List.filled_by(listed.size - 1, i => listed[i + 1].start - listed[i].start)
+}
+
+test "irregularity is read as a grain begins, and sets the gap after it" {
+  gaps = gaps_of(Settings {
+    ..even_until(2.0, density: 10.0),
+    irregularity: Curve.through([(0.5, 0.0), (0.5, 1.0)]),
+  })
+
+  expect gaps[..5] == [100; 5] and gaps[5] != 100
+}
+
+test "a partly irregular cloud keeps its density, and that much of each gap is random" {
+  gaps =
+    gaps_of(Settings { ..even_until(300.0, density: 10.0), irregularity: Curve.constant(0.25) })
+  expect 2950 < gaps.size < 3050 and gaps.min() == 75
+}
+
+test "an irregular cloud begins after a random gap" {
+  starts = List.filled_by(300, seed => grains_of(Settings { seed, duration: 1.0 })[0].start)
+  expect 42 * 300 < starts.sum() < 58 * 300
 }

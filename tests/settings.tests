@@ -1,4 +1,4 @@
-// Tests that the grains follow the user's curves and spreads.
+// Tests that grains take their values from the user's curves, and what the defaults are.
 
 import grains { Curve, Setting, Settings }
 import random
@@ -80,18 +80,20 @@ test "a jump is made on the nearest frame, and on the earlier one in a tie" {
     == List.filled(frame, 0.0) + List.filled(20 - frame, 1.0)
 }
 
-fn gaps_of(settings: Settings) -> List<Int> {
-  listed = grains_of(settings)
-  List.filled_by(listed.size - 1, i => listed[i + 1].start - listed[i].start)
-}
-
-test "irregularity is read as a grain begins, and sets the gap after it" {
-  gaps = gaps_of(Settings {
-    ..even_until(2.0, density: 10.0),
-    irregularity: Curve.through([(0.5, 0.0), (0.5, 1.0)]),
+test "a scale with one grain for each step plays every note" {
+  (beat, sample_rate) = each((0.1, 48_000), (60.0 / 110.0, 44_100))
+  steps = List
+    .filled_by(8, i => F64(i))
+    .flat_map(note => [(note * beat, note), ((note + 1.0) * beat, note)])
+  listed = grains_of(Settings {
+    ..even_along(Curve.constant(1.0 / beat)),
+    pitch: Curve.through(steps),
+    duration: 7.5 * beat,
+    sample_rate,
   })
 
-  expect gaps[..5] == [100; 5] and gaps[5] != 100
+  notes = listed.map(grain => (12.0 * (grain.speed() * F64(sample_rate) / 1000.0).log2()).round())
+  expect notes == [0.0, 1.0, 2.0, 3.0, 4.0, 5.0, 6.0, 7.0]
 }
 
 test "what a curve does before the density begins makes no difference" (seed: Int) {
@@ -108,43 +110,6 @@ test "what a curve does before the density begins makes no difference" (seed: In
     })
 
     if tried is [level, jumping] { expect grains_of(jumping) == grains_of(level) }
-  }
-}
-
-test "a partly irregular cloud keeps its density, and that much of each gap is random" {
-  gaps =
-    gaps_of(Settings { ..even_until(300.0, density: 10.0), irregularity: Curve.constant(0.25) })
-  expect 2950 < gaps.size < 3050 and gaps.min() == 75
-}
-
-test "an irregular cloud begins after a random gap" {
-  starts = List.filled_by(300, seed => grains_of(Settings { seed, duration: 1.0 })[0].start)
-  expect 42 * 300 < starts.sum() < 58 * 300
-}
-
-test "no grain begins after 10^9 seconds, and one may just before" {
-  density = Curve.through([(1e9 - 1.0, 0.0), (1e9 - 1.0, 2.0)])
-  expect grains_of(even_along(density)).map(grain => grain.start)
-    == [999_999_999_000, 999_999_999_500]
-}
-
-test "a grain lasts at least 3 frames" {
-  (seconds, frames) = each((0.0, 3), (0.002, 3), (0.004, 4))
-  listed = grains_of(Settings { ..even_until(1.0, density: 1.0), length: Curve.constant(seconds) })
-  expect listed[0].length == frames and not listed[0].is_shortened
-}
-
-test "a grain that's shortened begins where its stretch does, at any pitch" {
-  pitch = Curve.through([(0.0, 0.0), (1.0, 48.0)])
-  for grain in grains_of(Settings {
-    ..even_until(1.0, density: 50.0),
-    length: Curve.constant(2.0),
-    pitch,
-  }) {
-    expect grain.is_shortened and grain.first_read() == 0
-
-    // It has no room for another step.
-    expect F64(grain.length) * grain.speed() >= 997.0
   }
 }
 

@@ -2,7 +2,7 @@
 
 import grains { Curve, Recording, Settings }
 import random
-import ./helpers { even, grains_of, level, pick, steps }
+import ./helpers { even, even_until, grains_of, level, pick, steps }
 import ./scenes { aimed, draw_scene }
 
 fn with_gap() -> Recording { steps([(0.5, 300), (0.0, 400), (0.5, 300)]) }
@@ -54,6 +54,20 @@ test "a grain goes to wherever it fits whole, however far that is from its posit
 
   grain = grains_of(settings, recording, frames: 1)[0]
   expect grain.source == source and not grain.is_shortened
+}
+
+test "a grain that's shortened begins where its stretch does, at any pitch" {
+  pitch = Curve.through([(0.0, 0.0), (1.0, 48.0)])
+  for grain in grains_of(Settings {
+    ..even_until(1.0, density: 50.0),
+    length: Curve.constant(2.0),
+    pitch,
+  }) {
+    expect grain.is_shortened and grain.first_read() == 0
+
+    // It has no room for another step.
+    expect F64(grain.length) * grain.speed() >= 997.0
+  }
 }
 
 test "grains come equally from every place within the spread of the nearest" (seed: Int) {

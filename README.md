@@ -122,7 +122,7 @@ a number or ends after 10^9 seconds.
 
 A change takes about a microsecond, plus time in proportion to the points in the settings' curves,
 and it allocates memory. Neither its cost nor the cloud's size grows with the changes made or the time
-played. test/live.stet makes two changes before every block for an hour.
+played. test/change_speed.stet makes two changes before every block for an hour.
 
 ## Settings
 Only `seed` is required. Each of these is a `Curve`, which joins `(seconds, value)` points with
@@ -187,7 +187,7 @@ plays its own channel.
 
 On one server core, bench/main.stet mixes a minute of about 245 voices at 48 kHz in 1 second from a
 mono recording, and 1.6 from a stereo one. A wide grain costs as much to mix as a stereo one. Steering
-an hour of 48 kHz stereo takes under 2 seconds when the cloud is made, as test/hour.stet shows.
+an hour of 48 kHz stereo takes under 2 seconds when the cloud is made, as test/steering_speed.stet shows.
 Placing each grain takes time in proportion to the clear stretches that steering left, about 0.3 ms
 with 115,000 of them, so a long steered recording may not play densely in real time. Placing a wide
 grain takes about 1.5 ms there, and allocates memory.
@@ -272,7 +272,7 @@ Frames are *clear* if they're in the recording, and aren't silence or an attack 
 - That a seed gives the same grains from one version to the next, for one seed.
 - How a grain is interpolated, faded and panned between its ends, so also that its fades are gradual.
   That's compared with a plain version, whose right side plays from `offset` frames on, and a pure tone.
-- That quiet samples and gains don't slow the mix, which test/quiet.stet times.
+- That quiet samples and gains don't slow the mix, which test/quiet_speed.stet times.
 - Which point, sample or setting a refusal names, and how long steering and changes take. A cloud's
   memory over hours of changes was measured by hand.
 

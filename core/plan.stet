@@ -1,6 +1,4 @@
 // Decides when each grain is due and what it's like, before any voice limit is applied.
-//
-// Each grain has random numbers of its own, so skipping one never changes another.
 
 import random
 import ./allowances { length_margin, max_frame_slack }
@@ -15,6 +13,7 @@ import ./recording { Recording, SampleRate, max_frames }
 import ./rhythm { Onset, Rhythm }
 import ./settings { CloudError, Settings, check }
 import ./steering { clear_stretches }
+import ./streams { grain_stream }
 
 // The first and last frames of a grain are silent, so a shorter one couldn't be heard.
 const min_length = 3
@@ -190,7 +189,7 @@ pub fn Plan.grain_at(self, onset: Onset) -> Grain {
 
   settings = @settings
   (start, rate) = (onset.start, @sample_rate)
-  var rng = @stream_for(onset)
+  var rng = grain_stream(@settings.seed, onset.index)
 
   wanted = @draw_length(start, edit rng)
   pitch = settings.pitch.at_frame(start, rate)
@@ -241,12 +240,8 @@ pub fn Plan.grain_at(self, onset: Onset) -> Grain {
 // Returns the length that the settings ask of a grain, whether or not the recording has room for
 // it.
 pub fn Plan.length_asked(self, onset: Onset) -> Length {
-  var rng = @stream_for(onset)
+  var rng = grain_stream(@settings.seed, onset.index)
   @draw_length(onset.start, edit rng)
-}
-
-fn Plan.stream_for(self, onset: Onset) -> random.Rng {
-  random.stream(@settings.seed, 2 * onset.index + 1)
 }
 
 // A length is rounded down, or it could hold a voice for longer than was asked. One that's short of

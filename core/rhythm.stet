@@ -8,6 +8,7 @@ import ./curve { Curve }
 import ./grain { Frame }
 import ./recording { SampleRate }
 import ./settings { Settings }
+import ./streams { gap_stream }
 import ./timetable { Timetable, bursts_of, with_jump }
 
 // The moment at which a grain is due. `due` is the area under the density curve from the start of
@@ -29,20 +30,23 @@ pub data Gap {
 pub type Rhythm { density: Frozen<Curve>, bursts: Frozen<List<Timetable>>, first_gap: Gap }
 
 pub fn Rhythm.new(density: Curve, seed: Int) -> Rhythm {
+  Rhythm.beginning_with(gap_stream(seed, 0), density)
+}
+
+// Returns a rhythm that draws the gap before its first grain from these random numbers.
+fn Rhythm.beginning_with(rng: random.Rng, density: Curve) -> Rhythm {
   Rhythm {
     density: Frozen.of(density),
     bursts: Frozen.of(bursts_of(density)),
-    first_gap: Gap { rng: random.stream(seed, 0) },
+    first_gap: Gap { rng },
   }
 }
 
 // Returns a rhythm that goes on from one of this one's gaps.
 pub fn Rhythm.resumed_in(self, gap: Gap) -> Rhythm { Rhythm { ..self, first_gap: gap } }
 
-// Returns a rest, in which this gap is dropped.
-pub fn Rhythm.rest_in(gap: Gap) -> Rhythm {
-  Rhythm.new(Curve.constant(0.0), seed: 0).resumed_in(Gap { rng: gap.rng })
-}
+// Returns a rest, in which this gap is dropped. The next is drawn from what's left of its stream.
+pub fn Rhythm.rest_in(gap: Gap) -> Rhythm { Rhythm.beginning_with(gap.rng, Curve.constant(0.0)) }
 
 // Returns a rhythm whose density jumps to another curve, at a time that's within its first gap or
 // less than a frame after.
@@ -69,7 +73,7 @@ pub fn Rhythm.gap_before(
 ) -> Gap {
   var gap = @first_gap
   if previous is some(last) {
-    var rng = random.stream(settings.seed, 2 * (last.index + 1))
+    var rng = gap_stream(settings.seed, last.index + 1)
     due = last.due + draw_gap(1.0, settings.irregularity.at_frame(last.start, rate), edit rng)
     gap = Gap { burst: last.burst, due, rng }
   }

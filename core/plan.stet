@@ -156,6 +156,7 @@ pub fn Plan.onset_after(self, previous: Onset?) -> Onset? {
   if start < @closing { Onset { index, burst: gap.burst, due: try gap.due, start } } else { none }
 }
 
+// Draws the grain that's due at an onset, from the curves' values on its first frame.
 pub fn Plan.grain_at(self, onset: Onset) -> Grain {
   claim result.start == onset.start
   claim @allows(result) and result.has_safe_levels()
@@ -187,48 +188,22 @@ pub fn Plan.grain_at(self, onset: Onset) -> Grain {
   claim @is_fade_of(result, @settings.fade_out, result.fade_out)
   claim result.fade_in <= result.length and result.fade_out <= result.length
 
-  settings = @settings
+  // Every saved seed depends on the order of these draws, so a new one has to go last. The length
+  // has to come first for `length_asked` too.
   (start, rate) = (onset.start, @sample_rate)
   var rng = grain_stream(@settings.seed, onset.index)
-
   wanted = @draw_length(start, edit rng)
-  pitch = settings.pitch.at_frame(start, rate)
-    + within(settings.pitch_spread.at_frame(start, rate), edit rng)
-  prove settings.is_in_range(:gain) and settings.is_in_range(:gain_spread)
-  prove settings.is_in_range(:pan) and settings.is_in_range(:pan_spread)
-  prove 0.0 <= settings.gain.at_frame(start, rate) <= 1000.0
-  prove 0.0 <= settings.gain_spread.at_frame(start, rate) <= 1.0
-  prove -1.0 <= settings.pan.at_frame(start, rate) <= 1.0
-  prove 0.0 <= settings.pan_spread.at_frame(start, rate) <= 2.0
-  gain = varied(
-    settings.gain.at_frame(start, rate),
-    settings.gain_spread.at_frame(start, rate),
-    edit rng,
-  )
-  pan = scattered_pan(
-    settings.pan.at_frame(start, rate),
-    settings.pan_spread.at_frame(start, rate),
-    edit rng,
-  )
-
-  step = @step_for(pitch)
-  target = @part_of_recording(settings.position.at_frame(start, rate))
-  reach = @part_of_recording(settings.position_spread.at_frame(start, rate))
-  width = @frames_of_width(start)
-  place = @places.value.choose_left(frames_read(wanted, step), width, target, reach, edit rng)
-  length = min(wanted, longest_length(place.size(), step))
-  left = Stretch { from: place.from, to: place.from + frames_read(length, step) }
-  offset = @places.value.furthest_ahead(left, width)
-  prove if @places.value.holds_both(place, width) { offset == width }
-
-  proof places_are_clear_twice(self, offset)
+  step = @draw_step(start, edit rng)
+  gain = @draw_gain(start, edit rng)
+  pan = @draw_pan(start, edit rng)
+  Placement { first_read, length, offset } = @draw_placement(start, wanted, step, edit rng)
 
   Grain {
     start,
     length,
-    fade_in: fade_frames(settings.fade_in.at_frame(start, rate), length),
-    fade_out: fade_frames(settings.fade_out.at_frame(start, rate), length),
-    source: left.from + 1,
+    fade_in: fade_frames(@settings.fade_in.at_frame(start, rate), length),
+    fade_out: fade_frames(@settings.fade_out.at_frame(start, rate), length),
+    source: first_read + 1,
     offset,
     step,
     gain,
@@ -238,7 +213,7 @@ pub fn Plan.grain_at(self, onset: Onset) -> Grain {
 }
 
 // Returns the length that the settings ask of a grain, whether or not the recording has room for
-// it.
+// it. That's the first draw that `grain_at` makes from the grain's stream.
 pub fn Plan.length_asked(self, onset: Onset) -> Length {
   var rng = grain_stream(@settings.seed, onset.index)
   @draw_length(onset.start, edit rng)
@@ -253,6 +228,55 @@ fn Plan.draw_length(self, start: Frame, edit rng: random.Rng) -> Length {
   slack = @settings.length.value_slack_at(start, @sample_rate) * F64(@sample_rate)
   frames = seconds * F64(@sample_rate) * (1.0 + length_margin) + min(slack, max_frame_slack)
   max(frames.floor().to_int(0, max_length) else unchecked(), min_length)
+}
+
+fn Plan.draw_step(self, start: Frame, edit rng: random.Rng) -> Step {
+  semitones = @settings.pitch.at_frame(start, @sample_rate)
+    + within(@settings.pitch_spread.at_frame(start, @sample_rate), edit rng)
+  speed = (semitones / 12.0).exp2() * F64(@recording.sample_rate) / F64(@sample_rate)
+  Step.of(nearest(speed * F64(whole_frame), max_step)) else unchecked()
+}
+
+fn Plan.draw_gain(self, start: Frame, edit rng: random.Rng) -> F64 {
+  claim 0.0 <= result <= 2000.0
+
+  usual = @settings.gain.at_frame(start, @sample_rate)
+  spread = @settings.gain_spread.at_frame(start, @sample_rate)
+  varied(usual, spread, edit rng)
+}
+
+fn Plan.draw_pan(self, start: Frame, edit rng: random.Rng) -> F64 {
+  claim -1.0 <= result <= 1.0
+
+  center = @settings.pan.at_frame(start, @sample_rate)
+  spread = @settings.pan_spread.at_frame(start, @sample_rate)
+  scattered_pan(center, spread, edit rng)
+}
+
+// The first frame that a grain's left side reads, and the length and offset that fit from there.
+data Placement { first_read: Int, length: Length, offset: Offset }
+
+// Places the left side, shortens the grain if that has too little room, and then puts the right
+// side as far ahead as it can go, up to the width.
+fn Plan.draw_placement(
+  self,
+  start: Frame,
+  wanted: Length,
+  step: Step,
+  edit rng: random.Rng,
+) -> Placement {
+  target = @part_of_recording(@settings.position.at_frame(start, @sample_rate))
+  reach = @part_of_recording(@settings.position_spread.at_frame(start, @sample_rate))
+  width = @frames_of_width(start)
+  place = @places.value.choose_left(frames_read(wanted, step), width, target, reach, edit rng)
+  length = min(wanted, longest_length(place.size(), step))
+  left = Stretch { from: place.from, to: place.from + frames_read(length, step) }
+  offset = @places.value.furthest_ahead(left, width)
+
+  // The places speak of their stretches, and the claims of `grain_at` speak of the recording. This
+  // links the two, which halves the time of its proof.
+  proof places_are_clear_twice(self, offset)
+  Placement { first_read: left.from, length, offset }
 }
 
 // Whether these frames are in the recording, and free of what the settings ask to avoid.
@@ -288,11 +312,6 @@ pub spec fn has_something_to_play(recording: Recording, settings: Settings) -> B
 pub spec fn Plan.allows(self, grain: Grain) -> Bool {
   @places.value.holds(grain.first_read(), grain.left_end())
     and @places.value.holds(grain.first_read() + grain.offset, grain.last_read() + 1)
-}
-
-fn Plan.step_for(self, semitones: F64) -> Step {
-  speed = (semitones / 12.0).exp2() * F64(@recording.sample_rate) / F64(@sample_rate)
-  Step.of(nearest(speed * F64(whole_frame), max_step)) else unchecked()
 }
 
 // The curve is read at a frame of the output, but its seconds are the recording's.

@@ -80,14 +80,14 @@ pub inline fn Grain.fade(self, age: Int) -> F32 {
   level * level * (3.0 - 2.0 * level)
 }
 
-// Rises in a straight line from 0 to 1 over `width` frames, and stays there.
-inline fn ramp(frames: Int, width: Length) -> F32 {
+// Rises in a straight line from 0 to 1 over `fade_length` frames, and stays there.
+inline fn ramp(frames: Int, fade_length: Length) -> F32 {
   require 0 <= frames < max_length
 
   claim 0.0 <= result <= 1.0
   claim if frames == 0 { result == 0.0 }
 
-  min(F32(i32(frames)) / F32(width), 1.0)
+  min(F32(i32(frames)) / F32(fade_length), 1.0)
 }
 
 // Returns how many frames of the recording a grain of this length and step reads.

@@ -50,22 +50,24 @@ proof fn power_is_between(recording: Recording, start: Int, low: F64, high: F64)
 
   claim 0.9999 * low <= power_at(recording, start) <= 1.0001 * high
 
-  width = ten_ms(recording)
-  middle = start - start.floor_mod(width) + width
+  window_size = ten_ms(recording)
+  middle = start - start.floor_mod(window_size) + window_size
   (least, most) = if recording.channels.size == 1 { (low, high) } else { (low + low, high + high) }
-  prove every frame in start..start + width { least <= frame_energy(recording, frame) <= most } by {
+  prove every frame in start..start + window_size {
+    least <= frame_energy(recording, frame) <= most
+  } by {
     frame_is_between(recording, frame, low, high)
   }
 
   sums_are_between(recording, start, middle, least, most)
-  sums_are_between(recording, middle, start + width, least, most)
+  sums_are_between(recording, middle, start + window_size, least, most)
   first = sum_backward(recording, start, middle)
-  second = sum_forward(recording, middle, start + width)
-  add_sums(first, second, middle - start, width, least, most)
+  second = sum_forward(recording, middle, start + window_size)
+  add_sums(first, second, middle - start, window_size, least, most)
   if recording.channels.size == 1 {
-    mono_mean(first + second, width, low, high)
+    mono_mean(first + second, window_size, low, high)
   } else {
-    stereo_mean(first + second, width, low, high)
+    stereo_mean(first + second, window_size, low, high)
   }
 }
 

@@ -53,15 +53,15 @@ pub spec fn power_at(recording: Recording, start: Int) -> F64 {
 
 // The mean square of the 30 ms before `start`, or of as much as there is.
 pub spec fn power_before(recording: Recording, start: Int) -> F64 {
-  width = ten_ms(recording)
+  window_size = ten_ms(recording)
   energy = 0.0
-    + energy_at(recording, start - 3 * width)
-    + energy_at(recording, start - 2 * width)
-    + energy_at(recording, start - width)
+    + energy_at(recording, start - 3 * window_size)
+    + energy_at(recording, start - 2 * window_size)
+    + energy_at(recording, start - window_size)
   if start <= 0 {
     energy
   } else {
-    energy / F64(min(start, 3 * width) * recording.channels.size)
+    energy / F64(min(start, 3 * window_size) * recording.channels.size)
   }
 }
 
@@ -70,9 +70,9 @@ pub spec fn power_before(recording: Recording, start: Int) -> F64 {
 // A sum of floats depends on their order, in its last few bits, so this has to name one. It works
 // outward from the next multiple of 10 ms, and adds each frame once.
 pub spec fn energy_at(recording: Recording, start: Int) -> F64 {
-  width = ten_ms(recording)
-  middle = start - start.floor_mod(width) + width
-  sum_backward(recording, start, middle) + sum_forward(recording, middle, start + width)
+  window_size = ten_ms(recording)
+  middle = start - start.floor_mod(window_size) + window_size
+  sum_backward(recording, start, middle) + sum_forward(recording, middle, start + window_size)
 }
 
 pub spec fn sum_backward(recording: Recording, from: Int, to: Int) -> F64 {

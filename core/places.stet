@@ -37,9 +37,10 @@ pub fn Places.of(take stretches: List<Stretch>) -> Places? {
 }
 
 // The frames from `low` to `high`, including both. It's empty if `high` is the lower.
-data Window { low: Offset, high: Offset }
+data Window { low: Bound, high: Bound }
 
-type Offset = Int where -2 * max_frames <= it <= 3 * max_frames
+// One end of a window, which may reach outside the recording.
+type Bound = Int where -2 * max_frames <= it <= 3 * max_frames
 
 fn Window.around(middle: Int, reach: Int) -> Window {
   require 0 <= middle <= max_frames, 0 <= reach <= 2 * max_frames

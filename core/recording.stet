@@ -71,24 +71,27 @@ pub fn Recording.stereo(samples: [F32], sample_rate: Int) -> Recording fails Rec
   from_interleaved(samples, 2, sample_rate)
 }
 
-fn from_interleaved(samples: [F32], width: Int, rate: Int) -> Recording fails RecordingError {
-  require 1 <= width <= 2
+fn from_interleaved(samples: [F32], channel_count: Int, rate: Int) -> Recording
+    fails RecordingError {
+  require 1 <= channel_count <= 2
 
-  claim succeeds == is_playable(samples, width, rate)
-  claim if succeeds { result.sample_rate == rate and result.holds(samples, width) }
+  claim succeeds == is_playable(samples, channel_count, rate)
+  claim if succeeds {
+    result.sample_rate == rate and result.holds(samples, channel_count)
+  }
 
   sample_rate = SampleRate.of(rate) else fail :bad_sample_rate(rate)
-  frames = samples.size / width
-  if samples.size % width != 0 { fail :half_frame }
+  frames = samples.size / channel_count
+  if samples.size % channel_count != 0 { fail :half_frame }
   if frames < min_frames { fail :too_short }
   if frames > max_frames { fail :too_long }
   if samples.find_where(sample => not (sample.abs() <= max_magnitude)) is some(index) {
     fail :bad_sample(index)
   }
 
-  channels = List.filled_by(width, side => {
+  channels = List.filled_by(channel_count, side => {
     channel: Channel = List.filled_by(frames, frame => {
-      sample = samples[frame * width + side]
+      sample = samples[frame * channel_count + side]
       if sample.abs() < min_magnitude { 0.0 } else { sample }
     })
 
@@ -102,22 +105,25 @@ pub spec fn is_in_range(samples: [F32]) -> Bool {
   every sample in samples { sample.abs() <= 1e10 }
 }
 
-// Whether these samples, with `width` of them in each frame, make a recording.
-spec fn is_playable(samples: [F32], width: Int, rate: Int) -> Bool {
-  require width >= 1
+// Whether these samples, with `channel_count` of them in each frame, make a recording.
+spec fn is_playable(samples: [F32], channel_count: Int, rate: Int) -> Bool {
+  require channel_count >= 1
 
   1_000 <= rate <= 768_000
-    and samples.size % width == 0
-    and 4 <= samples.size / width <= 1 << 38
+    and samples.size % channel_count == 0
+    and 4 <= samples.size / channel_count <= 1 << 38
     and is_in_range(samples)
 }
 
-// Whether it has just these samples, with `width` of them in each frame and zero for the faintest.
-spec fn Recording.holds(self, samples: [F32], width: Int) -> Bool {
-  @channels.size == width and @frames * width == samples.size and every side, channel in @channels {
-    every frame, sample in channel.value {
-      samples.get(frame * width + side) is some(given)
-        and identical(sample, if given.abs() < 1e-15 { F32(0.0) } else { given })
+// Whether it has just these samples, with `channel_count` of them in each frame and zero for the
+// faintest.
+spec fn Recording.holds(self, samples: [F32], channel_count: Int) -> Bool {
+  @channels.size == channel_count
+    and @frames * channel_count == samples.size
+    and every side, channel in @channels {
+      every frame, sample in channel.value {
+        samples.get(frame * channel_count + side) is some(given)
+          and identical(sample, if given.abs() < 1e-15 { F32(0.0) } else { given })
+      }
     }
-  }
 }

@@ -19,7 +19,7 @@ const windows_compared = 3
 const quietest_attack = -60.0
 
 // The number of frames in a window.
-type Width = Int where 1 <= it <= 1 << 20
+type WindowSize = Int where 1 <= it <= 1 << 20
 
 // Takes the level below which a window is silent, and the rise above which it's an attack, in
 // decibels. Whichever is none isn't avoided.
@@ -39,14 +39,14 @@ pub fn clear_stretches(recording: Recording, silence: F64?, attack: F64?) -> Lis
   }
 
   if silence is none and attack is none { return [Stretch { from: 0, to: recording.frames }] }
-  width: Width = min(recording.sample_rate / windows_per_second, recording.frames)
+  window_size: WindowSize = min(recording.sample_rate / windows_per_second, recording.frames)
   silent_power = silence.map(level => power_of(level - level_tie))
   sharp_ratio = attack.map(rise => power_of(rise + level_tie))
   quietest_power = power_of(quietest_attack - level_tie)
 
   var stretches = List<Stretch>(), from: Size = 0
   spec var judged = 0
-  for_each_window(recording, width, (start, power, before) => {
+  for_each_window(recording, window_size, (start, power, before) => {
     invariant are_in_order(stretches) and stretches.all(stretch => stretch.to <= from)
 
     // All that's been avoided so far is before `from`, and no clear run before it has been lost.
@@ -74,7 +74,7 @@ pub fn clear_stretches(recording: Recording, silence: F64?, attack: F64?) -> Lis
       if start - from >= min_frames { stretches.push(Stretch { from, to: start }) }
 
       // An attack takes the next 10 ms too, so an earlier window may reach past this one.
-      from = max(from, start + if is_sharp { 2 * width } else { width })
+      from = max(from, start + if is_sharp { 2 * window_size } else { window_size })
     }
   })
 
@@ -89,64 +89,70 @@ pub fn clear_stretches(recording: Recording, silence: F64?, attack: F64?) -> Lis
 // the power before it. A power is a mean square, over all the channels.
 //
 // The first window follows silence, since a recording is often trimmed to begin with a hit.
-fn for_each_window(recording: Recording, width: Width, visit: fn(Size, F64, F64)) {
-  proved require width == ten_ms(recording)
+fn for_each_window(recording: Recording, window_size: WindowSize, visit: fn(Size, F64, F64)) {
+  proved require window_size == ten_ms(recording)
 
   channels = recording.channels.size
-  history = windows_compared * width
-  starts = recording.frames - width + 1
+  history = windows_compared * window_size
+  starts = recording.frames - window_size + 1
 
   // The energies of the windows that begin in the `history` frames before `first`.
-  var earlier = List.filled(history - width, 0.0) + window_energies(recording, -width, width)
+  var earlier =
+    List.filled(history - window_size, 0.0) + window_energies(recording, -window_size, window_size)
   proof nothing_before(recording)
-  for first in 0..starts by width {
+  for first in 0..starts by window_size {
     invariant earlier.size == history and every i in 0..history {
       identical(earlier[i], energy_at(recording, first - history + i))
     }
 
-    energies = window_energies(recording, first, width)
-    for offset in 0..min(width, starts - first) {
-      start = first + offset
+    energies = window_energies(recording, first, window_size)
+    for at in 0..min(window_size, starts - first) {
+      start = first + at
       var before = 0.0
-      for window in 0..windows_compared { before += earlier[window * width + offset] }
+      for window in 0..windows_compared { before += earlier[window * window_size + at] }
       if start > 0 { before /= F64(min(start, history) * channels) }
-      visit(start, energies[offset] / F64(width * channels), before)
+      visit(start, energies[at] / F64(window_size * channels), before)
     }
 
-    earlier.remove_range(0, width)
+    earlier.remove_range(0, window_size)
     earlier.append(energies)
   }
 }
 
-// Returns the sum of the squared samples in each of the `width` windows that begin from `first` on.
+// Returns the sum of the squared samples in each of the `window_size` windows that begin from
+// `first` on.
 //
-// Each is the end of one run of `width` frames plus the beginning of the next. A running total that
-// subtracted old frames would lose a quiet passage in the rounding of a loud one before it.
-fn window_energies(recording: Recording, first: Int, width: Width) -> List<F64> {
-  require -width <= first <= recording.frames
+// Each is the end of one run of `window_size` frames plus the beginning of the next. A running
+// total that subtracted old frames would lose a quiet passage in the rounding of a loud one before
+// it.
+fn window_energies(recording: Recording, first: Int, window_size: WindowSize) -> List<F64> {
+  require -window_size <= first <= recording.frames
 
-  proved require width == ten_ms(recording) and first % width == 0
+  proved require window_size == ten_ms(recording) and first % window_size == 0
 
-  claim result.size == width
-  claim every i in 0..width { identical(result[i], energy_at(recording, first + i)) }
+  claim result.size == window_size
+  claim every i in 0..window_size { identical(result[i], energy_at(recording, first + i)) }
 
-  squares = frame_energies(recording, first, 2 * width)
-  var energies = List.filled(width, 0.0), ending = 0.0, beginning = 0.0
-  for offset in reverse 0..width {
-    invariant identical(ending, sum_backward(recording, first + offset, first + width))
-    invariant every i in offset..width {
-      identical(energies[i], sum_backward(recording, first + i, first + width))
+  squares = frame_energies(recording, first, 2 * window_size)
+  var energies = List.filled(window_size, 0.0), ending = 0.0, beginning = 0.0
+  for at in reverse 0..window_size {
+    invariant identical(ending, sum_backward(recording, first + at, first + window_size))
+    invariant every i in at..window_size {
+      identical(energies[i], sum_backward(recording, first + i, first + window_size))
     }
 
-    ending += squares[offset]
-    energies[offset] = ending
+    ending += squares[at]
+    energies[at] = ending
   }
 
-  for offset in 0..width {
-    invariant identical(beginning, sum_forward(recording, first + width, first + width + offset))
+  for at in 0..window_size {
+    invariant identical(
+      beginning,
+      sum_forward(recording, first + window_size, first + window_size + at),
+    )
 
-    energies[offset] += beginning
-    beginning += squares[width + offset]
+    energies[at] += beginning
+    beginning += squares[window_size + at]
   }
 
   energies

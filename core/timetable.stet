@@ -220,8 +220,8 @@ fn Timetable.time_of(self, count: F64) -> F64? {
   if remaining == 0.0 { return from.time }
 
   // This form of the quadratic formula stays accurate when the curve is level or nearly so.
-  width = to.time - from.time
-  squared = from.density * from.density + 2.0 * (to.density - from.density) * remaining / width
+  span = to.time - from.time
+  squared = from.density * from.density + 2.0 * (to.density - from.density) * remaining / span
   time = from.time + 2.0 * remaining / (from.density + max(squared, 0.0).sqrt())
 
   // The count is reached by the next point. If the density is so faint that `squared` underflows,

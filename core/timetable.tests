@@ -40,8 +40,8 @@ test "the area under the curve up to a grain's time is its count" (
   // The curve is straight within each second, so its mean there is its value halfway through.
   var area = 0.0, second = 0.0
   while second < time {
-    width = min(1.0, time - second)
-    area += width * curve.at(second + width / 2.0)
+    span = min(1.0, time - second)
+    area += span * curve.at(second + span / 2.0)
     second += 1.0
   }
 

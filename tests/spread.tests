@@ -14,7 +14,7 @@ fn first_reads(recording: Recording, settings: Settings) -> List<Int> {
 
 fn frames(first: Int, last: Int) -> List<Int> { List.filled_by(last - first + 1, i => first + i) }
 
-test "a spread keeps its width at either end of the recording" {
+test "a spread keeps its size at either end of the recording" {
   (position, spread, first, last) = each(
     (0.0, 0.05, 0, 50),
     (0.0, 0.051, 0, 51),
@@ -27,7 +27,7 @@ test "a spread keeps its width at either end of the recording" {
   expect first_reads(level(), unsteered) == frames(first, last)
 }
 
-test "a spread keeps its width beside what's avoided" {
+test "a spread keeps its size beside what's avoided" {
   expect first_reads(with_gap(), aimed(0.3, 0.06)) == frames(137, 197)
 }
 

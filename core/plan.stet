@@ -153,7 +153,7 @@ pub fn Plan.onset_after(self, previous: Onset?) -> Onset? {
   // Rounding could otherwise swap two grains that are due at almost the same time, or put one
   // before the change that it follows.
   start = max(end, previous?.start else @since)
-  if start < @closing { Onset { index, burst: gap.burst, due: try gap.due, start } } else { none }
+  if start < @closing { Onset { index, burst: gap.burst, area: try gap.area, start } } else { none }
 }
 
 // Draws the grain that's due at an onset, from the curves' values on its first frame.

@@ -11,16 +11,16 @@ import ./settings { Settings }
 import ./streams { gap_stream }
 import ./timetable { Timetable, bursts_of, with_jump }
 
-// The moment at which a grain is due. `due` is the area under the density curve from the start of
+// The moment at which a grain is due. Its area is that under the density curve, from the start of
 // its burst up to then.
-pub data Onset { index: Size, burst: Size, due: F64, start: Frame }
+pub data Onset { index: Size, burst: Size, area: F64, start: Frame }
 
 // The wait for a grain.
 pub data Gap {
   burst: Size = 0,
 
   // The area at which it ends. This is none until the burst begins.
-  due: F64? = none,
+  area: F64? = none,
 
   // What's left of the grain's random numbers, for the gap that's drawn if this one is dropped.
   rng: random.Rng,
@@ -54,7 +54,7 @@ pub fn Rhythm.jumping_to(self, density: Curve, time: F64) -> Rhythm {
   // A jump to the same curve would round differently, and could move a grain by a frame.
   if density == @density.value { return self }
   if @first_gap.burst >= @bursts.size { lost_burst() }
-  bursts = with_jump(@bursts.value[@first_gap.burst..], @first_gap.due else 0.0, time, density)
+  bursts = with_jump(@bursts.value[@first_gap.burst..], @first_gap.area else 0.0, time, density)
   Rhythm {
     density: Frozen.of(density),
     bursts: Frozen.of(bursts),
@@ -74,17 +74,17 @@ pub fn Rhythm.gap_before(
   var gap = @first_gap
   if previous is some(last) {
     var rng = gap_stream(settings.seed, last.index + 1)
-    due = last.due + draw_gap(1.0, settings.irregularity.at_frame(last.start, rate), edit rng)
-    gap = Gap { burst: last.burst, due, rng }
+    area = last.area + draw_gap(1.0, settings.irregularity.at_frame(last.start, rate), edit rng)
+    gap = Gap { burst: last.burst, area, rng }
   }
 
-  for burst in gap.burst + Int(gap.due is not none)..@bursts.size {
+  for burst in gap.burst + Int(gap.area is not none)..@bursts.size {
     if @end_of(gap, rate) is not none { break }
     start = @bursts.value[burst].frame_of(0.0, rate) else continue
     if start >= frame { break }
 
     // An even burst begins at once.
-    gap.due = draw_gap(0.0, settings.irregularity.at_frame(start, rate), edit gap.rng)
+    gap.area = draw_gap(0.0, settings.irregularity.at_frame(start, rate), edit gap.rng)
     gap.burst = burst
   }
 
@@ -94,7 +94,7 @@ pub fn Rhythm.gap_before(
 // Returns the frame on which a gap ends in a grain, or none if it doesn't.
 pub fn Rhythm.end_of(self, gap: Gap, rate: SampleRate) -> Frame? {
   timetable = @bursts.value.get(gap.burst) else lost_burst()
-  timetable.frame_of(try gap.due, rate)
+  timetable.frame_of(try gap.area, rate)
 }
 
 fn lost_burst() -> never { panic("a gap isn't in any of its rhythm's bursts") }

@@ -1,7 +1,7 @@
 // Turns a density curve into the times at which grains begin.
 //
 // The area under the curve is the number of grains that are due so far. Solving for the time at
-// which it reaches a count costs nothing for the frames in between, and doesn't drift. Each burst
+// which it reaches a value costs nothing for the frames in between, and doesn't drift. Each burst
 // has a timetable of its own, so no part of a gap is carried over a rest.
 
 import ./allowances {
@@ -18,7 +18,7 @@ const max_touch = 1e-6
 data Mark {
   time: F64,
   density: F64,
-  due: F64 = 0.0,
+  area: F64 = 0.0,
 
   // The most that rounding, here or in the user's times, can have added to the area.
   area_slack: F64 = 0.0,
@@ -37,9 +37,9 @@ pub fn bursts_of(density: Curve) -> List<Timetable> {
 
 // Returns the bursts of a curve that follows `bursts` up to a time, and there jumps to `density`.
 //
-// The grains before `count` in the first burst have been played. What only they needed is left out,
+// The first burst has been played as far as `area`. What only earlier grains needed is left out,
 // so that jumps don't pile up.
-pub fn with_jump(bursts: [Timetable], count: F64, time: F64, density: Curve) -> List<Timetable> {
+pub fn with_jump(bursts: [Timetable], area: F64, time: F64, density: Curve) -> List<Timetable> {
   require bursts.size >= 1
 
   // A point of either curve that's at the jump, apart from rounding, is moved there.
@@ -48,7 +48,7 @@ pub fn with_jump(bursts: [Timetable], count: F64, time: F64, density: Curve) -> 
   latest = bursts[1..].partition_point(burst => burst.marks[0].time < just_before)
   var kept = List.filled_by(
     latest + 1,
-    at => bursts[at].between(if at == 0 { count } else { 0.0 }, just_before),
+    at => bursts[at].between(if at == 0 { area } else { 0.0 }, just_before),
   )
   under_way = kept.remove(latest)
 
@@ -66,10 +66,10 @@ pub fn with_jump(bursts: [Timetable], count: F64, time: F64, density: Curve) -> 
   kept
 }
 
-// Returns the part that's needed for grains from `count` on that are due before `time`.
-fn Timetable.between(self, count: F64, time: F64) -> Timetable {
+// Returns the part that's needed for grains from `area` on that are due before `time`.
+fn Timetable.between(self, area: F64, time: F64) -> Timetable {
   earlier = @marks[..@last_before(time) + 1]
-  Timetable { marks: copy earlier[earlier[1..].partition_point(mark => mark.due <= count)..] }
+  Timetable { marks: copy earlier[earlier[1..].partition_point(mark => mark.area <= area)..] }
 }
 
 // Returns the density at a time, on the line from the mark at an index as far as the next.
@@ -133,19 +133,19 @@ fn Timetable.add(edit self, point: Point) {
 // Returns the mark for the next point, if the density is above zero on the way there.
 fn Mark.with_area_to(self, point: Point) -> Mark {
   mean = (@density + point.value) / 2.0
-  sum = @due + (point.time - @time) * mean
+  sum = @area + (point.time - @time) * mean
   next = Mark {
     time: point.time,
     density: point.value,
-    due: max(sum, min_area),
+    area: max(sum, min_area),
     area_slack: @area_slack_at(point, sum),
     stopped: point.time,
   }
 
   // An area that has passed a whole number only by rounding is exactly that number.
-  whole = next.due.floor()
-  if @due < whole and next.due - whole <= min(next.area_slack, max_area_slack) {
-    return Mark { ..next, due: whole, area_slack: 0.0 }
+  whole = next.area.floor()
+  if @area < whole and next.area - whole <= min(next.area_slack, max_area_slack) {
+    return Mark { ..next, area: whole, area_slack: 0.0 }
   }
 
   next
@@ -155,26 +155,26 @@ fn Mark.with_area_to(self, point: Point) -> Mark {
 fn Mark.moved_to(self, point: Point) -> Mark {
   // A spike in the rest before a burst has no area to round, and mustn't move the burst's grains.
   is_before_burst = @stopped is none and point.value == 0.0
-  area_slack = if is_before_burst { 0.0 } else { @area_slack_at(point, @due) }
+  area_slack = if is_before_burst { 0.0 } else { @area_slack_at(point, @area) }
   Mark { ..self, time: point.time, density: point.value, area_slack }
 }
 
-// Returns the slack of the area `due`, which is reached in a straight line from here to a point.
-fn Mark.area_slack_at(self, point: Point, due: F64) -> F64 {
-  @area_slack + added_area_slack(@density, point.value, point.time, due)
+// Returns the slack of an area that's reached in a straight line from here to a point.
+fn Mark.area_slack_at(self, point: Point, area: F64) -> F64 {
+  @area_slack + added_area_slack(@density, point.value, point.time, area)
 }
 
-// Returns the frame that's nearest to `time_of(count)`, and the later one if they tie apart from
+// Returns the frame that's nearest to `time_of(area)`, and the later one if they tie apart from
 // rounding. Returns none if that time never comes, or is too late for a grain.
-pub fn Timetable.frame_of(self, count: F64, rate: SampleRate) -> Frame? {
-  time = try @time_of(count)
+pub fn Timetable.frame_of(self, area: F64, rate: SampleRate) -> Frame? {
+  time = try @time_of(area)
   if time >= max_time { return none }
-  passed = @last_within(count)
+  passed = @last_within(area)
   from = @marks[passed]
   halfway_on = if from.is_steady_until(@marks.get(passed + 1) else from) {
-    from.steady_halfway_on(count, rate)
+    from.steady_halfway_on(area, rate)
   } else {
-    from.sloping_halfway_on(count, Point { time, value: @density_from(passed, time) }, rate)
+    from.sloping_halfway_on(area, Point { time, value: @density_from(passed, time) }, rate)
   }
 
   halfway_on.floor().to_int(0, 1 << 50) else panic("a time before `max_time` has a frame")
@@ -190,29 +190,29 @@ fn Mark.is_steady_until(self, next: Mark) -> Bool {
 // Grains that are due a whole number of frames apart mustn't begin any closer, or one could miss
 // the voice that the other frees. So the gap errs long, and all that differs from grain to grain is
 // rounded once, by `mul_add`. That's why the half frame isn't left for the caller to add.
-fn Mark.steady_halfway_on(self, count: F64, rate: SampleRate) -> F64 {
+fn Mark.steady_halfway_on(self, area: F64, rate: SampleRate) -> F64 {
   gap = F64(rate) / @density * (1.0 + gap_margin)
-  whole = @due.floor()
-  origin = latest_frames(@time, @area_slack, @density, rate) - (@due - whole) * gap
-  (count - whole).mul_add(gap, origin + 0.5)
+  whole = @area.floor()
+  origin = latest_frames(@time, @area_slack, @density, rate) - (@area - whole) * gap
+  (area - whole).mul_add(gap, origin + 0.5)
 }
 
 // Returns the same for any other density, given the point of the curve at which the grain is due.
-fn Mark.sloping_halfway_on(self, count: F64, point: Point, rate: SampleRate) -> F64 {
-  latest_frames(point.time, @area_slack_at(point, count), point.value, rate) + 0.5
+fn Mark.sloping_halfway_on(self, area: F64, point: Point, rate: SampleRate) -> F64 {
+  latest_frames(point.time, @area_slack_at(point, area), point.value, rate) + 0.5
 }
 
-// Returns the index of the last mark that has no more than `count` grains due before it.
-fn Timetable.last_within(self, count: F64) -> Int {
-  @marks[1..].partition_point(mark => mark.due <= count)
+// Returns the index of the last mark that has no more than this area before it.
+fn Timetable.last_within(self, area: F64) -> Int {
+  @marks[1..].partition_point(mark => mark.area <= area)
 }
 
-// Returns the time in seconds after which more than `count` grains are due, or none if that never
-// happens. So the time is never inside a rest, even if the count is reached just as one begins.
-fn Timetable.time_of(self, count: F64) -> F64? {
-  passed = @last_within(count)
+// Returns the time in seconds after which the area is greater than this, or none if that never
+// happens. So the time is never inside a rest, even if the area is reached just as one begins.
+fn Timetable.time_of(self, area: F64) -> F64? {
+  passed = @last_within(area)
   from = @marks[passed]
-  remaining = count - from.due
+  remaining = area - from.area
   to = @marks.get(passed + 1) else {
     return if from.density > 0.0 { from.time + remaining / from.density } else { none }
   }
@@ -224,7 +224,7 @@ fn Timetable.time_of(self, count: F64) -> F64? {
   squared = from.density * from.density + 2.0 * (to.density - from.density) * remaining / span
   time = from.time + 2.0 * remaining / (from.density + max(squared, 0.0).sqrt())
 
-  // The count is reached by the next point. If the density is so faint that `squared` underflows,
+  // The area is reached by the next point. If the density is so faint that `squared` underflows,
   // the formula says that it never is.
   min(time, to.time)
 }

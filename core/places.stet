@@ -63,7 +63,7 @@ fn Window.overlap(self, other: Window) -> Window {
 pub fn Places.choose(self, size: Int, target: Int, reach: Int, edit rng: random.Rng) -> Stretch {
   require min_frames <= size, 0 <= target <= max_frames, 0 <= reach <= max_frames
 
-  claim @stretches.any(stretch => stretch.contains(result))
+  claim @holds(result.from, result.to)
   claim result.size() <= size
   claim if @stretches.any(stretch => stretch.size() >= size) { result.size() == size }
   claim never panics
@@ -201,7 +201,7 @@ pub spec fn Places.holds_both(self, left: Stretch, offset: Int) -> Bool {
 }
 
 spec fn Places.fits(self, place: Stretch, size: Int) -> Bool {
-  place.size() == size and @stretches.any(stretch => stretch.contains(place))
+  place.size() == size and @holds(place.from, place.to)
 }
 
 // Returns the frames among which the middle of a grain is drawn.

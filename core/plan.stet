@@ -159,7 +159,7 @@ pub fn Plan.onset_after(self, previous: Onset?) -> Onset? {
 // Draws the grain that's due at an onset, from the curves' values on its first frame.
 pub fn Plan.grain_at(self, onset: Onset) -> Grain {
   claim result.start == onset.start
-  claim @allows(result) and result.has_safe_levels()
+  claim result.has_safe_levels()
   claim @reads_clear(result)
 
   // Whatever its width, it's shortened only if no clear run of the recording has room for it.
@@ -289,6 +289,7 @@ spec fn Plan.is_clear_twice(self, from: Int, to: Int, offset: Int) -> Bool {
   @is_clear(from, to) and @is_clear(from + offset, to + offset)
 }
 
+// Being in the plan's stretches and being clear are the same, so claims need only say the second.
 proof fn places_are_clear_twice(plan: Plan, offset: Offset) {
   claim every run: Stretch {
     plan.places.value.holds_both(run, offset) == plan.is_clear_twice(run.from, run.to, offset)
@@ -306,12 +307,6 @@ spec fn is_clear_for(recording: Recording, settings: Settings, from: Int, to: In
 
 pub spec fn has_something_to_play(recording: Recording, settings: Settings) -> Bool {
   any run: Stretch { is_clear_for(recording, settings, run.from, run.to) }
-}
-
-// Whether all that each side of a grain reads is in one of the stretches that grains may read.
-pub spec fn Plan.allows(self, grain: Grain) -> Bool {
-  @places.value.holds(grain.first_read(), grain.left_end())
-    and @places.value.holds(grain.first_read() + grain.offset, grain.last_read() + 1)
 }
 
 // The curve is read at a frame of the output, but its seconds are the recording's.

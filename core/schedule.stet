@@ -53,7 +53,6 @@ pub type Schedule {
   claim every grain in @history {
     grain.start <= @latest
       and grain.start < max(@plan.closing, @plan.since)
-      and @plan.allows(grain)
       and grain.has_safe_levels()
   }
   claim every grain in @history { @plan.reads_clear(grain) }

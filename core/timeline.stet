@@ -39,10 +39,6 @@ pub spec fn tally_from(plan: Plan, next: Onset?, so_far: Tally, frame: Int) -> T
 pub proof fn nothing_is_forgotten(plan: Plan, next: Onset?, so_far: Tally, frame: Int) {
   decreases room_to_count(so_far)
 
-  claim every grain in so_far.begun {
-    tally_from(plan, next, so_far, frame).begun.any(kept => identical(kept, grain))
-  }
-
   claim begins_with(tally_from(plan, next, so_far, frame).begun, so_far.begun)
 
   if next is some(onset) and room_to_count(so_far) > 0 {

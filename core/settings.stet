@@ -109,6 +109,19 @@ fn Settings.curve(self, setting: Setting) -> edit Curve? {
   }
 }
 
+// Returns none if the setting is a curve, or was left out. If a new number is forgotten here, the
+// claim of `values_of` fails.
+fn Settings.number(self, setting: Setting) -> F64? {
+  match setting {
+    :avoid_silence_below => @avoid_silence_below
+    :avoid_attacks_above => @avoid_attacks_above
+    :voice_limit => F64(@voice_limit)
+    :duration => @duration
+    :sample_rate => @sample_rate.map(rate => F64(rate))
+    else => none
+  }
+}
+
 pub type CloudError = out_of_range(Setting, F64) | nothing_to_play
 
 pub CloudError is Shown {
@@ -195,35 +208,9 @@ pub fn check(settings: Settings) fails CloudError {
 fn values_of(settings: Settings, setting: Setting) -> List<F64> {
   claim result.all(value => setting.low <= value <= setting.high) == settings.is_in_range(setting)
 
-  match setting {
-    :density => corners(settings.density)
-    :irregularity => corners(settings.irregularity)
-    :length => corners(settings.length)
-    :length_spread => corners(settings.length_spread)
-    :position => corners(settings.position)
-    :position_spread => corners(settings.position_spread)
-    :pitch => corners(settings.pitch)
-    :pitch_spread => corners(settings.pitch_spread)
-    :pan => corners(settings.pan)
-    :pan_spread => corners(settings.pan_spread)
-    :gain => corners(settings.gain)
-    :gain_spread => corners(settings.gain_spread)
-    :fade_in => corners(settings.fade_in)
-    :fade_out => corners(settings.fade_out)
-    :width => corners(settings.width)
-    :avoid_silence_below => if_given(settings.avoid_silence_below)
-    :avoid_attacks_above => if_given(settings.avoid_attacks_above)
-    :voice_limit => [F64(settings.voice_limit)]
-    :duration => if_given(settings.duration)
-    :sample_rate => if_given(settings.sample_rate.map(rate => F64(rate)))
-  }
-}
-
-// A curve never leaves the range of its points' values.
-fn corners(curve: Curve) -> List<F64> { curve.points.map(point => point.value) }
-
-fn if_given(option: F64?) -> List<F64> {
-  if option is some(value) { [value] } else { [] }
+  // A curve never leaves the range of its points' values.
+  if settings.curve(setting) is some(curve) { return curve.points.map(point => point.value) }
+  if settings.number(setting) is some(value) { [value] } else { [] }
 }
 
 // Whether `other` is in range, and has the same seed, steering and output sample rate.

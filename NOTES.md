@@ -37,19 +37,16 @@
   isn't a burst, and doesn't end a rest. The same goes for density that lasts only a rounding error
   before or after a change.
 - Irregularity is read as a grain begins, and sets the gap after it.
-- Changing the voice limit only changes which grains are skipped. The others stay as they were.
 - A voice is free on the frame after its grain's last.
 - A grain that's shortened to 1 or 2 frames is silent.
 - A grain that fits nowhere fills one of the clear stretches that are at least half as long as the
   longest, rounded down to a whole frame. Its position and spread choose among them by their middles.
 - Levels within 0.000002 dB are equal, so one that misses a limit only by rounding isn't past it.
-- Steering takes a sample that's under 10^-15 as zero too. A grain's listed gain is never rounded to zero.
+- A grain's listed gain is never rounded to zero.
 - Panning keeps the power constant, so a centered grain is 3 dB down on each side. A stereo
   recording's sides stay apart, and pan sets their balance.
-- A recording needs at least 4 frames, and samples within 10^10 of zero.
-- A curve's times are from 0 to 10^9 seconds, and no grain begins after that. At a jump, the later
-  value applies. A point is reached on the frame nearest to it, and on the earlier one in a tie, so a
-  grain that's due at a jump takes the later value.
+- At a jump in a curve, the later value applies. A point is reached on the frame nearest to it, and on
+  the earlier one in a tie, so a grain that's due at a jump takes the later value.
 - A grain that's due in the half frame before a change begins on that change's frame, so it takes the
   new values.
 - A glide starts from the value that a grain on that frame would take. Its curve has just its own two
